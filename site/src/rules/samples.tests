@@ -1,4 +1,6 @@
-// A ship, a port and a voyage in round numbers, for tests to vary.
+// Ships, ports, voyages and dates in round numbers, for tests to vary.
+import time { Date }
+import ./service { Period, Spell }
 import ./ships { Particulars, Port }
 import ./voyages { Route, Voyage }
 
@@ -28,3 +30,11 @@ pub const crossing = Voyage {
 }
 
 pub const shallow_route = Route { voyage: crossing, from: deep_port, to: shallow_port }
+
+pub const january = Period { first: day("2027-01-01"), last: day("2027-01-31") }
+
+pub fn day(text: Str) -> Date { Date.parse(text) else panic("that isn't a date") }
+
+pub fn spell(first: Str, last: Str) -> Spell {
+  Spell { id: 1, reason: "Repairs", first: day(first), last: day(last) }
+}

@@ -1,0 +1,43 @@
+// Counts the days on which a ship was in service.
+import time { Date }
+import ./units { Id, Name }
+
+pub const max_period_days = 366
+
+// The days whose earnings are being shared. Both ends are included.
+pub data Period { first: Date, last: Date }
+  where 0 <= last.day_number() - first.day_number() < max_period_days,
+    "A period ends on or after its first day, and lasts a year at most."
+
+// A run of days out of service. Both ends are included. Spells may overlap, and may reach outside
+// the period.
+pub data Spell { key id: Id, reason: Name, first: Date, last: Date }
+  where first.day_number() <= last.day_number(), "The last day can't be before the first."
+
+pub fn Period.days(self) -> Size { @last.day_number() - @first.day_number() + 1 }
+
+// Returns how many days into the period a date is, which is negative for an earlier date.
+pub fn Period.offset_of(self, date: Date) -> Int { date.day_number() - @first.day_number() }
+
+pub spec fn is_out_on(day: Int, spells: [Spell]) -> Bool {
+  any spell in spells { spell.first.day_number() <= day <= spell.last.day_number() }
+}
+
+pub spec fn working_days(period: Period, spells: [Spell]) -> Int {
+  days = range_list(period.first.day_number(), period.last.day_number() + 1)
+  days.count(day => not is_out_on(day, spells))
+}
+
+fn Spell.covers(self, day: Int) -> Bool { @first.day_number() <= day <= @last.day_number() }
+
+pub fn Period.days_in_service(self, spells: [Spell]) -> Size {
+  claim result == working_days(self, spells)
+  claim result <= @days()
+
+  var count = 0
+  for day in @first.day_number()..=@last.day_number() {
+    if not spells.any(spell => spell.covers(day)) { count += 1 }
+  }
+
+  count
+}

@@ -1,0 +1,45 @@
+// Shares a sum of money by points and days in service.
+import ./rating { Points }
+import ./units { Usd }
+
+// What one ship brings to the share-out.
+pub data Stake { points: Points, days: Size } where points >= 0
+
+// Whether any ship was both in service and worth some points. If none was, the money still has to
+// be paid, so days in service alone decide.
+pub fn do_points_count(stakes: [Stake]) -> Bool {
+  stakes.any(stake => stake.points > 0 and stake.days > 0)
+}
+
+pub spec fn weight_of(stake: Stake, stakes: [Stake]) -> Int {
+  has_points = any one in stakes { one.points > 0 and one.days > 0 }
+  if has_points { stake.points.units * stake.days } else { stake.days }
+}
+
+// Returns each stake's payout, or none if no ship was in service on any day. The cents that are
+// left over from rounding go to the ships that it cost the most.
+pub fn share_out(earnings: Usd, stakes: [Stake]) -> List<Usd>? {
+  claim (result is none) == every stake in stakes { stake.days == 0 }
+  claim if result is some(payouts) {
+    payouts.size == stakes.size and payouts.sum(payout => payout.units) == earnings.units
+  }
+
+  claim if result is some(payouts) {
+    every i, stake in stakes {
+      if stake.days == 0 { payouts[i] == 0 }
+    }
+  }
+
+  // Each payout is less than a cent from its exact share.
+  claim if result is some(payouts) {
+    whole = stakes.sum(stake => weight_of(stake, stakes))
+    every i, stake in stakes {
+      (payouts[i].units * whole - earnings.units * weight_of(stake, stakes)).abs() < whole
+    }
+  }
+
+  uses_points = do_points_count(stakes)
+  weights =
+    stakes.map(stake => if uses_points { stake.points.units * stake.days } else { stake.days })
+  earnings.split_by_weights(weights)
+}
