@@ -1,7 +1,8 @@
 // Ships, ports, voyages and dates in round numbers, for tests to vary.
 import time { Date }
+import ./pool { Pool }
 import ./service { Period, Spell }
-import ./ships { Particulars, Port }
+import ./ships { Particulars, Port, Ship }
 import ./voyages { Route, Voyage }
 
 // At 12.5 knots she sails 300 miles a day.
@@ -36,5 +37,40 @@ pub const january = Period { first: day("2027-01-01"), last: day("2027-01-31") }
 pub fn day(text: Str) -> Date { Date.parse(text) else panic("that isn't a date") }
 
 pub fn spell(first: Str, last: Str) -> Spell {
-  Spell { id: 1, reason: "Repairs", first: day(first), last: day(last) }
+  Spell { id: 1, ship: 1, reason: "Repairs", first: day(first), last: day(last) }
+}
+
+// Ann owns two handy ships, and Bo a deep one with twice the room that burns twice the fuel. At
+// $500 a tonne their daily profits are:
+//
+//                 Crossing   Long haul
+//     handy        20,000      35,000
+//     deep         barred      56,500
+pub fn small_pool() -> Pool {
+  var pool = Pool(january)
+  deep = Particulars { ..handy, capacity: 60_000, fuel_at_sea: 40, fuel_in_port: 10, draught: 14 }
+  {
+    pool.put_port(deep_port)
+    pool.put_port(shallow_port)
+    pool.put_voyage(crossing)
+    pool.put_voyage(Voyage {
+      ..crossing,
+      id: 2,
+      name: "Long haul",
+      discharge_port: 1,
+      freight_rate: 30,
+    })
+
+    pool.put_ship(Ship { id: 1, name: "Auk", owner: "Ann", particulars: handy })
+    pool.put_ship(Ship { id: 2, name: "Brute", owner: "Bo", particulars: deep })
+    pool.put_ship(Ship { id: 3, name: "Crake", owner: "Ann", particulars: handy })
+  } catch refusal {
+    panic("the sample was refused")
+  }
+
+  pool.set_weight(1, 50)
+  pool.set_weight(2, 50)
+  pool.fuel_price = 500
+  pool.earnings = 1_000_000
+  pool
 }

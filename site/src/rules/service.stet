@@ -11,7 +11,7 @@ pub data Period { first: Date, last: Date }
 
 // A run of days out of service. Both ends are included. Spells may overlap, and may reach outside
 // the period.
-pub data Spell { key id: Id, reason: Name, first: Date, last: Date }
+pub data Spell { key id: Id, ship: Id, reason: Name, first: Date, last: Date }
   where first.day_number() <= last.day_number(), "The last day can't be before the first."
 
 pub fn Period.days(self) -> Size { @last.day_number() - @first.day_number() + 1 }

@@ -14,6 +14,8 @@ pub data Particulars {
   banned_from: List<Id> = [],
 }
 
+pub data Ship { key id: Id, name: Name, owner: Name, particulars: Particulars }
+
 pub data Port {
   key id: Id,
   name: Name,

@@ -24,3 +24,7 @@ pub type Dues = Int where 0 <= it <= 10_000_000, "Enter $0 to $10,000,000."
 
 // In dollars a tonne.
 pub type FuelPrice = Int where min_fuel_price <= it <= max_fuel_price, "Enter $100 to $2,000."
+
+// It's negative if the pool made a loss.
+pub type Earnings = Usd
+  where -1_000_000_000_000 <= it <= 1_000_000_000_000, "Enter a trillion dollars at most."

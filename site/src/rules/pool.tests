@@ -1,0 +1,79 @@
+import ./samples { crossing, deep_port, handy, small_pool, spell }
+
+test "an edited ship keeps its place, and can't take another's name" {
+  var pool = small_pool()
+  pool.put_ship(Ship { id: 1, name: "AUK", owner: "Cy", particulars: handy })
+  expect pool.ships.values().map(ship => "{ship.name}") == ["AUK", "Brute", "Crake"]
+  expect pool.put_ship(Ship {
+    id: 9,
+    name: "brute",
+    owner: "Cy",
+    particulars: handy,
+  }) fails Refusal.name_taken
+
+  expect pool.put_port(Port { ..deep_port, id: 9 }) fails Refusal.name_taken
+  expect pool.put_voyage(Voyage { ..crossing, id: 9 }) fails Refusal.name_taken
+}
+
+test "an owner typed in another case is the same owner" {
+  var pool = small_pool()
+  pool.put_ship(Ship { id: 9, name: "Dunlin", owner: "BO", particulars: handy })
+  expect pool.owners() == ["Ann", "Bo"]
+}
+
+test "a port can go only when no voyage calls there" {
+  var pool = small_pool()
+  expect pool.remove_port(2) fails Refusal.port_in_use("Crossing")
+  pool.remove_voyage(1)
+  pool.remove_port(2)
+  expect pool.ports.keys() == [1]
+  expect pool.put_voyage(crossing) fails Refusal.no_such_port
+}
+
+test "a ship's spells go with it" {
+  var pool = small_pool()
+  repairs = spell("2027-01-01", "2027-01-05")
+  pool.put_spell(repairs)
+  expect pool.spells_of(1) == [repairs] and pool.spells_of(2).is_empty()
+  pool.remove_ship(1)
+  expect pool.spells.is_empty()
+  expect pool.put_spell(repairs) fails Refusal.no_such_ship
+}
+
+test "a new voyage has a little weight now, and none in what was saved before it" {
+  var pool = small_pool()
+  pool.save_weighting(1, "Even")
+  pool.put_voyage(Voyage { ..crossing, id: 3, name: "Third" })
+  pool.put_voyage(Voyage { ..crossing, distance: 99 })
+  even = pool.benchmark() else panic("one was saved")
+  expect pool.basket(pool.weights).map(item => Int(item.weight)) == [50, 50, 10]
+  expect pool.basket(even.weights).map(item => Int(item.weight)) == [50, 50, 0]
+  expect not pool.is_using(even)
+  pool.set_weight(3, 0)
+  expect pool.is_using(even)
+}
+
+test "saving under a name that's in use replaces that weighting" {
+  var pool = small_pool()
+  pool.save_weighting(1, "Even")
+  pool.set_weight(1, 0)
+  pool.save_weighting(2, "even")
+  expect pool.weightings.values() == [Weighting { id: 1, name: "even", weights: pool.weights }]
+}
+
+test "the benchmark falls back to the first weighting" {
+  var pool = small_pool()
+  expect pool.benchmark() is none
+  pool.save_weighting(1, "First")
+  pool.save_weighting(2, "Second")
+  pool.benchmark_id = 2
+  expect pool.benchmark()?.id == 2
+  pool.remove_weighting(2)
+  expect pool.benchmark()?.id == 1
+}
+
+test "a pool reads back from JSON, unless a voyage has lost its port" {
+  text = json.encode(small_pool())
+  expect json.try_decode<Pool>(text) == small_pool()
+  expect json.try_decode<Pool>(text.replace(`"discharge_port":2`, `"discharge_port":7`)) is none
+}
