@@ -1,0 +1,73 @@
+// The pool's rules, proved of the statement for every pool and every weighting.
+import ./pool { Pool, Weights }
+import ./rating { points, rating }
+import ./service { working_days }
+import ./ships { may_enter }
+import ./statement { settle }
+
+pub proof fn every_ship_has_a_line(pool: Pool, weights: Weights) {
+  claim settle(pool, weights).lines.map(line => line.ship) == pool.ships.values()
+}
+
+// The one exception is a period in which no ship was in service, when the next rule forbids paying.
+pub proof fn payouts_equal_earnings(pool: Pool, weights: Weights) {
+  spec statement = settle(pool, weights)
+  spec paid = statement.lines.sum(line => line.payout.units)
+  claim (statement.basis is :unpaid) == statement.lines.all(line => line.days == 0)
+  claim statement.basis is :unpaid or paid == pool.earnings.units
+}
+
+pub proof fn days_out_of_service_earn_nothing(pool: Pool, weights: Weights) {
+  spec lines = settle(pool, weights).lines
+  claim lines.all(line => line.days == working_days(pool.period, pool.spells_of(line.ship.id)))
+  claim lines.all(line => line.days > 0 or line.payout == 0)
+}
+
+// Each payout is less than a cent from the ship's exact share by points times days in service.
+pub proof fn payouts_follow_points_and_days(pool: Pool, weights: Weights) {
+  spec statement = settle(pool, weights)
+  spec whole = statement.lines.sum(line => line.points.units * line.days)
+  claim (statement.basis is :points_and_days)
+    == statement.lines.any(line => line.points > 0 and line.days > 0)
+  claim if statement.basis is :points_and_days {
+    every line in statement.lines {
+      exact = pool.earnings.units * line.points.units * line.days
+      (line.payout.units * whole - exact).abs() < whole
+    }
+  }
+}
+
+// The claims of `rating` and `points` say what those are, and that a barred voyage counts as 0.
+pub proof fn points_come_from_the_basket(pool: Pool, weights: Weights) {
+  spec lines = settle(pool, weights).lines
+  spec basket = pool.basket(weights)
+  claim lines.all(line => line.rating == rating(line.ship.particulars, basket, pool.fuel_price))
+  claim lines.map(line => line.points) == points(lines.map(line => line.rating))
+}
+
+pub proof fn a_ship_that_is_barred_everywhere_has_no_points(pool: Pool, weights: Weights) {
+  claim every line in settle(pool, weights).lines {
+    ship = line.ship.particulars
+    can_trade = any item in pool.basket(weights) {
+      may_enter(ship, item.route.from) and may_enter(ship, item.route.to)
+    }
+
+    can_trade or line.points == 0
+  }
+}
+
+pub proof fn identical_ships_get_identical_points(pool: Pool, weights: Weights) {
+  spec lines = settle(pool, weights).lines
+  claim every a in lines {
+    every b in lines {
+      a.ship.particulars != b.ship.particulars or a.points == b.points
+    }
+  }
+}
+
+pub proof fn a_higher_rating_never_gets_fewer_points(pool: Pool, weights: Weights) {
+  spec lines = settle(pool, weights).lines
+  claim every a in lines {
+    every b in lines { a.rating > b.rating or a.points <= b.points }
+  }
+}

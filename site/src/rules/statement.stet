@@ -1,0 +1,71 @@
+// Works out a pool's points and payouts. Every figure of those that the page shows comes from here.
+import ./pool { Pool, Weights }
+import ./rating { Points, points, rating }
+import ./sharing { Stake, do_points_count, share_out }
+import ./ships { Ship }
+import ./units { Usd }
+import ./voyages { Daily }
+
+pub data Line { ship: Ship, rating: Daily, points: Points, days: Size, payout: Usd }
+
+// `unpaid` is for a period in which no ship was in service, so that nobody can be paid.
+pub type Basis = points_and_days | days_alone | unpaid
+
+pub data Statement { lines: List<Line>, basis: Basis }
+
+// What's proved about the result is in promises.stet.
+pub fn settle(pool: Pool, weights: Weights) -> Statement {
+  ships = pool.ships.values()
+  basket = pool.basket(weights)
+  ratings = ships.map(ship => rating(ship.particulars, basket, pool.fuel_price))
+  ship_points = points(ratings)
+  stakes = List.filled_by(ships.size, i => {
+    Stake { points: ship_points[i], days: pool.period.days_in_service(pool.spells_of(ships[i].id)) }
+  })
+
+  shares = share_out(pool.earnings, stakes)
+  basis = if shares is none { Basis.unpaid } else { basis_for(stakes) }
+  payouts = shares else List<Usd>.filled(ships.size, 0)
+  lines = List.filled_by(ships.size, i => {
+    Line {
+      ship: ships[i],
+      rating: ratings[i],
+      points: ship_points[i],
+      days: stakes[i].days,
+      payout: payouts[i],
+    }
+  })
+
+  Statement { lines, basis }
+}
+
+fn basis_for(stakes: [Stake]) -> Basis {
+  if do_points_count(stakes) { :points_and_days } else { :days_alone }
+}
+
+// Returns what each owner is paid, in the order of their first ships.
+pub fn Statement.by_owner(self) -> Map<Text, Usd> {
+  claim result.values().sum(paid => paid.units) == @lines.sum(line => line.payout.units)
+  claim every owner, paid in result {
+    paid.units == @lines.filter(line => line.ship.owner == owner).sum(line => line.payout.units)
+  }
+
+  var totals = Map<Text, Usd>()
+  for at, line in @lines {
+    invariant every owner: Text {
+      (totals.get(owner)?.units else 0)
+        == @lines[..at].filter(one => one.ship.owner == owner).sum(one => one.payout.units)
+    }
+
+    totals.get_or_insert(line.ship.owner, 0) += line.payout
+  }
+
+  totals
+}
+
+// Returns how much more each owner is paid here than in another statement for the same fleet.
+pub fn Statement.gains_over(self, other: Statement) -> Map<Text, Usd> {
+  var gains = @by_owner()
+  for owner, paid in other.by_owner() { gains.get_or_insert(owner, 0) -= paid }
+  gains
+}
