@@ -1,0 +1,17 @@
+// How figures are written, and which colour each owner and voyage has.
+import locale
+import ../desk
+import ../rules/voyages { Daily }
+
+// The style sheet has this many colours for owners, and as many for voyages.
+const colour_count = 8
+
+pub fn owner_colour(owner: Str) -> Int {
+  (desk.owners.find_where(other => other == owner) else 0) % colour_count
+}
+
+pub fn voyage_colour(position: Int) -> Int { position % colour_count }
+
+pub fn dollars<D: Decimal>(amount: D) -> Text { locale.money(amount, "USD", decimals: 0) }
+
+pub fn to_float(amount: Daily) -> F64 { F64(amount.units) / 1e6 }

@@ -1,0 +1,29 @@
+// The expected figures were worked out apart from this program, in exact fractions.
+import test_tabs { css, open_tab }
+
+with test_tabs
+
+test "each ship shows her points and her daily profit, and sisters share a rank" {
+  tab = open_tab("/")
+  expect tab.texts(css(".who strong")) == [
+    "Aegean Atlas", "Aegean Titan", "Arctic Tern", "Sooty Tern", "Jade Orchid", "Coral Orchid",
+    "Niger Star", "Little Egret",
+  ]
+  expect tab.texts(css(".score strong"))
+    == ["73.79", "84.38", "140.80", "140.80", "99.84", "49.04", "149.53", "61.81"]
+  expect tab.texts(css(".rank")) == ["6", "5", "2", "2", "4", "8", "1", "7"]
+  expect tab.texts(css(".lane:first-child .score small")) == ["$12,830 a day"]
+}
+
+test "a wake is as long as the points, and is divided by voyage" {
+  tab = open_tab("/")
+  atlas = tab.bounding_box(css(".lane:nth-child(1) .wake"))
+  niger = tab.bounding_box(css(".lane:nth-child(7) .wake"))
+  expect (atlas.width / niger.width - 73.79 / 149.53).abs() < 0.005
+  expect niger.y < atlas.y
+
+  // Her two voyages have 15% each, and make $48,813 and $36,719 a day.
+  gulf = css(".lane:nth-child(1) .wake .voyage-0")
+  expect tab.attribute(gulf, "data-tip") == "Gulf diesel adds $7,322 a day"
+  expect (tab.bounding_box(gulf).width / atlas.width - 7322.0 / 12_830.0).abs() < 0.005
+}
