@@ -13,7 +13,7 @@
 body { background: var(--paper) }
 
 h1 { font-size: 1.9rem }
-h2 { font-size: 1.2rem }
+h2 { font-family: var(--font-heading); font-size: 1.25rem }
 
 /* Owners are told apart by their hulls, and voyages by the colours of the sea. */
 .owner-0 { --owner: light-dark(#c8452b, #f0795e) }
@@ -39,14 +39,17 @@ h2 { font-size: 1.2rem }
 .shell > header {
   background: var(--navy);
   color: var(--foreground);
+  padding-inline: max(1rem, min(3vw, 2.5rem), (100% - 84rem) / 2);
 }
+
+.shell > header :is(nav a, button):is(:hover, [aria-current]) { background: #ffffff22 }
 
 .brand {
   font-family: var(--font-heading);
   font-size: 1.15rem;
 }
 
-main.flow { max-width: 84rem }
+main.flow { max-width: 84rem; --gap: 1rem; gap: 1rem; padding-top: 1.25rem }
 
 /* What several screens share */
 

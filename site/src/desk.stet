@@ -1,11 +1,66 @@
-// The pool that's open, which is saved in the browser. Other files change it through this one.
+// The pool that's open, which is saved in the browser. Other files change it through this one, so
+// every change can be undone.
 import storage
+import extra/undo
 import ./rules/example { example_pool }
+import ./rules/pool { Pool }
 import ./rules/statement { settle }
+import ./rules/units { Id }
 
-live store = storage.slot("tanker-pool", example_pool())
+pub type Slider = weight(voyage: Id) | fuel_price
+
+// An Undo would erase what another tab has saved, so that ends the history.
+live store = storage.slot("tanker-pool", example_pool(), on.outside_change: forget_history())
+
+var history = undo.History<Pool>.new(max_steps: 200)
+
+// The slider whose drag is the latest step in the history.
+var dragged: Slider? = none
 
 pub live pool = @store.value
 pub live owners = @pool.owners()
 pub live basket = @pool.basket(@pool.weights)
 pub live statement = settle(@pool, @pool.weights)
+pub live can_undo = @history.can_undo()
+pub live can_redo = @history.can_redo()
+
+// Makes a change as one step of the history.
+pub fn change<E>(make_change: pure fn(edit Pool) fails E) fails E {
+  @dragged = none
+  if save(make_change) is some(before) { @history.record(before) }
+}
+
+// All the changes of one drag are a single step.
+pub fn drag(slider: Slider, make_change: pure fn(edit Pool)) {
+  before = save(make_change) else return
+  if @dragged != slider { @history.record(before) }
+  @dragged = slider
+}
+
+pub fn end_drag() { @dragged = none }
+
+// Returns the pool as it was, unless nothing changed.
+fn save<E>(make_change: pure fn(edit Pool) fails E) -> Pool? fails E {
+  @store.change(saved => {
+    before = copy saved
+    make_change(edit saved)
+    if saved == before { none } else { some(before) }
+  })
+}
+
+pub fn undo_step() {
+  var restored = copy @pool
+  if @history.undo(edit restored) { @store.set(restored) }
+  @dragged = none
+}
+
+pub fn redo_step() {
+  var restored = copy @pool
+  if @history.redo(edit restored) { @store.set(restored) }
+  @dragged = none
+}
+
+fn forget_history() {
+  @history.clear()
+  @dragged = none
+}

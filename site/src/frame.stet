@@ -1,21 +1,66 @@
 // The bar along the top, and whatever else every screen has.
 import icons { Icon }
 import router
+import widgets/shortcuts
+import widgets/toasts
 import widgets/tooltips
+import ./desk
+
+type Shortcut = undo | redo
+
+const commands: List<shortcuts.Command<Shortcut>> = [
+  shortcuts.Command { id: Shortcut.undo, label: "Undo", keys: "mod+z" },
+  shortcuts.Command { id: Shortcut.redo, label: "Redo", keys: "mod+shift+z" },
+]
 
 pub view Frame(children: view()) {
-  live section = router.segments().first() else ""
+  var listener = shortcuts.Listener()
 
-  <div class="shell">
+  <div
+    class="shell"
+    on.keydown={match @listener.press(event, commands) else return {
+      :undo => desk.undo_step()
+      :redo => desk.redo_step()
+    }}
+  >
     <header class="dark">
-      <a class="brand" href="/"><Icon name={icons.anchor}/>"Tanker Pool Points"</a>
-      <nav>
-        <a href="/" aria-current={if @section == "" { "page" }}>
-          <Icon name={icons.trophy}/>"Points"
-        </a>
-      </nav>
+      <a class="brand" href="/"><Icon name={icons.anchor}/><span>"Tanker Pool Points"</span></a>
+      <Sections/>
+      <div class="row"><HistoryButtons/></div>
     </header>
     <main class="flow">children()</main>
+    <toasts.ToastList/>
     <tooltips.Tooltips/>
   </div>
+}
+
+view Sections() {
+  live section = router.segments().first() else ""
+
+  <nav>
+    <a href="/" aria-current={if @section == "" { "page" }}>
+      <Icon name={icons.trophy}/>"Points"
+    </a>
+  </nav>
+}
+
+view HistoryButtons() {
+  <button
+    class="ghost icon"
+    aria-label="Undo"
+    data-tip="Undo"
+    disabled={not desk.can_undo}
+    on.click={desk.undo_step()}
+  >
+    <Icon name={icons.undo_2}/>
+  </button>
+  <button
+    class="ghost icon"
+    aria-label="Redo"
+    data-tip="Redo"
+    disabled={not desk.can_redo}
+    on.click={desk.redo_step()}
+  >
+    <Icon name={icons.redo_2}/>
+  </button>
 }

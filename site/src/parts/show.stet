@@ -15,3 +15,7 @@ pub fn voyage_colour(position: Int) -> Int { position % colour_count }
 pub fn dollars<D: Decimal>(amount: D) -> Text { locale.money(amount, "USD", decimals: 0) }
 
 pub fn to_float(amount: Daily) -> F64 { F64(amount.units) / 1e6 }
+
+pub fn percent(part: Int, whole: Int) -> Text {
+  locale.percent(F64(part) / F64(max(1, whole)), max_decimals: 1)
+}

@@ -53,6 +53,7 @@ small { color: var(--muted-foreground) }
 }
 
 .wake span { flex-basis: 0; background: var(--voyage) }
+.wake .faded { opacity: 0.45 }
 
 .average {
   position: absolute;

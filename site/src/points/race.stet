@@ -5,6 +5,7 @@ import ../parts/show
 import ../parts/tanker { Tanker }
 import ../rules/rating { prospects }
 import ../rules/statement { Line }
+import ./basket
 
 // The scale stays put until a ship passes this, so that the others don't seem to move.
 const usual_top_points = 160.0
@@ -63,6 +64,7 @@ view Wake(line: Line) {
       part = @parts.get(i) else continue
       <span
         class="voyage-{show.voyage_colour(i)}"
+        class.faded={basket.pointed_at is some(id) and id != item.route.voyage.id}
         style.flex-grow={show.to_float(part).round()}
         data-tip="{item.route.voyage.name} adds {show.dollars(part)} a day"
       ></span>

@@ -1,4 +1,6 @@
 import ../frame { Frame }
+import ../parts/fuel_price { FuelPriceControl }
+import ./basket { Basket }
 import ./race { Race }
 
 view PointsScreen() at "/" in Frame {
@@ -6,11 +8,20 @@ view PointsScreen() at "/" in Frame {
   <header>
     <hgroup>
       <h1>"What is each ship worth to the pool?"</h1>
-      <p>"Every ship sails the same voyages on paper, and her daily profit becomes her points."</p>
+      <p>
+        "Every ship sails the same voyages on paper, and her daily profit becomes her points. Move a slider to see who gains."
+      </p>
     </hgroup>
   </header>
-  <section class="panel">
-    <h2>"Points"</h2>
-    <Race/>
-  </section>
+  <div class="desk">
+    <section class="panel controls">
+      <h2>"Basket of voyages"</h2>
+      <Basket/>
+      <hr/>
+      <FuelPriceControl/>
+    </section>
+    <section class="panel" aria-label="Points">
+      <Race/>
+    </section>
+  </div>
 }

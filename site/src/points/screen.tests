@@ -1,5 +1,6 @@
 // The expected figures were worked out apart from this program, in exact fractions.
 import test_tabs { css, open_tab }
+import ../driving { points_shown, set_fuel_price }
 
 with test_tabs
 
@@ -26,4 +27,24 @@ test "a wake is as long as the points, and is divided by voyage" {
   gulf = css(".lane:nth-child(1) .wake .voyage-0")
   expect tab.attribute(gulf, "data-tip") == "Gulf diesel adds $7,322 a day"
   expect (tab.bounding_box(gulf).width / atlas.width - 7322.0 / 12_830.0).abs() < 0.005
+}
+
+test "the sliders set the shares of the basket, and the points follow" {
+  tab = open_tab("/")
+  tab.type("Weight of Baltic winter", "0")
+  expect tab.texts(css(".share")) == ["21.4%", "21.4%", "28.6%", "14.3%", "0%", "14.3%"]
+  expect points_shown(tab) == "93.63 107.07 108.77 108.77 126.68 62.22 114.42 78.43"
+  tab.reload()
+  expect points_shown(tab) == "93.63 107.07 108.77 108.77 126.68 62.22 114.42 78.43"
+}
+
+test "dear fuel favours the thrifty, and a price that's out of range is turned down" {
+  tab = open_tab("/")
+  set_fuel_price(tab, "1000")
+  expect points_shown(tab) == "63.68 57.75 163.38 163.38 111.03 37.13 134.89 68.75"
+  set_fuel_price(tab, "5")
+  expect tab.is_visible("Fuel can cost from $100 to $2,000 a tonne.")
+  expect tab.value("Fuel, $ a tonne") == "1000"
+  tab.type("Slide the fuel price", "777")
+  expect tab.value("Fuel, $ a tonne") == "777"
 }

@@ -1,0 +1,43 @@
+import test_tabs { open_tab }
+import ./driving { set_fuel_price }
+
+with test_tabs
+
+const gulf = "Weight of Gulf diesel"
+
+test "changes are undone and redone, by button or by key" {
+  tab = open_tab("/")
+  expect tab.is_disabled("Undo") and tab.is_disabled("Redo")
+  tab.type(gulf, "60")
+  tab.type(gulf, "70")
+  tab.click("Undo")
+  expect tab.value(gulf) == "60"
+  tab.press("control+z")
+  expect tab.value(gulf) == "15" and tab.is_disabled("Undo")
+  tab.press("control+shift+z")
+  tab.click("Redo")
+  expect tab.value(gulf) == "70" and tab.is_disabled("Redo")
+}
+
+test "a whole drag is one step" {
+  tab = open_tab("/")
+  width = tab.bounding_box(gulf).width
+  tab.point_at(gulf, width * 0.3, 8.0)
+  tab.pointer_down()
+  for part in [0.5, 0.7, 0.99] { tab.point_at(gulf, width * part, 8.0) }
+  tab.pointer_up()
+  expect tab.value(gulf) == "100"
+  tab.click("Undo")
+  expect tab.value(gulf) == "15" and tab.is_disabled("Undo")
+}
+
+test "two tabs keep each other's changes, and neither can undo the other's" {
+  first = open_tab("/")
+  second = open_tab("/")
+  first.type(gulf, "60")
+  set_fuel_price(second, "900")
+  expect first.value("Fuel, $ a tonne") == "900" and second.value(gulf) == "60"
+  expect first.is_disabled("Undo")
+  second.click("Undo")
+  expect first.value("Fuel, $ a tonne") == "620" and first.value(gulf) == "60"
+}
