@@ -13,6 +13,7 @@
 body { background: var(--paper) }
 
 h1 { font-size: 1.9rem }
+hgroup p { max-width: none }
 h2 { font-family: var(--font-heading); font-size: 1.25rem }
 
 /* Owners are told apart by their hulls, and voyages by the colours of the sea. */
@@ -61,7 +62,7 @@ main.flow { max-width: 84rem; --gap: 1rem; gap: 1rem; padding-top: 1.25rem }
   background: var(--card);
   display: grid;
   grid-template-columns: minmax(0, 1fr);
-  gap: 0.9rem;
+  gap: 0.75rem;
   align-content: start;
 }
 
@@ -89,3 +90,16 @@ main.flow { max-width: 84rem; --gap: 1rem; gap: 1rem; padding-top: 1.25rem }
   border-radius: 2px;
   background: var(--voyage);
 }
+
+.inline-field {
+  display: flex;
+  gap: 0.5rem;
+  align-items: center;
+  color: var(--muted-foreground);
+  font-weight: 400;
+  white-space: nowrap;
+}
+
+.inline-field select { width: auto; min-width: 0; max-width: 14rem }
+
+.gain { font-variant-numeric: tabular-nums; font-weight: 600; white-space: nowrap }

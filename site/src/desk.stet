@@ -21,8 +21,13 @@ pub live pool = @store.value
 pub live owners = @pool.owners()
 pub live basket = @pool.basket(@pool.weights)
 pub live statement = settle(@pool, @pool.weights)
+pub live benchmark = @pool.benchmark()
+pub live benchmark_statement = settle(@pool, @benchmark?.weights else @pool.weights)
 pub live can_undo = @history.can_undo()
 pub live can_redo = @history.can_redo()
+
+// Ids are random, so that two tabs never choose the same one.
+pub fn new_id() -> Id { Random.below(1 << 50) }
 
 // Makes a change as one step of the history.
 pub fn change<E>(make_change: pure fn(edit Pool) fails E) fails E {

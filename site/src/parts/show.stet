@@ -1,6 +1,8 @@
 // How figures are written, and which colour each owner and voyage has.
 import locale
 import ../desk
+import ../rules/service { Period }
+import ../rules/units { Usd }
 import ../rules/voyages { Daily }
 
 // The style sheet has this many colours for owners, and as many for voyages.
@@ -19,3 +21,7 @@ pub fn to_float(amount: Daily) -> F64 { F64(amount.units) / 1e6 }
 pub fn percent(part: Int, whole: Int) -> Text {
   locale.percent(F64(part) / F64(max(1, whole)), max_decimals: 1)
 }
+
+pub fn cents(amount: Usd) -> Text { locale.money(amount, "USD") }
+
+pub fn period(days: Period) -> Text { "{locale.date(days.first)} to {locale.date(days.last)}" }

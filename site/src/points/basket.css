@@ -9,4 +9,4 @@ li {
 
 .name { overflow: hidden; font-weight: 600; text-overflow: ellipsis; white-space: nowrap }
 .share { font-variant-numeric: tabular-nums }
-input { grid-column: 1 / -1; width: 100%; accent-color: var(--voyage) }
+input { grid-column: 1 / -1; width: 100%; --primary: var(--voyage); --ring: var(--voyage) }

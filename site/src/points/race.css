@@ -1,5 +1,5 @@
 .race {
-  --lane: 3.2rem;
+  --lane: 3.1rem;
   --before: 11rem;
   --after: 6.5rem;
   --berth: 7.5rem;

@@ -4,9 +4,11 @@
   gap: 1rem;
 }
 
+.controls { grid-row: span 2 }
+
 hr { margin: 0 }
 
 @media (max-width: 60rem) {
   .desk { grid-template-columns: minmax(0, 1fr) }
-  .controls { order: 1 }
+  .controls, .owners { order: 1 }
 }

@@ -1,7 +1,9 @@
 import ../frame { Frame }
 import ../parts/fuel_price { FuelPriceControl }
 import ./basket { Basket }
+import ./owners { Owners }
 import ./race { Race }
+import ./saved { SavedWeightings }
 
 view PointsScreen() at "/" in Frame {
   <title>"Tanker Pool Points"</title>
@@ -16,12 +18,12 @@ view PointsScreen() at "/" in Frame {
   <div class="desk">
     <section class="panel controls">
       <h2>"Basket of voyages"</h2>
+      <SavedWeightings/>
       <Basket/>
       <hr/>
       <FuelPriceControl/>
     </section>
-    <section class="panel" aria-label="Points">
-      <Race/>
-    </section>
+    <section class="panel" aria-label="Points"><Race/></section>
+    <section class="panel owners"><Owners/></section>
   </div>
 }

@@ -1,0 +1,25 @@
+import ../desk
+import ../parts/basis { BasisNotice }
+import ../parts/gain { BenchmarkPicker, Gain }
+import ../parts/show
+
+// What each owner is paid with the weights in use.
+pub view Owners() {
+  live payouts = desk.statement.by_owner()
+  live gains = desk.statement.gains_over(desk.benchmark_statement)
+
+  <header>
+    <h2>"Each owner’s share of {show.cents(desk.pool.earnings)}"</h2>
+    <BenchmarkPicker/>
+  </header>
+  <BasisNotice/>
+  <dl>
+    for owner, paid in @payouts {
+      <div class="owner-{show.owner_colour(owner)}">
+        <dt>{owner}</dt>
+        <dd class="paid">{show.cents(paid)}</dd>
+        if desk.benchmark is not none { <dd><Gain amount={@gains.get(owner) else 0}/></dd> }
+      </div>
+    }
+  </dl>
+}
