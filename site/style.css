@@ -51,6 +51,7 @@ h2 { font-family: var(--font-heading); font-size: 1.25rem }
 }
 
 main.flow { max-width: 84rem; --gap: 1rem; gap: 1rem; padding-top: 1.25rem }
+main.flow > * { margin-block: 0 }
 
 /* What several screens share */
 
@@ -59,7 +60,7 @@ main.flow { max-width: 84rem; --gap: 1rem; gap: 1rem; padding-top: 1.25rem }
   padding: 1.1rem 1.25rem;
   border: 1px solid var(--border);
   border-radius: 0.8rem;
-  background: var(--card);
+  background: var(--background);
   display: grid;
   grid-template-columns: minmax(0, 1fr);
   gap: 0.75rem;
@@ -103,3 +104,12 @@ main.flow { max-width: 84rem; --gap: 1rem; gap: 1rem; padding-top: 1.25rem }
 .inline-field select { width: auto; min-width: 0; max-width: 14rem }
 
 .gain { font-variant-numeric: tabular-nums; font-weight: 600; white-space: nowrap }
+
+.fields {
+  display: grid;
+  grid-template-columns: repeat(2, minmax(0, 1fr));
+  gap: 0.8rem 1rem;
+  align-items: start;
+}
+
+form footer .remove { margin-inline-end: auto }

@@ -1,8 +1,9 @@
 // Shares a tanker pool's earnings among its owners. The arithmetic is in rules/, the pool that's
 // open is in desk.stet, and each screen has a folder.
 import calls { CallError }
+import ./fleet/screen as fleet_screen
 import ./frame { Frame }
-import ./points/screen
+import ./points/screen as points_screen
 
 view NotFound(error: CallError) at else in Frame {
   <title>"Not found"</title>

@@ -35,13 +35,18 @@ pub view Frame(children: view()) {
 }
 
 view Sections() {
-  live section = router.segments().first() else ""
-
   <nav>
-    <a href="/" aria-current={if @section == "" { "page" }}>
-      <Icon name={icons.trophy}/>"Points"
-    </a>
+    <Section href="/"><Icon name={icons.trophy}/>"Points"</Section>
+    <Section href="/fleet"><Icon name={icons.ship}/>"Fleet"</Section>
   </nav>
+}
+
+view Section(href: Href, children: view()) {
+  live here = "/{router.segments().first() else ""}"
+
+  <a href={href} aria-current={if @here == "{href}" { "page" }}>
+    children()
+  </a>
 }
 
 view HistoryButtons() {

@@ -1,0 +1,89 @@
+import test_tabs { BrowserTab, css, open_tab, role }
+import ../driving { fill_in, points_shown, rows_in }
+
+with test_tabs
+
+fn enter_new_ship(tab: BrowserTab) {
+  tab.click("Add a ship")
+  fill_in(tab, [
+    ("Name", " Storm Petrel "), ("Owner", "lim brothers"), ("Cargo capacity", "40,000"),
+    ("Speed", "13.5"), ("Fuel at sea", "19"), ("Fuel in port", "4.5"), ("Laden draught", "11"),
+    ("Length", "182"),
+  ])
+}
+
+test "each ship is listed with her particulars, and how many voyages she can make" {
+  tab = open_tab("/fleet")
+  rows = rows_in(tab, ".ships")
+  expect rows.size == 8
+  expect rows[0]
+    == "Aegean Atlas | Kallis Maritime | 90,000 | 14.5 | 52.0 | 8.0 | 14.4 | 244 | 2 of 6"
+  expect tab.texts(css(".ship small"))
+    == ["", "", "Ice class", "Ice class", "", "Refused by New York", "Ice class", ""]
+}
+
+test "a new ship joins her owner, however that's capitalised" {
+  tab = open_tab("/fleet")
+  enter_new_ship(tab)
+  tab.click("Save")
+  expect rows_in(tab, ".ships")[8]
+    == "Storm Petrel | Lim Brothers | 40,000 | 13.5 | 19.0 | 4.5 | 11.0 | 182 | 4 of 6"
+}
+
+test "a slip keeps the form open, says what's wrong and changes nothing" {
+  tab = open_tab("/fleet")
+  enter_new_ship(tab)
+  tab.type("Speed", "135")
+  tab.click("Save")
+  expect tab.is_visible("Enter 5 to 25 knots.")
+  fill_in(tab, [("Speed", "13"), ("Name", "little egret")])
+  tab.click("Save")
+  expect tab.is_visible("That name is already in use.")
+  tab.click("Cancel")
+  expect tab.is_disabled("Undo")
+  tab.click("Add a ship")
+  expect tab.value("Speed") == "" and tab.value("Owner") == ""
+}
+
+test "saving a ship untouched keeps her ice class and her bans" {
+  tab = open_tab("/fleet")
+  for name in ["Coral Orchid", "Arctic Tern"] {
+    tab.click("Edit {name}")
+    tab.click("Save")
+  }
+
+  expect tab.count(css("dialog")) == 0 and tab.is_disabled("Undo")
+}
+
+test "a sister gets the same points, whoever owns her" {
+  tab = open_tab("/fleet")
+  tab.click("Add a sister to Coral Orchid")
+  tab.type("Owner", "Newcomer")
+  tab.click("Save")
+  tab.click("Points")
+  points = tab.texts(css(".score strong"))
+  expect points.size == 9 and points[8] == points[5]
+  expect tab.texts(css(".owners dt"))[4] == "Newcomer"
+}
+
+test "a ban takes a voyage out of a ship's rating" {
+  tab = open_tab("/fleet")
+  tab.click("Edit Aegean Atlas")
+  tab.type("Ports that refuse her, whatever her size", "san")
+  tab.click(role(:option, "Santos"))
+  tab.click("Save")
+  tab.click("Points")
+  expect tab.texts(css(".score small"))[0] == "$7,322 a day"
+}
+
+test "a removed ship comes back with Undo, and so do her days out of service" {
+  tab = open_tab("/")
+  (points, payouts) = (points_shown(tab), tab.texts(css(".paid")))
+  tab.click("Fleet")
+  tab.click("Edit Aegean Titan")
+  tab.click("Remove")
+  expect rows_in(tab, ".ships").size == 7
+  tab.click("Undo")
+  tab.click("Points")
+  expect points_shown(tab) == points and tab.texts(css(".paid")) == payouts
+}

@@ -1,0 +1,1 @@
+.bans { --gap: 0.35rem }

@@ -1,0 +1,17 @@
+import fields
+import extra/data_table { table }
+
+const usual_page_size = 25
+
+// A sortable table, with buttons for its pages only once it needs them.
+pub view Listing<T: fields.Fields + Owned + Copy>(
+  rows: table<T>,
+  label: Str,
+  empty: Str,
+  cell: view(T, Text),
+) {
+  <data_table.Table table={rows} label={label} empty={empty} cell={cell}/>
+  if rows.page_count > 1 or rows.page.size > usual_page_size {
+    <data_table.Footer table={rows} label={label}/>
+  }
+}
