@@ -1,6 +1,6 @@
 @import "stet/look";
 
-@palette { color: #14618f; gray: cool }
+@palette { color: #14618f; gray: neutral }
 
 :root {
   --font-heading: "Iowan Old Style", "Palatino Linotype", Palatino, Charter, Georgia, serif;
@@ -50,8 +50,8 @@ h2 { font-family: var(--font-heading); font-size: 1.25rem }
   font-size: 1.15rem;
 }
 
-main.flow { max-width: 84rem; --gap: 1rem; gap: 1rem; padding-top: 1.25rem }
-main.flow > * { margin-block: 0 }
+main.flow { max-width: 84rem; padding-top: 1.25rem }
+main.flow > * { margin-block: 0 1rem }
 
 /* What several screens share */
 

@@ -4,6 +4,7 @@ import calls { CallError }
 import ./fleet/screen as fleet_screen
 import ./frame { Frame }
 import ./points/screen as points_screen
+import ./ports/screen as ports_screen
 
 view NotFound(error: CallError) at else in Frame {
   <title>"Not found"</title>

@@ -24,7 +24,7 @@ pub view Frame(children: view()) {
     }}
   >
     <header class="dark">
-      <a class="brand" href="/"><Icon name={icons.anchor}/><span>"Tanker Pool Points"</span></a>
+      <a class="brand" href="/"><Icon name={icons.ship_wheel}/><span>"Tanker Pool Points"</span></a>
       <Sections/>
       <div class="row"><HistoryButtons/></div>
     </header>
@@ -38,6 +38,7 @@ view Sections() {
   <nav>
     <Section href="/"><Icon name={icons.trophy}/>"Points"</Section>
     <Section href="/fleet"><Icon name={icons.ship}/>"Fleet"</Section>
+    <Section href="/ports"><Icon name={icons.anchor}/>"Ports"</Section>
   </nav>
 }
 

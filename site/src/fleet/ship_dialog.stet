@@ -2,7 +2,7 @@ import text_search
 import widgets/combobox { Combobox, MultiSelect, Option }
 import widgets/dialog
 import ../desk
-import ../parts/forms { Editing, FormButtons, NumberField }
+import ../parts/forms { Editing, FormButtons, NameField, NumberField }
 import ../rules/ships { Particulars, Ship }
 import ../rules/units { Id, Name }
 
@@ -17,19 +17,14 @@ pub view ShipDialog(editing: Editing<Ship>, on.close) {
 
   fn remove() {
     id = editing.id
-    desk.change(pool => pool.remove_ship(id))
-    forms.report_removal(editing.start?.name else "the ship")
-    on.close()
+    if forms.remove(editing.start?.name else "", pool => pool.remove_ship(id)) { on.close() }
   }
 
   <dialog.AlertDialog aria-label={@title} on.close={on.close()}>
     <form on.submit={save(form)}>
       <h2>{@title}</h2>
       <div class="fields">
-        <label>
-          "Name"
-          <input name="name" autocomplete="off" autofocus value={editing.start?.name else ""}/>
-        </label>
+        <NameField start={editing.start?.name}/>
         <OwnerField owner={editing.start?.owner else ""}/>
       </div>
       <ParticularsFields start={editing.start?.particulars}/>

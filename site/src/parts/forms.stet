@@ -4,7 +4,7 @@ import icons { Icon }
 import widgets/toasts
 import ../desk
 import ../rules/pool { Pool, Refusal }
-import ../rules/units { Id }
+import ../rules/units { Id, Name }
 
 // What a dialog is open for. A new record has its id already, so saving twice can't add it twice.
 pub data Editing<T> { id: Id, start: T?, is_new: Bool }
@@ -24,7 +24,7 @@ pub fn submit(make_change: pure fn(edit Pool) fails Refusal) {
   }
 }
 
-pub fn explain(refusal: Refusal) -> Text {
+fn explain(refusal: Refusal) -> Text {
   match refusal {
     :name_taken => "That name is already in use."
     :no_such_port => "One of those ports has been removed."
@@ -33,7 +33,20 @@ pub fn explain(refusal: Refusal) -> Text {
   }
 }
 
-pub fn report_removal(name: Str) { toasts.show("Removed {name}. Undo brings it back.") }
+// Makes a change that removes something, says how that went, and returns whether it has gone.
+pub fn remove(name: Str, make_change: pure fn(edit Pool) fails Refusal) -> ignorable Bool {
+  desk.change(make_change) catch refusal {
+    toasts.show(explain(refusal), kind: :warning)
+    return false
+  }
+
+  toasts.show("Removed “{name}”. You can undo that.")
+  true
+}
+
+pub view NameField(start: Name?) {
+  <label>"Name" <input name="name" autocomplete="off" autofocus value={start else ""}/></label>
+}
 
 pub view NumberField(label: Str, unit: Str, ...input) {
   <label>

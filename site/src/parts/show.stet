@@ -2,6 +2,7 @@
 import locale
 import ../desk
 import ../rules/service { Period }
+import ../rules/ships { Port }
 import ../rules/units { Usd }
 import ../rules/voyages { Daily }
 
@@ -25,3 +26,7 @@ pub fn percent(part: Int, whole: Int) -> Text {
 pub fn cents(amount: Usd) -> Text { locale.money(amount, "USD") }
 
 pub fn period(days: Period) -> Text { "{locale.date(days.first)} to {locale.date(days.last)}" }
+
+pub fn limits(port: Port) -> Text {
+  "{port.max_draught} m deep, {port.max_length} m long{if port.has_ice { ", ice class only" } else { "" }}"
+}

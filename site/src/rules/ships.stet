@@ -24,7 +24,12 @@ pub data Port {
   has_ice: Bool = false,
 }
 
-pub type Barrier = too_deep | too_long | no_ice_class | banned
+pub table Barrier | label: Str {
+  too_deep        | "Too deep"
+  too_long        | "Too long"
+  no_ice_class    | "No ice class"
+  banned          | "Refused"
+}
 
 // The rule for entering a port, as the claims use it.
 pub spec fn may_enter(ship: Particulars, port: Port) -> Bool {
