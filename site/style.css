@@ -75,7 +75,7 @@ main.flow > * { margin-block: 0 1rem }
   justify-content: space-between;
 }
 
-.panel :is(h2, h3, p) { margin: 0 }
+.panel :is(h2, h3, p) { margin: 0; max-width: none }
 
 .swatch {
   display: inline-block;
@@ -91,6 +91,8 @@ main.flow > * { margin-block: 0 1rem }
   border-radius: 2px;
   background: var(--voyage);
 }
+
+[role="tab"] .swatch { margin: 0 }
 
 .inline-field {
   display: flex;

@@ -5,6 +5,7 @@ import ./fleet/screen as fleet_screen
 import ./frame { Frame }
 import ./points/screen as points_screen
 import ./ports/screen as ports_screen
+import ./voyages/screen as voyages_screen
 
 view NotFound(error: CallError) at else in Frame {
   <title>"Not found"</title>

@@ -38,6 +38,7 @@ view Sections() {
   <nav>
     <Section href="/"><Icon name={icons.trophy}/>"Points"</Section>
     <Section href="/fleet"><Icon name={icons.ship}/>"Fleet"</Section>
+    <Section href="/voyages"><Icon name={icons.route}/>"Voyages"</Section>
     <Section href="/ports"><Icon name={icons.anchor}/>"Ports"</Section>
   </nav>
 }

@@ -15,9 +15,16 @@ pub fn owner_colour(owner: Str) -> Int {
 
 pub fn voyage_colour(position: Int) -> Int { position % colour_count }
 
+pub fn fuel_price(price: Int) -> Text { locale.money(price, "USD", decimals: 0) }
+
 pub fn dollars<D: Decimal>(amount: D) -> Text { locale.money(amount, "USD", decimals: 0) }
 
 pub fn to_float(amount: Daily) -> F64 { F64(amount.units) / 1e6 }
+
+// Returns how much of the best daily profit this one is, from 0 to 1.
+pub fn fraction(profit: Daily, best: Daily) -> F64 {
+  if profit <= 0 or best <= 0 { 0.0 } else { to_float(profit) / to_float(best) }
+}
 
 pub fn percent(part: Int, whole: Int) -> Text {
   locale.percent(F64(part) / F64(max(1, whole)), max_decimals: 1)

@@ -1,0 +1,43 @@
+// The expected figures were worked out apart from this program, in exact fractions.
+import test_tabs { css, open_tab }
+import ../driving { rows_in, set_fuel_price }
+
+with test_tabs
+
+test "the overview has each daily profit, or what bars the ship" {
+  tab = open_tab("/voyages")
+  rows = rows_in(tab, ".overview")
+  expect rows[0]
+    == "Aegean Atlas | $48,813 | $36,719 | Too deep | Too deep | No ice class | Too deep | $12,830"
+  expect rows[2]
+    == "Arctic Tern | $9,872 | $21,134 | $23,397 | $28,285 | $31,927 | $27,456 | $24,483"
+  expect rows[5]
+    == "Coral Orchid | $13,161 | $25,604 | Refused | $27,119 | No ice class | Too deep | $8,527"
+  expect tab.texts(css(".overview th"))[5] == "Baltic winter (30%)"
+}
+
+test "a worksheet shows the sums, with the best ship first and the barred ones last" {
+  tab = open_tab("/voyages")
+  tab.click("Irish Sea shuttle")
+  expect tab.is_visible("Up to 26,000 t at $13.00 a tonne")
+  expect tab.texts(css(".call a")) == ["Rotterdam", "Dublin"]
+
+  // 1,360 miles at 12.5 knots is 4.53 days on 11.5 tonnes, and then there are 3.5 on 2.5 tonnes.
+  rows = rows_in(tab, ".worksheet")
+  expect rows[0] == "Little Egret | 26,000 | 8.03 | 60.8 | $338,000 | $37,724 | $70,000 | $28,677"
+  expect rows[1] == "Arctic Tern | 26,000 | 7.86 | 84.2 | $338,000 | $52,198 | $70,000 | $27,456"
+  expect rows[3] == "Aegean Atlas | Dublin: too deep"
+}
+
+test "a loss is shown as one, though it counts as nothing" {
+  tab = open_tab("/")
+  set_fuel_price(tab, "2000")
+  tab.click("Voyages")
+  expect rows_in(tab, ".overview")[0]
+    == "Aegean Atlas | -$15,680 | -$26,875 | Too deep | Too deep | No ice class | Too deep | $0"
+}
+
+test "a link to a voyage that has gone shows them all" {
+  tab = open_tab("/voyages?voyage=99")
+  expect tab.texts(css("[role=tab][aria-selected=true]")) == ["All voyages"]
+}

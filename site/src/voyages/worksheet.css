@@ -1,0 +1,9 @@
+.profit { display: flex; gap: 0.5rem; align-items: center; justify-content: end }
+.profit strong { min-width: 4.2rem }
+
+.bar {
+  width: 9rem;
+  height: 0.7rem;
+  border-radius: 2px;
+  background: linear-gradient(to right, var(--voyage) calc(var(--part) * 100%), var(--sea) 0);
+}
