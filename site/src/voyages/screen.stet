@@ -1,13 +1,18 @@
+import icons { Icon }
 import widgets/tabs
 import ../desk
 import ../frame { Frame }
+import ../parts/forms { Editing }
 import ../parts/show
 import ../rules/units { Id }
+import ../rules/voyages { Voyage }
 import ./overview { Overview }
 import ./passage { Passage }
+import ./voyage_dialog { VoyageDialog }
 import ./worksheet { Worksheet }
 
 view VoyagesScreen(edit voyage: Id? = none) at "/voyages" in Frame {
+  var editing: Editing<Voyage>? = none
   live position = desk.basket.find_where(item => item.route.voyage.id == @voyage)
 
   <title>"Voyages · Tanker Pool Points"</title>
@@ -16,6 +21,20 @@ view VoyagesScreen(edit voyage: Id? = none) at "/voyages" in Frame {
       <h1>"Model voyages"</h1>
       <p>"Each is a round trip, out laden and back empty, that every ship sails on paper."</p>
     </hgroup>
+    <div class="row">
+      if @voyage is some(id) and desk.pool.voyages.get(id) is some(shown) {
+        <button on.click={@editing = forms.changing(id, shown)}>
+          <Icon name={icons.pencil}/>"Edit this voyage"
+        </button>
+      }
+      <button
+        class="primary"
+        disabled={desk.pool.ports.is_empty()}
+        on.click={@editing = forms.adding<Voyage>()}
+      >
+        <Icon name={icons.plus}/>"Add a voyage"
+      </button>
+    </div>
   </header>
   <section class="panel">
     <VoyageTabs
@@ -28,11 +47,27 @@ view VoyagesScreen(edit voyage: Id? = none) at "/voyages" in Frame {
           <Passage route={item.route}/>
           <Worksheet route={item.route}/>
         </div>
+      } else if desk.pool.ports.is_empty() {
+        <p class="empty">
+          <span>
+            "A voyage runs between two ports, so " <a href="/ports">"add those first"</a> "."
+          </span>
+        </p>
+      } else if desk.basket.is_empty() {
+        <p class="empty">"Add the voyages that are typical of the pool’s trade."</p>
       } else {
         <div class="stack"><Overview/></div>
       }
     </tabs.Panel>
   </section>
+  if @editing is some(editing) {
+    <VoyageDialog
+      key={editing.id}
+      editing={editing}
+      on.save={@voyage = value}
+      on.close={@editing = none}
+    />
+  }
 }
 
 // The first tab, which has no id, is for all the voyages together.

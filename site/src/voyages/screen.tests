@@ -1,6 +1,6 @@
 // The expected figures were worked out apart from this program, in exact fractions.
 import test_tabs { css, open_tab }
-import ../driving { rows_in, set_fuel_price }
+import ../driving { fill_in, rows_in, set_fuel_price }
 
 with test_tabs
 
@@ -40,4 +40,44 @@ test "a loss is shown as one, though it counts as nothing" {
 test "a link to a voyage that has gone shows them all" {
   tab = open_tab("/voyages?voyage=99")
   expect tab.texts(css("[role=tab][aria-selected=true]")) == ["All voyages"]
+}
+
+test "a new voyage opens at its worksheet, and joins the basket" {
+  tab = open_tab("/voyages")
+  tab.click("Add a voyage")
+  fill_in(tab, [
+    ("Name", "Gulf run"),
+    ("Load at", "Houston"),
+    ("Distance, one way", "2400"),
+    ("Time in both ports", "4"),
+    ("Cargo on offer", "50000"),
+    ("Freight rate", "20.50"),
+    ("Port and canal dues", "30000"),
+  ])
+
+  tab.click("Save")
+  expect tab.count(css("dialog .field-error")) == 1
+  tab.type("Discharge at", "Dublin")
+  tab.click("Save")
+  expect rows_in(tab, ".worksheet")[2]
+    == "Little Egret | 26,000 | 20.00 | 194.0 | $533,000 | $120,280 | $30,000 | $19,136"
+  tab.click("Points")
+  expect tab.texts(css(".share"))[6] == "9.1%"
+}
+
+test "an edit changes only what was typed" {
+  tab = open_tab("/voyages?voyage=5")
+  tab.click("Edit this voyage")
+  tab.type("Freight rate", "14")
+  tab.click("Save")
+  expect tab.texts(css(".call a")) == ["Rotterdam", "Dublin"]
+  expect rows_in(tab, ".worksheet")[0]
+    == "Little Egret | 26,000 | 8.03 | 60.8 | $364,000 | $37,724 | $70,000 | $31,915"
+}
+
+test "a removed voyage leaves the basket, and the rest share its weight" {
+  tab = open_tab("/voyages?voyage=4")
+  tab.click("Edit this voyage")
+  tab.click("Remove")
+  expect tab.texts(css(".overview th"))[1] == "Gulf diesel (21.4%)"
 }
