@@ -92,6 +92,8 @@ main.flow > * { margin-block: 0 1rem }
   background: var(--voyage);
 }
 
+.panel .stats > div { padding-top: 0; border-top: 0 }
+main > header button:not(.primary) { border: 1px solid var(--border); background: var(--background) }
 [role="tab"] .swatch { margin: 0 }
 
 .inline-field {

@@ -3,6 +3,7 @@
 import calls { CallError }
 import ./fleet/screen as fleet_screen
 import ./frame { Frame }
+import ./payouts/screen as payouts_screen
 import ./points/screen as points_screen
 import ./ports/screen as ports_screen
 import ./voyages/screen as voyages_screen

@@ -8,6 +8,8 @@ import ./voyages { Daily }
 
 pub data Line { ship: Ship, rating: Daily, points: Points, days: Size, payout: Usd }
 
+pub fn Line.point_days(self) -> Points { @points * @days }
+
 // `unpaid` is for a period in which no ship was in service, so that nobody can be paid.
 pub type Basis = points_and_days | days_alone | unpaid
 

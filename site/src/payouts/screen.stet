@@ -1,0 +1,70 @@
+import browser
+import icons { Icon }
+import locale
+import ../desk
+import ../frame { Frame }
+import ../parts/basis { BasisNotice }
+import ../parts/show
+import ../rules/statement_csv
+import ./ledger { Ledger }
+import ./period_dialog { PeriodDialog }
+
+view PayoutsScreen() at "/payouts" in Frame {
+  var is_editing = false
+
+  <title>"Payouts · Tanker Pool Points"</title>
+  <header>
+    <hgroup>
+      <h1>"Payouts"</h1>
+      <p>
+        "Each ship is paid by her points times her days in service, and the payouts add up to the cent."
+      </p>
+    </hgroup>
+    <div class="row">
+      <button on.click={download()}><Icon name={icons.download}/>"Download CSV"</button>
+      <button class="primary" on.click={@is_editing = true}>
+        <Icon name={icons.pencil}/>"Enter earnings"
+      </button>
+    </div>
+  </header>
+  <section class="panel ledger">
+    <Totals/>
+    <BasisNotice/>
+    <Ledger/>
+  </section>
+  if @is_editing { <PeriodDialog on.close={@is_editing = false}/> }
+}
+
+fn download() {
+  period = desk.pool.period
+  text = statement_csv.write(desk.statement, period)
+  Files.download(File([text], "payouts-{period.first}-to-{period.last}.csv"))
+}
+
+view Totals() {
+  live lines = desk.statement.lines
+  live paid = @lines.sum(line => line.payout)
+  live in_use = desk.pool.weightings.values().first_where(one => desk.pool.is_using(one))
+
+  <dl class="stats">
+    <div>
+      <dt>"Pool earnings"</dt>
+      <dd>{show.cents(desk.pool.earnings)}</dd>
+      <dd>{show.period(desk.pool.period)}</dd>
+    </div>
+    <div>
+      <dt>"Paid out"</dt>
+      <dd>{show.cents(@paid)}</dd>
+      <dd class={if @paid == desk.pool.earnings { "success" } else { "danger" }}>
+        "{show.cents(desk.pool.earnings - @paid)} left over"
+      </dd>
+    </div>
+    <div>
+      <dt>"Point-days"</dt>
+      <dd>{locale.number(@lines.sum(line => line.point_days()), decimals: 2)}</dd>
+      <dd>
+        "{@in_use?.name else "Unsaved weights"}, fuel at {show.fuel_price(desk.pool.fuel_price)}"
+      </dd>
+    </div>
+  </dl>
+}
