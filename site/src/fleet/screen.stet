@@ -3,12 +3,16 @@ import icons { Icon }
 import extra/data_table { actions_column, column }
 import ../desk
 import ../frame { Frame }
-import ../parts/forms { EditButton, Editing }
+import ../parts/forms { EditButton }
 import ../parts/listing { Listing }
 import ../parts/owner { OwnerTag }
 import ../parts/tanker { Tanker }
 import ../rules/ships { Particulars, Ship }
+import ../rules/units { Id }
 import ./ship_dialog { ShipDialog }
+
+// What the dialog is open for. A new sister starts with another ship's particulars.
+data Request { id: Id, sister_of: Ship? = none }
 
 data ShipRow { ship: Ship, open_voyages: Int }
 ShipRow is fields.Fields
@@ -27,7 +31,7 @@ const columns: List<data_table.Column> = [
 ]
 
 view FleetScreen() at "/fleet" in Frame {
-  var editing: Editing<Ship>? = none
+  var editing: Request? = none
   live rows = desk.pool.ships.values().map(ship => {
     ShipRow {
       ship,
@@ -45,7 +49,7 @@ view FleetScreen() at "/fleet" in Frame {
         "Points depend on these particulars alone, so identical ships always get identical points."
       </p>
     </hgroup>
-    <button class="primary" on.click={@editing = forms.adding<Ship>()}>
+    <button class="primary" on.click={@editing = Request { id: desk.new_id() }}>
       <Icon name={icons.plus}/>"Add a ship"
     </button>
   </header>
@@ -64,7 +68,7 @@ view FleetScreen() at "/fleet" in Frame {
     </Listing>
   </section>
   if @editing is some(editing) {
-    <ShipDialog key={editing.id} editing={editing} on.close={@editing = none}/>
+    <ShipDialog id={editing.id} sister_of={editing.sister_of} on.close={@editing = none}/>
   }
 }
 
@@ -88,14 +92,14 @@ fn remarks(ship: Particulars) -> List<Text> {
   found
 }
 
-view ShipButtons(ship: Ship, on.open: Editing<Ship>) {
+view ShipButtons(ship: Ship, on.open: Request) {
   <button
     class="ghost icon small"
     aria-label="Add a sister to {ship.name}"
     data-tip="Add a sister ship"
-    on.click={on.open(forms.adding(Ship { ..ship, name: "{ship.name.first_bytes(70)} II" }))}
+    on.click={on.open(Request { id: desk.new_id(), sister_of: ship })}
   >
     <Icon name={icons.copy_plus}/>
   </button>
-  <EditButton name={ship.name} on.click={on.open(forms.changing(ship.id, ship))}/>
+  <EditButton name={ship.name} on.click={on.open(Request { id: ship.id })}/>
 }

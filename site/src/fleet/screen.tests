@@ -87,3 +87,23 @@ test "a removed ship comes back with Undo, and so do her days out of service" {
   tab.click("Points")
   expect points_shown(tab) == points and tab.texts(css(".paid")) == payouts
 }
+
+test "a form that's left open doesn't undo another tab's change to the same ship" {
+  first = open_tab("/fleet")
+  second = open_tab("/fleet")
+  first.click("Edit Aegean Atlas")
+  first.type("Speed", "12")
+  second.click("Edit Aegean Atlas")
+  second.type("Length", "250")
+  second.click("Save")
+  first.click("Save")
+  expect rows_in(second, ".ships")[0]
+    == "Aegean Atlas | Kallis Maritime | 90,000 | 12.0 | 52.0 | 8.0 | 14.4 | 250 | 2 of 6"
+}
+
+test "a blank form asks for each thing that's missing" {
+  tab = open_tab("/fleet")
+  tab.click("Add a ship")
+  tab.click("Save")
+  expect tab.count(css("dialog .field-error")) == 8
+}

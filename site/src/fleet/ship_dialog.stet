@@ -1,90 +1,93 @@
+import editing { Draft }
 import text_search
 import widgets/combobox { Combobox, MultiSelect, Option }
 import widgets/dialog
 import ../desk
-import ../parts/forms { Editing, FormButtons, NameField, NumberField }
+import ../parts/forms { FormButtons, NameField, NumberField }
 import ../rules/ships { Particulars, Ship }
 import ../rules/units { Id, Name }
 
-pub view ShipDialog(editing: Editing<Ship>, on.close) {
-  live title = if editing.is_new { "Add a ship" } else { "Edit ship" }
+pub view ShipDialog(id: Id, sister_of: Ship?, on.close) {
+  live saved = desk.pool.ships.get(id)
+  var draft = Draft.of(@saved).preset((edit new) => {
+    if sister_of is some(ship) {
+      new.set(Ship { ..ship, name: "{ship.name.first_bytes(70)} II" })
+    }
 
-  fn save(name: Name, owner: Name, particulars: Particulars) {
-    ship = Ship { id: editing.id, name: name.trim(), owner: owner.trim(), particulars }
+    new.id.set(id)
+  })
+
+  live title = if @saved is none { "Add a ship" } else { "Edit ship" }
+
+  fn save(ship: Ship) {
     forms.submit(pool => pool.put_ship(ship))
     on.close()
   }
 
   fn remove() {
-    id = editing.id
-    if forms.remove(editing.start?.name else "", pool => pool.remove_ship(id)) { on.close() }
+    ship = copy (@saved else return)
+    if forms.remove(ship.name, pool => pool.remove_ship(ship.id)) { on.close() }
   }
 
   <dialog.AlertDialog aria-label={@title} on.close={on.close()}>
-    <form on.submit={save(form)}>
+    <form edits={edit @draft} key={id} on.submit={save(form)}>
       <h2>{@title}</h2>
       <div class="fields">
-        <NameField start={editing.start?.name}/>
-        <OwnerField owner={editing.start?.owner else ""}/>
+        <NameField value={edit @draft.name}/>
+        <OwnerField owner={edit @draft.owner}/>
       </div>
-      <ParticularsFields start={editing.start?.particulars}/>
-      <FormButtons is_new={editing.is_new} on.remove={remove()} on.cancel={on.close()}/>
+      <ParticularsFields draft={edit @draft.particulars}/>
+      <FormButtons can_remove={@saved is not none} on.remove={remove()} on.cancel={on.close()}/>
     </form>
   </dialog.AlertDialog>
 }
 
-view OwnerField(owner: Str) {
-  var typed: Text = owner
-
+view OwnerField(edit owner: Draft<Name>) {
   <label>
     "Owner"
     <Combobox
-      name="owner"
-      text={@typed}
-      options={desk.owners.filter(known => text_search.contains(known, @typed))}
+      form-part={edit @owner}
+      text={@owner.text()}
+      options={desk.owners.filter(known => text_search.contains(known, @owner.text()))}
       no_options=""
-      on.input={@typed = value}
-      on.pick={@typed = value}
+      on.input={editing.enter(edit @owner, value)}
+      on.pick={editing.enter(edit @owner, value)}
     >
       view row(known) { {known} }
     </Combobox>
   </label>
 }
 
-view ParticularsFields(start: Particulars?) {
+view ParticularsFields(edit draft: Draft<Particulars>) {
   <div class="fields">
-    <NumberField label="Cargo capacity" unit="tonnes" name="capacity" value={start?.capacity}/>
-    <NumberField label="Speed" unit="knots" name="speed" value={start?.speed}/>
-    <NumberField label="Fuel at sea" unit="t a day" name="fuel_at_sea" value={start?.fuel_at_sea}/>
-    <NumberField
-      label="Fuel in port"
-      unit="t a day"
-      name="fuel_in_port"
-      value={start?.fuel_in_port}
-    />
-    <NumberField label="Laden draught" unit="metres" name="draught" value={start?.draught}/>
-    <NumberField label="Length" unit="metres" name="length" value={start?.length}/>
+    <NumberField label="Cargo capacity" unit="tonnes" value={edit @draft.capacity}/>
+    <NumberField label="Speed" unit="knots" value={edit @draft.speed}/>
+    <NumberField label="Fuel at sea" unit="t a day" value={edit @draft.fuel_at_sea}/>
+    <NumberField label="Fuel in port" unit="t a day" value={edit @draft.fuel_in_port}/>
+    <NumberField label="Laden draught" unit="metres" value={edit @draft.draught}/>
+    <NumberField label="Length" unit="metres" value={edit @draft.length}/>
   </div>
   <label>
-    <input type="checkbox" name="is_ice_class" checked={start?.is_ice_class else false}/>
+    <input type="checkbox" checked={edit @draft.is_ice_class}/>
     "Ice class"
   </label>
-  <BansField banned_from={start?.banned_from else []}/>
+  <BansField
+    banned_from={@draft.banned_from.value() else []}
+    on.change={@draft.banned_from.set(value)}
+  />
 }
 
-view BansField(banned_from: List<Id>) {
-  var chosen = port_options(id => banned_from.has(id))
+view BansField(banned_from: List<Id>, on.change: List<Id>) {
   var search = ""
 
   <div class="stack bans">
     <label for="bans">"Ports that refuse her, whatever her size"</label>
     <MultiSelect
       id="bans"
-      name="banned_from"
-      chosen={@chosen}
+      chosen={port_options(id => banned_from.has(id))}
       options={port_options(_ => true).filter(port => text_search.contains(port.label, @search))}
       on.search={@search = value}
-      on.change={@chosen = value}
+      on.change={on.change(ports_among(value))}
     />
   </div>
 }
@@ -92,4 +95,9 @@ view BansField(banned_from: List<Id>) {
 fn port_options(is_wanted: fn(Id) -> Bool) -> List<Option> {
   ports = desk.pool.ports.values().filter(port => is_wanted(port.id))
   ports.map(port => Option { value: "{port.id}", label: port.name })
+}
+
+// They're in the pool's order, so two ships with the same bans have equal particulars.
+fn ports_among(chosen: [Option]) -> List<Id> {
+  desk.pool.ports.keys().filter(id => chosen.any(option => option.value == "{id}"))
 }

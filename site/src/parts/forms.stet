@@ -1,21 +1,10 @@
-// What the dialogs for ships, ports, voyages and spells share.
+// What the dialogs for ships, ports, voyages and spells share. Each is opened with an id, and adds
+// a record if the pool has none with that id, so saving twice can't add two.
 import calls
 import icons { Icon }
 import widgets/toasts
 import ../desk
 import ../rules/pool { Pool, Refusal }
-import ../rules/units { Id, Name }
-
-// What a dialog is open for. A new record has its id already, so saving twice can't add it twice.
-pub data Editing<T> { id: Id, start: T?, is_new: Bool }
-
-pub fn adding<T: Owned>(take start: T? = none) -> Editing<T> {
-  Editing { id: desk.new_id(), start, is_new: true }
-}
-
-pub fn changing<T: Owned>(id: Id, take record: T) -> Editing<T> {
-  Editing { id, start: record, is_new: false }
-}
 
 // Makes a form's change. If the pool refuses it, the form says why and stays open.
 pub fn submit(make_change: pure fn(edit Pool) fails Refusal) {
@@ -44,9 +33,7 @@ pub fn remove(name: Str, make_change: pure fn(edit Pool) fails Refusal) -> ignor
   true
 }
 
-pub view NameField(start: Name?) {
-  <label>"Name" <input name="name" autocomplete="off" autofocus value={start else ""}/></label>
-}
+pub view NameField(...input) {<label>"Name" <input autocomplete="off" autofocus .../></label>}
 
 pub view NumberField(label: Str, unit: Str, ...input) {
   <label>
@@ -57,9 +44,9 @@ pub view NumberField(label: Str, unit: Str, ...input) {
   </label>
 }
 
-pub view FormButtons(is_new: Bool, on.remove, on.cancel) {
+pub view FormButtons(can_remove: Bool = false, on.remove, on.cancel) {
   <footer>
-    if not is_new {
+    if can_remove {
       <button type="button" class="ghost danger remove" on.click={on.remove()}>
         <Icon name={icons.trash_2}/>"Remove"
       </button>

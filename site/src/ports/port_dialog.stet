@@ -1,9 +1,14 @@
+import editing { Draft }
 import widgets/dialog
-import ../parts/forms { Editing, FormButtons, NameField, NumberField }
+import ../desk
+import ../parts/forms { FormButtons, NameField, NumberField }
 import ../rules/ships { Port }
+import ../rules/units { Id }
 
-pub view PortDialog(editing: Editing<Port>, on.close) {
-  live title = if editing.is_new { "Add a port" } else { "Edit port" }
+pub view PortDialog(id: Id, on.close) {
+  live saved = desk.pool.ports.get(id)
+  var draft = Draft.of(@saved).preset((edit new) => new.id.set(id))
+  live title = if @saved is none { "Add a port" } else { "Edit port" }
 
   fn save(port: Port) {
     forms.submit(pool => pool.put_port(port))
@@ -11,34 +16,23 @@ pub view PortDialog(editing: Editing<Port>, on.close) {
   }
 
   fn remove() {
-    id = editing.id
-    if forms.remove(editing.start?.name else "", pool => pool.remove_port(id)) { on.close() }
+    port = copy (@saved else return)
+    if forms.remove(port.name, pool => pool.remove_port(port.id)) { on.close() }
   }
 
   <dialog.AlertDialog aria-label={@title} on.close={on.close()}>
-    <form on.submit={save(form)}>
+    <form edits={edit @draft} key={id} on.submit={save(form)}>
       <h2>{@title}</h2>
-      <input type="hidden" name="id" value={editing.id}/>
-      <NameField start={editing.start?.name}/>
+      <NameField value={edit @draft.name}/>
       <div class="fields">
-        <NumberField
-          label="Deepest draught"
-          unit="metres"
-          name="max_draught"
-          value={editing.start?.max_draught}
-        />
-        <NumberField
-          label="Greatest length"
-          unit="metres"
-          name="max_length"
-          value={editing.start?.max_length}
-        />
+        <NumberField label="Deepest draught" unit="metres" value={edit @draft.max_draught}/>
+        <NumberField label="Greatest length" unit="metres" value={edit @draft.max_length}/>
       </div>
       <label>
-        <input type="checkbox" name="has_ice" checked={editing.start?.has_ice else false}/>
+        <input type="checkbox" checked={edit @draft.has_ice}/>
         "Only ice-class ships may enter"
       </label>
-      <FormButtons is_new={editing.is_new} on.remove={remove()} on.cancel={on.close()}/>
+      <FormButtons can_remove={@saved is not none} on.remove={remove()} on.cancel={on.close()}/>
     </form>
   </dialog.AlertDialog>
 }

@@ -3,7 +3,7 @@ import icons { Icon }
 import extra/data_table { actions_column, column }
 import ../desk
 import ../frame { Frame }
-import ../parts/forms { EditButton, Editing }
+import ../parts/forms { EditButton }
 import ../parts/listing { Listing }
 import ../parts/show
 import ../rules/ships { Port }
@@ -23,7 +23,7 @@ const columns: List<data_table.Column> = [
 ]
 
 view PortsScreen(port: Id? = none) at "/ports" in Frame {
-  var editing: Editing<Port>? = none
+  var editing: Id? = none
   live rows = desk.pool.ports.values().map(row_for)
   live table = data_table.table(@rows, row => "{row.port.id}", columns)
 
@@ -39,7 +39,7 @@ view PortsScreen(port: Id? = none) at "/ports" in Frame {
         "A ship gets no credit for a voyage unless she can enter both of its ports. Choose one to see who fits."
       </p>
     </hgroup>
-    <button class="primary" on.click={@editing = forms.adding<Port>()}>
+    <button class="primary" on.click={@editing = desk.new_id()}>
       <Icon name={icons.plus}/>"Add a port"
     </button>
   </header>
@@ -59,10 +59,7 @@ view PortsScreen(port: Id? = none) at "/ports" in Frame {
               if row.port.has_ice { " " <span class="badge">"Ice"</span> }
             }
             "ships_admitted" => "{row.ships_admitted} of {desk.pool.ships.size}"
-            "actions" => <EditButton
-              name={row.port.name}
-              on.click={@editing = forms.changing(row.port.id, row.port)}
-            />
+            "actions" => <EditButton name={row.port.name} on.click={@editing = row.port.id}/>
             else => "{@table.cell_text(row, field)}"
           }
         }
@@ -77,8 +74,8 @@ view PortsScreen(port: Id? = none) at "/ports" in Frame {
       </section>
     }
   </div>
-  if @editing is some(editing) {
-    <PortDialog key={editing.id} editing={editing} on.close={@editing = none}/>
+  if @editing is some(id) {
+    <PortDialog id={id} on.close={@editing = none}/>
   }
 }
 

@@ -64,7 +64,11 @@ pub fn Pool.put_ship(edit self, ship: Ship) {
 
   // An owner whose name is typed in another case is still the same owner.
   fleetmate: read Ship? = others.first_where(other => is_same_name(other.owner, ship.owner))
-  @ships[ship.id] = Ship { ..ship, owner: fleetmate?.owner else ship.owner }
+  @ships[ship.id] = Ship {
+    ..ship,
+    name: ship.name.trim(),
+    owner: fleetmate?.owner else ship.owner.trim(),
+  }
 }
 
 pub fn Pool.remove_ship(edit self, id: Id) {

@@ -2,17 +2,15 @@ import icons { Icon }
 import widgets/tabs
 import ../desk
 import ../frame { Frame }
-import ../parts/forms { Editing }
 import ../parts/show
 import ../rules/units { Id }
-import ../rules/voyages { Voyage }
 import ./overview { Overview }
 import ./passage { Passage }
 import ./voyage_dialog { VoyageDialog }
 import ./worksheet { Worksheet }
 
 view VoyagesScreen(edit voyage: Id? = none) at "/voyages" in Frame {
-  var editing: Editing<Voyage>? = none
+  var editing: Id? = none
   live position = desk.basket.find_where(item => item.route.voyage.id == @voyage)
 
   <title>"Voyages · Tanker Pool Points"</title>
@@ -22,15 +20,15 @@ view VoyagesScreen(edit voyage: Id? = none) at "/voyages" in Frame {
       <p>"Each is a round trip, out laden and back empty, that every ship sails on paper."</p>
     </hgroup>
     <div class="row">
-      if @voyage is some(id) and desk.pool.voyages.get(id) is some(shown) {
-        <button on.click={@editing = forms.changing(id, shown)}>
+      if @voyage is some(id) and @position is not none {
+        <button on.click={@editing = id}>
           <Icon name={icons.pencil}/>"Edit this voyage"
         </button>
       }
       <button
         class="primary"
         disabled={desk.pool.ports.is_empty()}
-        on.click={@editing = forms.adding<Voyage>()}
+        on.click={@editing = desk.new_id()}
       >
         <Icon name={icons.plus}/>"Add a voyage"
       </button>
@@ -60,13 +58,8 @@ view VoyagesScreen(edit voyage: Id? = none) at "/voyages" in Frame {
       }
     </tabs.Panel>
   </section>
-  if @editing is some(editing) {
-    <VoyageDialog
-      key={editing.id}
-      editing={editing}
-      on.save={@voyage = value}
-      on.close={@editing = none}
-    />
+  if @editing is some(id) {
+    <VoyageDialog id={id} on.save={@voyage = value} on.close={@editing = none}/>
   }
 }
 

@@ -1,11 +1,14 @@
+import editing { Draft }
 import widgets/dialog
 import ../desk
-import ../parts/forms { Editing, FormButtons, NameField, NumberField }
+import ../parts/forms { FormButtons, NameField, NumberField }
 import ../rules/units { Id }
 import ../rules/voyages { Voyage }
 
-pub view VoyageDialog(editing: Editing<Voyage>, on.save: Id, on.close) {
-  live title = if editing.is_new { "Add a voyage" } else { "Edit voyage" }
+pub view VoyageDialog(id: Id, on.save: Id, on.close) {
+  live saved = desk.pool.voyages.get(id)
+  var draft = Draft.of(@saved).preset((edit new) => new.id.set(id))
+  live title = if @saved is none { "Add a voyage" } else { "Edit voyage" }
 
   fn save(voyage: Voyage) {
     forms.submit(pool => pool.put_voyage(voyage))
@@ -14,35 +17,29 @@ pub view VoyageDialog(editing: Editing<Voyage>, on.save: Id, on.close) {
   }
 
   fn remove() {
-    id = editing.id
-    if forms.remove(editing.start?.name else "", pool => pool.remove_voyage(id)) { on.close() }
+    voyage = copy (@saved else return)
+    if forms.remove(voyage.name, pool => pool.remove_voyage(voyage.id)) { on.close() }
   }
 
   <dialog.AlertDialog aria-label={@title} on.close={on.close()}>
-    <form on.submit={save(form)}>
+    <form edits={edit @draft} key={id} on.submit={save(form)}>
       <h2>{@title}</h2>
-      <input type="hidden" name="id" value={editing.id}/>
-      <NameField start={editing.start?.name}/>
-      <Terms start={editing.start}/>
-      <FormButtons is_new={editing.is_new} on.remove={remove()} on.cancel={on.close()}/>
+      <NameField value={edit @draft.name}/>
+      <Terms draft={edit @draft}/>
+      <FormButtons can_remove={@saved is not none} on.remove={remove()} on.cancel={on.close()}/>
     </form>
   </dialog.AlertDialog>
 }
 
-view Terms(start: Voyage?) {
+view Terms(edit draft: Draft<Voyage?>) {
   <div class="fields">
-    <PortField label="Load at" name="load_port" value={start?.load_port}/>
-    <PortField label="Discharge at" name="discharge_port" value={start?.discharge_port}/>
-    <NumberField label="Distance, one way" unit="miles" name="distance" value={start?.distance}/>
-    <NumberField label="Time in both ports" unit="days" name="port_days" value={start?.port_days}/>
-    <NumberField label="Cargo on offer" unit="tonnes" name="parcel" value={start?.parcel}/>
-    <NumberField
-      label="Freight rate"
-      unit="$ a tonne"
-      name="freight_rate"
-      value={start?.freight_rate}
-    />
-    <NumberField label="Port and canal dues" unit="$" name="dues" value={start?.dues}/>
+    <PortField label="Load at" value={edit @draft.load_port}/>
+    <PortField label="Discharge at" value={edit @draft.discharge_port}/>
+    <NumberField label="Distance, one way" unit="miles" value={edit @draft.distance}/>
+    <NumberField label="Time in both ports" unit="days" value={edit @draft.port_days}/>
+    <NumberField label="Cargo on offer" unit="tonnes" value={edit @draft.parcel}/>
+    <NumberField label="Freight rate" unit="$ a tonne" value={edit @draft.freight_rate}/>
+    <NumberField label="Port and canal dues" unit="$" value={edit @draft.dues}/>
   </div>
 }
 
