@@ -1,26 +1,30 @@
 // Each ship's payout, under her owner's total.
 import fields
+import icons { Icon }
 import locale
-import extra/data_table { column }
+import extra/data_table { actions_column, column }
 import ../desk
 import ../parts/owner { OwnerTag }
 import ../parts/show
 import ../rules/statement { Line }
-import ../rules/units { Hundredths }
+import ../rules/units { Hundredths, Id }
+import ./timeline { Timeline }
 
 data LedgerRow { line: Line, point_days: Hundredths }
 LedgerRow is fields.Fields
 
 const columns: List<data_table.Column> = [
-  column("line.ship.name", "Ship"),
+  column("line.ship.name", "Ship", width: 190),
   column("line.ship.owner", "Owner", hidden: true),
+  column("timeline", "Service", has_data: false),
   column("line.days", "Days in service", width: 140),
   column("line.points", "Points", width: 100),
   column("point_days", "Point-days", width: 130),
-  column("line.payout", "Payout", width: 190),
+  column("line.payout", "Payout", width: 170),
+  actions_column("Actions"),
 ]
 
-pub view Ledger() {
+pub view Ledger(on.add_spell: Id, on.edit_spell: Id) {
   live rows = desk.statement.lines.map(line => LedgerRow { line, point_days: line.point_days() })
   live table = data_table.table(@rows, row => "{row.line.ship.id}", columns, is_paged: false)
   live totals = desk.statement.by_owner()
@@ -34,6 +38,11 @@ pub view Ledger() {
     view cell(row, field) {
       match field {
         "line.ship.name" => <OwnerTag owner={row.line.ship.owner} name={row.line.ship.name}/>
+        "timeline" => <Timeline ship={row.line.ship} on.edit={on.edit_spell(value)}/>
+        "actions" => <AddSpellButton
+          name={row.line.ship.name}
+          on.click={on.add_spell(row.line.ship.id)}
+        />
         "line.days" => "{row.line.days} of {desk.pool.period.days()}"
         "point_days" => "{locale.number(row.point_days, decimals: 2)}"
         "line.payout" => "{show.cents(row.line.payout)}"
@@ -46,4 +55,15 @@ pub view Ledger() {
       }
     }
   </data_table.GroupedTable>
+}
+
+view AddSpellButton(name: Str, ...button) {
+  <button
+    class="ghost icon small"
+    aria-label="Take {name} out of service"
+    data-tip="Add days out of service"
+    ...
+  >
+    <Icon name={icons.wrench}/>
+  </button>
 }

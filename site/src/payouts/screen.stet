@@ -6,11 +6,18 @@ import ../frame { Frame }
 import ../parts/basis { BasisNotice }
 import ../parts/show
 import ../rules/statement_csv
+import ../rules/units { Id }
 import ./ledger { Ledger }
 import ./period_dialog { PeriodDialog }
+import ./spell_dialog { SpellDialog }
+import ./spells { Spells }
+
+type OpenDialog = period | new_spell(id: Id, ship: Id) | spell(Id)
 
 view PayoutsScreen() at "/payouts" in Frame {
-  var is_editing = false
+  var open: OpenDialog? = none
+
+  fn add_spell(ship: Id) { @open = :new_spell(desk.new_id(), ship) }
 
   <title>"Payouts · Tanker Pool Points"</title>
   <header>
@@ -22,7 +29,7 @@ view PayoutsScreen() at "/payouts" in Frame {
     </hgroup>
     <div class="row">
       <button on.click={download()}><Icon name={icons.download}/>"Download CSV"</button>
-      <button class="primary" on.click={@is_editing = true}>
+      <button class="primary" on.click={@open = :period}>
         <Icon name={icons.pencil}/>"Enter earnings"
       </button>
     </div>
@@ -30,9 +37,28 @@ view PayoutsScreen() at "/payouts" in Frame {
   <section class="panel ledger">
     <Totals/>
     <BasisNotice/>
-    <Ledger/>
+    <Ledger on.add_spell={add_spell(value)} on.edit_spell={@open = :spell(value)}/>
   </section>
-  if @is_editing { <PeriodDialog on.close={@is_editing = false}/> }
+  <section class="panel spells">
+    <header>
+      <hgroup>
+        <h2>"Out of service"</h2>
+        <p>"A ship earns nothing for these days. A day that two spells share is taken off once."</p>
+      </hgroup>
+      if desk.pool.ships.keys().first() is some(ship) {
+        <button on.click={add_spell(ship)}>
+          <Icon name={icons.wrench}/>"Add days out of service"
+        </button>
+      }
+    </header>
+    <Spells on.edit={@open = :spell(value)}/>
+  </section>
+  match @open {
+    none => {}
+    some(:period) => <PeriodDialog on.close={@open = none}/>
+    some(:new_spell(id, ship)) => <SpellDialog id={id} ship={ship} on.close={@open = none}/>
+    some(:spell(id)) => <SpellDialog id={id} ship={none} on.close={@open = none}/>
+  }
 }
 
 fn download() {

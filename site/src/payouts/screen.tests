@@ -1,14 +1,15 @@
 // The expected figures were worked out apart from this program, in exact fractions.
 import test_tabs { BrowserTab, css, open_tab }
-import ../driving { fill_in }
+import ../driving { fill_in, rows_in }
+import ../rules/example { example_pool }
 
 with test_tabs
 
-// Returns the last four cells of a ship's row.
+// Returns the four figures in a ship's row, which come after her timeline.
 fn figures_of(tab: BrowserTab, ship: Str) -> Text {
   cells = tab.texts(css(".ledger :is(td, th)"))
   at = cells.find_where(cell => cell == ship) else panic("the ship has a row")
-  cells[at + 1..at + 5].join(" | ")
+  cells[at + 2..at + 6].join(" | ")
 }
 
 fn totals(tab: BrowserTab) -> List<Text> { tab.texts(css(".stats dd")) }
@@ -48,4 +49,55 @@ test "the download has the same payouts" {
   file = tab.downloads()[0]
   expect file.name == "payouts-2026-12-01-to-2026-12-31.csv"
   expect file.text().contains("Kallis Maritime,Aegean Titan,84.38,19,337800.79")
+}
+
+fn take_out(tab: BrowserTab, ship: Str, first: Str, last: Str) {
+  tab.click("Take {ship} out of service")
+  fill_in(tab, [("First day out", first), ("Last day out", last)])
+  tab.click("Save")
+}
+
+test "a ship that's out for the whole period gets nothing, and the others get it all" {
+  tab = open_tab("/payouts")
+  take_out(tab, "Niger Star", "2026-11-20", "2027-01-05")
+  expect figures_of(tab, "Niger Star") == "0 of 31 | 149.53 | 0.00 | $0.00"
+  expect figures_of(tab, "Arctic Tern") == "31 of 31 | 140.80 | 4,364.80 | $1,150,838.13"
+  expect totals(tab)[3] == "$0.00 left over"
+  expect rows_in(tab, ".spells")[3] == "Niger Star | Repairs | Nov 20, 2026 | Jan 5, 2027 | 31"
+}
+
+test "spells that overlap cost each day once, and one that runs backward is refused" {
+  tab = open_tab("/payouts")
+  take_out(tab, "Aegean Titan", "2026-12-20", "2026-12-15")
+  expect tab.has_text(css("dialog"), "The last day can't be before the first.")
+  fill_in(tab, [("First day out", "2026-12-15"), ("Last day out", "2026-12-20")])
+  tab.click("Save")
+  expect figures_of(tab, "Aegean Titan").starts_with("17 of 31 |")
+}
+
+test "a spell is drawn over its own days, and opens from there" {
+  tab = open_tab("/payouts")
+  bar = tab.bounding_box(css(".timeline:has([aria-label*=Titan])"))
+  gap = tab.bounding_box("Aegean Titan: Dry dock")
+  expect ((gap.x - bar.x) / bar.width * 31.0).round() == 6.0
+  expect (gap.width / bar.width * 31.0).round() == 12.0
+
+  tab.click("Aegean Titan: Dry dock")
+  expect tab.value("Last day out") == "2026-12-18"
+  tab.click("Remove")
+  expect figures_of(tab, "Aegean Titan").starts_with("31 of 31 |")
+}
+
+test "when every ship is laid up, the page says that the money is held" {
+  tab = open_tab("/payouts")
+  tab.click("Enter earnings")
+  tab.type("Last day", "2026-12-01")
+  tab.click("Save")
+  for ship in example_pool().ships.values() {
+    tab.click("Take {ship.name} out of service")
+    tab.click("Save")
+  }
+
+  expect tab.has_text(css(".alert"), "nobody can be paid. The pool holds on to $4,862,317.45.")
+  expect totals(tab)[2..4] == ["$0.00", "$4,862,317.45 left over"]
 }

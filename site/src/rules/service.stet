@@ -41,3 +41,5 @@ pub fn Period.days_in_service(self, spells: [Spell]) -> Size {
 
   count
 }
+
+pub fn Period.days_lost_to(self, spell: Spell) -> Int { @days() - @days_in_service([spell]) }

@@ -1,0 +1,50 @@
+import editing { Draft }
+import widgets/dialog
+import ../desk
+import ../parts/forms { FormButtons }
+import ../rules/service { Spell }
+import ../rules/units { Id }
+
+// `ship` is the one to suggest for a new spell.
+pub view SpellDialog(id: Id, ship: Id?, on.close) {
+  live saved = desk.pool.spells.get(id)
+  var draft = Draft.of(@saved).preset((edit new) => {
+    new.id.set(id)
+    if ship is some(suggested) {
+      new.ship.set(suggested)
+      new.reason.set("Repairs")
+      new.first.set(desk.pool.period.first)
+      new.last.set(desk.pool.period.first)
+    }
+  })
+
+  fn save(spell: Spell) {
+    forms.submit(pool => pool.put_spell(spell))
+    on.close()
+  }
+
+  fn remove() {
+    spell = copy (@saved else return)
+    if forms.remove(spell.reason, pool => pool.remove_spell(spell.id)) { on.close() }
+  }
+
+  <dialog.AlertDialog aria-label="Days out of service" on.close={on.close()}>
+    <form edits={edit @draft} key={id} on.submit={save(form)}>
+      <h2>"Days out of service"</h2>
+      <div class="fields">
+        <label>
+          "Which ship"
+          <select value={edit @draft.ship}>
+            for ship_id, choice in desk.pool.ships {
+              <option value={ship_id}>{choice.name}</option>
+            }
+          </select>
+        </label>
+        <label>"Why" <input autocomplete="off" autofocus value={edit @draft.reason}/></label>
+        <label>"First day out" <input type="date" value={edit @draft.first}/></label>
+        <label>"Last day out" <input type="date" value={edit @draft.last}/></label>
+      </div>
+      <FormButtons can_remove={@saved is not none} on.remove={remove()} on.cancel={on.close()}/>
+    </form>
+  </dialog.AlertDialog>
+}
