@@ -1,6 +1,7 @@
 // Shares a tanker pool's earnings among its owners. The arithmetic is in rules/, the pool that's
 // open is in desk.stet, and each screen has a folder.
 import calls { CallError }
+import ./compare/screen as compare_screen
 import ./fleet/screen as fleet_screen
 import ./frame { Frame }
 import ./payouts/screen as payouts_screen

@@ -37,6 +37,7 @@ pub view Frame(children: view()) {
 view Sections() {
   <nav>
     <Section href="/"><Icon name={icons.trophy}/>"Points"</Section>
+    <Section href="/compare"><Icon name={icons.scale}/>"Compare"</Section>
     <Section href="/payouts"><Icon name={icons.hand_coins}/>"Payouts"</Section>
     <Section href="/fleet"><Icon name={icons.ship}/>"Fleet"</Section>
     <Section href="/voyages"><Icon name={icons.route}/>"Voyages"</Section>

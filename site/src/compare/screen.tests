@@ -1,0 +1,58 @@
+// The expected figures were worked out apart from this program, in exact fractions.
+import test_tabs { BrowserTab, css, open_tab }
+import ../driving { set_fuel_price }
+
+with test_tabs
+
+fn verdict(tab: BrowserTab) -> List<Text> { tab.texts(css(".verdict > *")) }
+
+fn readings(tab: BrowserTab) -> List<Text> { tab.texts(css(".key strong")) }
+
+test "the thrifty ship is behind at a dollar under the price that's named, and ahead at it" {
+  tab = open_tab("/compare")
+  expect verdict(tab) == [
+    "Arctic Tern overtakes Niger Star when fuel reaches $738 a tonne",
+    "That’s $118 above today’s price, with the weights in use.",
+  ]
+  expect readings(tab) == ["140.80", "149.53"]
+  set_fuel_price(tab, "737")
+  expect readings(tab) == ["146.06", "146.14"]
+  set_fuel_price(tab, "738")
+  expect readings(tab) == ["146.11", "146.10"]
+  set_fuel_price(tab, "900")
+  expect verdict(tab)[1] == "That’s $162 below today’s price, with the weights in use."
+}
+
+test "each way that two ships can compare has its own sentence" {
+  tab = open_tab("/compare")
+  tab.type("Thrifty ship", "Niger Star")
+  expect tab.value("Thirsty ship") == "2"
+  expect verdict(tab)[0] == "Arctic Tern overtakes Niger Star when fuel reaches $738 a tonne"
+  tab.type("Thrifty ship", "Sooty Tern")
+  expect verdict(tab)[0] == "Sooty Tern and Arctic Tern are level at every price"
+  tab.type("Thirsty ship", "Coral Orchid")
+  expect verdict(tab)[0] == "Sooty Tern starts ahead of Coral Orchid, and is never overtaken"
+  tab.type("Thrifty ship", "Coral Orchid")
+  expect verdict(tab)[0] == "Coral Orchid never overtakes Sooty Tern"
+}
+
+test "the chart draws each ship's own points, and marks where they cross" {
+  tab = open_tab("/compare")
+
+  // The axis goes up to 300. The 27th corner is at $620, where the two have 140.80 and 149.53.
+  expect tab.texts(css(".level")).last() == "300"
+  for (line, corner) in [(".chaser", "27.37,53.07"), (".leader", "27.37,50.16")] {
+    expect (tab.attribute(css(line), "points") else "").split(' ').list()[26] == corner
+  }
+
+  (plot, mark) = (tab.bounding_box(css(".plot")), tab.bounding_box(css(".pass")))
+  expect (100.0 + (mark.x + mark.width / 2.0 - plot.x) / plot.width * 1900.0 - 738.0).abs() < 3.0
+  expect (300.0 - (mark.y + mark.height / 2.0 - plot.y) / plot.height * 300.0 - 146.1).abs() < 1.5
+}
+
+test "pointing at the chart reads it, and leaves the pool's price alone" {
+  tab = open_tab("/compare")
+  tab.point_at(css(".plot"), tab.bounding_box(css(".plot")).width * 9.0 / 19.0, 50.0)
+  expect tab.is_visible("Points at $1,000 a tonne") and readings(tab) == ["163.38", "134.89"]
+  expect tab.value("Fuel, $ a tonne") == "620"
+}
