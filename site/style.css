@@ -75,7 +75,7 @@ main.flow > * { margin-block: 0 1rem }
   justify-content: space-between;
 }
 
-.panel :is(h2, h3, p) { margin: 0; max-width: none }
+.panel :is(h2, h3, p, hgroup) { margin: 0; max-width: none }
 
 .swatch {
   display: inline-block;

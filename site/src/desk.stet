@@ -3,7 +3,7 @@
 import storage
 import extra/undo
 import ./rules/example { example_pool }
-import ./rules/pool { Pool }
+import ./rules/pool { Pool, Weighting }
 import ./rules/statement { settle }
 import ./rules/units { Id }
 
@@ -34,6 +34,8 @@ pub fn change<E>(make_change: pure fn(edit Pool) fails E) fails E {
   @dragged = none
   if save(make_change) is some(before) { @history.record(before) }
 }
+
+pub fn use(weighting: Weighting) { change(pool => pool.weights = weighting.weights) }
 
 // All the changes of one drag are a single step.
 pub fn drag(slider: Slider, make_change: pure fn(edit Pool)) {

@@ -4,6 +4,7 @@ import ../rules/duel { closest_chase }
 import ../rules/ships { Ship }
 import ../rules/units { Id }
 import ./duel_panel { DuelPanel }
+import ./weightings { Weightings }
 
 view CompareScreen() at "/compare" in Frame {
   // The suggestion is made once, so that the pair doesn't change as the price slides.
@@ -28,6 +29,7 @@ view CompareScreen() at "/compare" in Frame {
       </span>
     </p>
   }
+  <Weightings pair={@pair}/>
 }
 
 // It's none if either has left the pool.

@@ -1,6 +1,6 @@
 // The expected figures were worked out apart from this program, in exact fractions.
 import test_tabs { BrowserTab, css, open_tab }
-import ../driving { set_fuel_price }
+import ../driving { rows_in, set_fuel_price }
 
 with test_tabs
 
@@ -55,4 +55,45 @@ test "pointing at the chart reads it, and leaves the pool's price alone" {
   tab.point_at(css(".plot"), tab.bounding_box(css(".plot")).width * 9.0 / 19.0, 50.0)
   expect tab.is_visible("Points at $1,000 a tonne") and readings(tab) == ["163.38", "134.89"]
   expect tab.value("Fuel, $ a tonne") == "620"
+}
+
+test "each weighting shows every owner's gain, and its own price for overtaking" {
+  tab = open_tab("/compare")
+  expect tab.texts(css(".weightings th"))[1..6] == [
+    "Kallis Maritime",
+    "Halvorsen Tank",
+    "Lim Brothers",
+    "Okafor Lines",
+    "Arctic Tern overtakes",
+  ]
+  expect rows_in(tab, ".weightings") == [
+    "Pool agreement | No change | No change | No change | No change | at $774 | Use",
+    "Long-haul boom | +$553,815.15 | −$441,206.11 | +$104,386.54 | −$216,995.58 | at $1,063 | Use",
+    "Hard winter | −$168,838.56 | +$296,396.86 | −$215,473.34 | +$87,915.04 | at $738 | In use",
+  ]
+
+  tab.click("Use Long-haul boom")
+  expect verdict(tab)[0] == "Arctic Tern overtakes Niger Star when fuel reaches $1,063 a tonne"
+}
+
+test "a weighting can put the thrifty ship ahead from the start, or never" {
+  tab = open_tab("/compare")
+  tab.type("Thirsty ship", "Jade Orchid")
+  expect rows_in(tab, ".weightings").map(row => "{row.split('|').list()[5].trim()}")
+    == ["at $1,372", "Never", "Starts ahead"]
+}
+
+test "when the benchmark is removed, the next weighting takes its place" {
+  tab = open_tab("/compare")
+  tab.click("Remove Pool agreement")
+  expect rows_in(tab, ".weightings")[1].starts_with("Hard winter | −$722,653.71 | +$737,602.97 |")
+}
+
+test "the screen moves on when another tab removes a ship that it's comparing" {
+  tab = open_tab("/compare")
+  tab.type("Thrifty ship", "Little Egret")
+  other = open_tab("/fleet")
+  other.click("Edit Little Egret")
+  other.click("Remove")
+  expect verdict(tab)[0] == "Arctic Tern overtakes Niger Star when fuel reaches $738 a tonne"
 }

@@ -2,7 +2,6 @@
 import icons { Icon }
 import widgets/dialog
 import ../desk
-import ../rules/pool { Weighting }
 import ../rules/units { Name }
 
 pub view SavedWeightings() {
@@ -10,7 +9,11 @@ pub view SavedWeightings() {
 
   <div class="chips" role="group" aria-label="Saved weightings">
     for _, weighting in desk.pool.weightings {
-      <button class="small" aria-pressed={desk.pool.is_using(weighting)} on.click={use(weighting)}>
+      <button
+        class="small"
+        aria-pressed={desk.pool.is_using(weighting)}
+        on.click={desk.use(weighting)}
+      >
         {weighting.name}
       </button>
     }
@@ -20,8 +23,6 @@ pub view SavedWeightings() {
   </div>
   if @is_saving { <SaveDialog on.close={@is_saving = false}/> }
 }
-
-pub fn use(weighting: Weighting) { desk.change(pool => pool.weights = weighting.weights) }
 
 view SaveDialog(on.close) {
   var typed = ""
