@@ -45,6 +45,8 @@ h2 { font-family: var(--font-heading); font-size: 1.25rem }
 
 .shell > header :is(nav a, button):is(:hover, [aria-current]) { background: #ffffff22 }
 
+.tools { --gap: 0.15rem; flex-wrap: nowrap }
+
 .brand {
   font-family: var(--font-heading);
   font-size: 1.15rem;

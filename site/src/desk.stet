@@ -18,6 +18,7 @@ var history = undo.History<Pool>.new(max_steps: 200)
 var dragged: Slider? = none
 
 pub live pool = @store.value
+pub live is_unreadable = @store.is_unreadable
 pub live owners = @pool.owners()
 pub live basket = @pool.basket(@pool.weights)
 pub live statement = settle(@pool, @pool.weights)

@@ -1,10 +1,12 @@
 // The bar along the top, and whatever else every screen has.
 import icons { Icon }
 import router
+import widgets/dialog
 import widgets/shortcuts
 import widgets/toasts
 import widgets/tooltips
 import ./desk
+import ./pool_file { PoolFileDialog }
 
 type Shortcut = undo | redo
 
@@ -26,9 +28,23 @@ pub view Frame(children: view()) {
     <header class="dark">
       <a class="brand" href="/"><Icon name={icons.ship_wheel}/><span>"Tanker Pool Points"</span></a>
       <Sections/>
-      <div class="row"><HistoryButtons/></div>
+      <div class="row tools">
+        <HistoryButtons/>
+        <button class="ghost" aria-label="Your pool" on.click={pool_file.open()}>
+          <Icon name={icons.folder_open}/><span class="wide-only">"Your pool"</span>
+        </button>
+      </div>
     </header>
-    <main class="flow">children()</main>
+    <main class="flow">
+      if desk.is_unreadable {
+        <p class="alert danger" role="alert">
+          "The pool that was saved in this browser can’t be read, so this is the example. If you saved yours to a file, open that."
+        </p>
+      }
+      children()
+    </main>
+    <PoolFileDialog/>
+    <dialog.ConfirmDialog/>
     <toasts.ToastList/>
     <tooltips.Tooltips/>
   </div>

@@ -1,9 +1,15 @@
+import ../desk
 import ../frame { Frame }
 import ../parts/fuel_price { FuelPriceControl }
+import ../pool_file
+import ../rules/example { example_pool }
 import ./basket { Basket }
+import ./first_steps { FirstSteps }
 import ./owners { Owners }
 import ./race { Race }
 import ./saved { SavedWeightings }
+
+live example_ships = example_pool().ships
 
 view PointsScreen() at "/" in Frame {
   <title>"Tanker Pool Points"</title>
@@ -15,6 +21,10 @@ view PointsScreen() at "/" in Frame {
       </p>
     </hgroup>
   </header>
+  if desk.pool.ships.is_empty() or desk.basket.is_empty() { <FirstSteps/> } else { <Desk/> }
+}
+
+view Desk() {
   <div class="desk">
     <section class="panel controls">
       <h2>"Basket of voyages"</h2>
@@ -22,6 +32,12 @@ view PointsScreen() at "/" in Frame {
       <Basket/>
       <hr/>
       <FuelPriceControl/>
+      if desk.pool.ships == @example_ships {
+        <small class="muted">
+          "These ships are made up. " <a href="/fleet">"Change them"</a> ", or "
+          <button class="link" on.click={pool_file.open()}>"start your own pool"</button> "."
+        </small>
+      }
     </section>
     <section class="panel" aria-label="Points"><Race/></section>
     <section class="panel owners"><Owners/></section>

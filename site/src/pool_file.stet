@@ -1,0 +1,84 @@
+// Saves the pool to a file, and replaces it with one from a file, an empty one or the example.
+import browser
+import icons { Icon }
+import json
+import locale
+import time
+import uploads
+import widgets/dialog
+import widgets/toasts
+import ./desk
+import ./rules/example { example_pool }
+import ./rules/pool { Pool }
+import ./rules/service { Period }
+
+var is_open = false
+
+pub fn open() { @is_open = true }
+
+pub view PoolFileDialog() {
+  if not @is_open { return }
+  <dialog.Dialog aria-label="Your pool" on.close={@is_open = false}>
+    <uploads.DropZone class="stack" on.files={for file in value { read(file) }}>
+      <h2>"Your pool"</h2>
+      <p class="muted">
+        "It’s kept in this browser, and is sent nowhere. Save it to a file to keep a copy, or to pass it to an owner."
+      </p>
+      <div class="fields">
+        <button on.click={download()}><Icon name={icons.download}/>"Save to a file"</button>
+        <uploads.FileButton
+          accept=".json"
+          multiple={false}
+          on.files={for file in value { read(file) }}
+        >
+          <Icon name={icons.folder_open}/>"Open a file"
+        </uploads.FileButton>
+        <button on.click={replace_with(Pool(this_month()), "an empty one")}>
+          <Icon name={icons.file_plus}/>"Start empty"
+        </button>
+        <button on.click={replace_with(example_pool(), "the example")}>
+          <Icon name={icons.ship}/>"Load the example"
+        </button>
+      </div>
+      <button class="ghost" on.click={@is_open = false}>"Close"</button>
+    </uploads.DropZone>
+  </dialog.Dialog>
+}
+
+fn download() {
+  Files.download(File([json.encode(desk.pool)], "tanker-pool.json"))
+}
+
+action read(file: File) {
+  skip if running
+
+  text = await Files.read_text(file) else ""
+  pool = json.try_decode<Pool>(text) else return toasts.show(
+    "That file isn’t a pool that this page saved, so nothing has changed.",
+    kind: :error,
+  )
+
+  replace_with(pool, "the one in that file")
+}
+
+action replace_with(other: Pool, description: Text) {
+  skip if running
+
+  is_sure = await dialog.confirm(
+    "Replace this pool with {description}?",
+    detail: "You can undo that until you reload or close the page.",
+    accept: "Replace",
+    is_destructive: true,
+  )
+
+  if is_sure {
+    @is_open = false
+    replacement = copy other
+    desk.change(pool => pool = replacement)
+  }
+}
+
+fn this_month() -> Period {
+  month = (locale.local_date(Clock.now()) else time.date(Clock.now())).year_month()
+  Period { first: month.first_day(), last: month.last_day() }
+}

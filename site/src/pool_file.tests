@@ -1,0 +1,106 @@
+import test_tabs { BrowserTab, css, open_tab }
+import ./driving { fill_in, points_shown }
+
+with test_tabs
+
+fn start_empty(tab: BrowserTab) {
+  tab.click("Your pool")
+  tab.click("Start empty")
+  tab.click("Replace")
+}
+
+fn drop_file(tab: BrowserTab, text: Str) {
+  tab.click("Your pool")
+  tab.add_file("pool.json", "application/json", text.bytes)
+  tab.drop_files(css(".drop-zone"), ["pool.json"])
+}
+
+test "a pool that's saved to a file opens in another browser" {
+  tab = open_tab("/")
+  tab.type("Weight of Gulf diesel", "90")
+  tab.click("Your pool")
+  tab.click("Save to a file")
+
+  other = open_tab("/", browser: "owner")
+  expect points_shown(other) != points_shown(tab)
+  drop_file(other, tab.downloads()[0].text())
+  other.click("Replace")
+  expect points_shown(other) == points_shown(tab)
+}
+
+test "a file that isn't a pool changes nothing" {
+  tab = open_tab("/")
+  drop_file(tab, `{"ships": []}`)
+  expect tab.is_visible("That file isn’t a pool that this page saved, so nothing has changed.")
+  expect tab.is_disabled("Undo")
+}
+
+test "the pool is replaced only after a yes, and that can be undone" {
+  tab = open_tab("/")
+  before = points_shown(tab)
+  tab.click("start your own pool")
+  tab.click("Start empty")
+  tab.click("Cancel")
+  expect points_shown(tab) == before
+  tab.click("Start empty")
+  tab.click("Replace")
+  expect tab.is_visible("Set up your pool")
+  tab.click("Undo")
+  expect points_shown(tab) == before
+}
+
+test "each screen of an empty pool says what's missing" {
+  tab = open_tab("/")
+  start_empty(tab)
+  for (screen, words) in [
+    ("Compare", "It takes two ships to compare"),
+    ("Payouts", "No ship has joined the pool yet."),
+    ("Fleet", "No ship has joined the pool yet."),
+    ("Voyages", "A voyage runs between two ports"),
+    ("Ports", "Add the ports that your voyages call at."),
+  ] {
+    tab.click(css("nav a", text: screen))
+    expect tab.has_text(css("main"), words)
+  }
+}
+
+test "a pool is built from nothing" {
+  tab = open_tab("/")
+  start_empty(tab)
+  tab.click("Enter the ships")
+  tab.click("Add a ship")
+  fill_in(tab, [
+    ("Name", "Auk"), ("Owner", "Ann"), ("Cargo capacity", "30000"), ("Speed", "12.5"),
+    ("Fuel at sea", "20"), ("Fuel in port", "5"), ("Laden draught", "10"), ("Length", "180"),
+  ])
+  tab.click("Save")
+  tab.click("Ports")
+  tab.click("Add a port")
+  fill_in(tab, [("Name", "Leith"), ("Deepest draught", "10"), ("Greatest length", "180")])
+  tab.click("Save")
+  tab.click("Voyages")
+  tab.click("Add a voyage")
+  fill_in(tab, [
+    ("Name", "Round"),
+    ("Load at", "Leith"),
+    ("Discharge at", "Leith"),
+    ("Distance, one way", "2400"),
+    ("Time in both ports", "4"),
+    ("Cargo on offer", "50000"),
+    ("Freight rate", "20"),
+    ("Port and canal dues", "30000"),
+  ])
+  tab.click("Save")
+  tab.click("Points")
+
+  // That's $600,000 less $30,000 and 340 tonnes at $600, over 20 days.
+  expect tab.texts(css(".score > *")) == ["100.00", "$18,300 a day"]
+}
+
+test "the page says so if the saved pool can't be read" {
+  tab = open_tab("/")
+  expect tab.count(css(".alert")) == 0
+  tab.store(:local, "tanker-pool", "damaged")
+  tab.reload()
+  expect tab.has_text(css(".alert"), "can’t be read, so this is the example")
+}
