@@ -4,7 +4,8 @@
 
 :root {
   --font-heading: "Iowan Old Style", "Palatino Linotype", Palatino, Charter, Georgia, serif;
-  --paper: light-dark(#f6f3ec, #0d151d);
+  --paper: light-dark(#f6f3ec, #0a1118);
+  --background: light-dark(#fff, #111a23);
   --sea: light-dark(#dcedf5, #12293b);
   --sea-line: light-dark(#a9cbdd, #2b4d67);
   --navy: #0d2a45;
@@ -43,6 +44,7 @@ h2 { font-family: var(--font-heading); font-size: 1.25rem }
   padding-inline: max(1rem, min(3vw, 2.5rem), (100% - 84rem) / 2);
 }
 
+.shell > header nav { background: var(--navy) }
 .shell > header :is(nav a, button):is(:hover, [aria-current]) { background: #ffffff22 }
 
 .tools { --gap: 0.15rem; flex-wrap: nowrap }
@@ -50,6 +52,11 @@ h2 { font-family: var(--font-heading); font-size: 1.25rem }
 .brand {
   font-family: var(--font-heading);
   font-size: 1.15rem;
+}
+
+/* On a tablet the bar still has the links, and has no room for these words too. */
+@media (40rem < width < 66rem) {
+  .brand span, .tools span { position: absolute; clip-path: inset(50%); width: 1px; overflow: hidden }
 }
 
 main.flow { max-width: 84rem; padding-top: 1.25rem }
@@ -94,6 +101,7 @@ main.flow > * { margin-block: 0 1rem }
   background: var(--voyage);
 }
 
+.panel .stats { grid-template-columns: repeat(auto-fit, minmax(min(100%, 14rem), 1fr)) }
 .panel .stats > div { padding-top: 0; border-top: 0 }
 main > header button:not(.primary) { border: 1px solid var(--border); background: var(--background) }
 [role="tab"] .swatch { margin: 0 }
@@ -117,5 +125,7 @@ main > header button:not(.primary) { border: 1px solid var(--border); background
   gap: 0.8rem 1rem;
   align-items: start;
 }
+
+.buttons { display: inline-flex; gap: 0.3rem; align-items: center }
 
 form footer .remove { margin-inline-end: auto }

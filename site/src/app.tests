@@ -1,4 +1,7 @@
-import test_tabs { open_tab }
+import json
+import test_tabs { css, open_tab }
+import ./crowd { crowded_pool }
+import ./rules/units { Usd }
 
 with test_tabs
 
@@ -6,4 +9,34 @@ test "an unknown address leads back to the points" {
   tab = open_tab("/nowhere")
   tab.click("Back to the points")
   expect tab.address() == "/"
+}
+
+const screens: List<Text> = [
+  "/", "/compare", "/payouts", "/fleet", "/voyages", "/voyages?voyage=0", "/ports",
+]
+
+test "every screen of a crowded pool fits the window" {
+  set_time_limit(120s)
+  tab = open_tab("/")
+  tab.store(:local, "tanker-pool", json.encode(crowded_pool()))
+  tab.resize(each(360, 800, 1280), 800)
+  for screen in screens {
+    tab.visit(screen)
+    expect tab.count(css("h1")) == 1 and not tab.overflows_horizontally(css("html"))
+  }
+}
+
+test "no screen panics, whatever is clicked or typed" {
+  set_time_limit(120s)
+  tab = open_tab(screens[each(0..screens.size)])
+  tab.run_random_steps(25)
+}
+
+test "a crowded pool's payouts still add up as the fuel price slides" {
+  tab = open_tab("/")
+  tab.store(:local, "tanker-pool", json.encode(crowded_pool()))
+  for price in 700..705 { tab.type("Slide the fuel price", "{price}") }
+  paid = tab.texts(css(".paid"))
+    .map(text => Usd.read(text.replace("$", "").replace(",", "")) else panic("that's a sum"))
+  expect paid.size == 16 and paid.sum() == 4_862_317.45
 }

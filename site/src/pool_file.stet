@@ -40,7 +40,7 @@ pub view PoolFileDialog() {
           <Icon name={icons.ship}/>"Load the example"
         </button>
       </div>
-      <button class="ghost" on.click={@is_open = false}>"Close"</button>
+      <div class="row"><button class="ghost end" on.click={@is_open = false}>"Close"</button></div>
     </uploads.DropZone>
   </dialog.Dialog>
 }

@@ -29,8 +29,8 @@ pub view DuelPanel(chaser: Ship, leader: Ship, on.choose: (Id, Id)) {
     </section>
     <section class="panel">
       <hgroup class="verdict" aria-live="polite">
-        <h2>{headline(@outcome, chaser, leader)}</h2>
-        <p>{details(@outcome, chaser, leader)}</p>
+        <h2>{headline(@outcome, chaser.name, leader.name)}</h2>
+        <p>{details(@outcome, chaser.name, leader.name)}</p>
       </hgroup>
       if @ids.find(chaser.id) is some(first) and @ids.find(leader.id) is some(second) {
         <Chart chaser={first} leader={second} passes={@outcome.passes}/>
@@ -39,24 +39,24 @@ pub view DuelPanel(chaser: Ship, leader: Ship, on.choose: (Id, Id)) {
   </div>
 }
 
-fn headline(outcome: Duel, chaser: Ship, leader: Ship) -> Text {
+fn headline(outcome: Duel, chaser: Str, leader: Str) -> Text {
   if outcome.passes.first() is some(pass) {
     (winner, loser) = if pass.by is :chaser { (chaser, leader) } else { (leader, chaser) }
-    return "{winner.name} overtakes {loser.name} when fuel reaches {show.fuel_price(pass.price)} a tonne"
+    return "{winner} overtakes {loser} when fuel reaches {show.fuel_price(pass.price)} a tonne"
   }
 
   match outcome.first_ahead {
-    some(:chaser) => "{chaser.name} starts ahead of {leader.name}, and is never overtaken"
-    some(:leader) => "{chaser.name} never overtakes {leader.name}"
-    none => "{chaser.name} and {leader.name} are level at every price"
+    some(:chaser) => "{chaser} starts ahead of {leader}, and is never overtaken"
+    some(:leader) => "{chaser} never overtakes {leader}"
+    none => "{chaser} and {leader} are level at every price"
   }
 }
 
-fn details(outcome: Duel, chaser: Ship, leader: Ship) -> Text {
+fn details(outcome: Duel, chaser: Str, leader: Str) -> Text {
   first = outcome.passes.first()
     else return "That’s with the weights in use, and fuel from $100 to $2,000."
   later = outcome.passes[1..].map(pass => {
-    " {if pass.by is :chaser { chaser.name } else { leader.name }} goes ahead at {show.fuel_price(pass.price)}."
+    " {if pass.by is :chaser { chaser } else { leader }} goes ahead at {show.fuel_price(pass.price)}."
   })
 
   "That’s {against_today(first.price)}, with the weights in use.{later.join("")}"

@@ -93,13 +93,15 @@ fn remarks(ship: Particulars) -> List<Text> {
 }
 
 view ShipButtons(ship: Ship, on.open: Request) {
-  <button
-    class="ghost icon small"
-    aria-label="Add a sister to {ship.name}"
-    data-tip="Add a sister ship"
-    on.click={on.open(Request { id: desk.new_id(), sister_of: ship })}
-  >
-    <Icon name={icons.copy_plus}/>
-  </button>
-  <EditButton name={ship.name} on.click={on.open(Request { id: ship.id })}/>
+  <span class="buttons">
+    <button
+      class="ghost icon small"
+      aria-label="Add a sister to {ship.name}"
+      data-tip="Add a sister ship"
+      on.click={on.open(Request { id: desk.new_id(), sister_of: ship })}
+    >
+      <Icon name={icons.copy_plus}/>
+    </button>
+    <EditButton name={ship.name} on.click={on.open(Request { id: ship.id })}/>
+  </span>
 }

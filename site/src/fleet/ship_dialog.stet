@@ -9,6 +9,8 @@ import ../rules/units { Id, Name }
 
 pub view ShipDialog(id: Id, sister_of: Ship?, on.close) {
   live saved = desk.pool.ships.get(id)
+
+  // allow(unchecked-edit): The draft follows other tabs, so a save changes only what was typed.
   var draft = Draft.of(@saved).preset((edit new) => {
     if sister_of is some(ship) {
       new.set(Ship { ..ship, name: "{ship.name.first_bytes(70)} II" })

@@ -9,8 +9,16 @@ pub view Listing<T: fields.Fields + Owned + Copy>(
   label: Str,
   empty: Str,
   cell: view(T, Text),
+  cards: Bool = true,
 ) {
-  <data_table.Table table={rows} label={label} empty={empty} cell={cell}/>
+  <data_table.Table
+    table={rows}
+    label={label}
+    empty={empty}
+    class="pin-first"
+    cards={cards}
+    cell={cell}
+  />
   if rows.page_count > 1 or rows.page.size > usual_page_size {
     <data_table.Footer table={rows} label={label}/>
   }

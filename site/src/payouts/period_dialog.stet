@@ -8,6 +8,7 @@ import ../rules/units { Earnings }
 data Takings { period: Period, earnings: Earnings }
 
 pub view PeriodDialog(on.close) {
+  // allow(unchecked-edit): The draft follows other tabs, so a save changes only what was typed.
   var draft = Draft.of(Takings { period: desk.pool.period, earnings: desk.pool.earnings })
 
   fn save(takings: Takings) {

@@ -8,6 +8,8 @@ import ../rules/units { Id }
 // `ship` is the one to suggest for a new spell.
 pub view SpellDialog(id: Id, ship: Id?, on.close) {
   live saved = desk.pool.spells.get(id)
+
+  // allow(unchecked-edit): The draft follows other tabs, so a save changes only what was typed.
   var draft = Draft.of(@saved).preset((edit new) => {
     new.id.set(id)
     if ship is some(suggested) {

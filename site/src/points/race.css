@@ -73,13 +73,13 @@ small { color: var(--muted-foreground) }
 @media (prefers-reduced-motion: no-preference) {
   .lane { transition: translate 0.45s ease }
   .wake { transition: width 0.3s ease-out }
-  .wake span { transition: flex-grow 0.3s ease-out, opacity 0.15s }
+  .wake span { transition: opacity 0.15s }
   .average { transition: left 0.3s ease-out }
 }
 
 /* On a phone, each ship's water goes under her name. */
 @media (max-width: 40rem) {
-  .race { --lane: 4.6rem; --before: 0rem; --after: 0rem; --berth: 5rem }
-  .lane { grid-template: 2.4rem 2.2rem / 1.6rem minmax(0, 1fr) auto }
+  .race { --lane: 5.1rem; --before: 0rem; --after: 0rem; --berth: 5rem }
+  .lane { grid-template: 2.3rem 2.1rem / 1.6rem minmax(0, 1fr) auto }
   .water { grid-area: 2 / 1 / 3 / 4 }
 }

@@ -45,7 +45,12 @@ view PortsScreen(port: Id? = none) at "/ports" in Frame {
   </header>
   <div class="quay">
     <section class="panel ports">
-      <Listing rows={@table} label="Ports" empty="Add the ports that your voyages call at.">
+      <Listing
+        rows={@table}
+        label="Ports"
+        cards={false}
+        empty="Add the ports that your voyages call at."
+      >
         view cell(row, field) {
           match field {
             "port.name" => {

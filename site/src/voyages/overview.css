@@ -8,7 +8,7 @@
 }
 
 .barred {
-  background: repeating-linear-gradient(135deg, var(--secondary) 0 4px, transparent 4px 8px);
+  background: repeating-linear-gradient(135deg, light-dark(#0000000d, #ffffff0d) 0 4px, transparent 4px 8px);
   color: var(--muted-foreground);
   font-size: 0.9em;
 }

@@ -7,6 +7,8 @@ import ../rules/voyages { Voyage }
 
 pub view VoyageDialog(id: Id, on.save: Id, on.close) {
   live saved = desk.pool.voyages.get(id)
+
+  // allow(unchecked-edit): The draft follows other tabs, so a save changes only what was typed.
   var draft = Draft.of(@saved).preset((edit new) => new.id.set(id))
   live title = if @saved is none { "Add a voyage" } else { "Edit voyage" }
 
