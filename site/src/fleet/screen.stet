@@ -46,7 +46,7 @@ view FleetScreen() at "/fleet" in Frame {
     <hgroup>
       <h1>"Fleet"</h1>
       <p>
-        "Points depend on these particulars alone, so identical ships always get identical points."
+        "A ship is rated on her particulars, whoever owns her, so identical ships get identical points."
       </p>
     </hgroup>
     <button class="primary" on.click={@editing = Request { id: desk.new_id() }}>

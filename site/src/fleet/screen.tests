@@ -107,3 +107,26 @@ test "a blank form asks for each thing that's missing" {
   tab.click("Save")
   expect tab.count(css("dialog .field-error")) == 8
 }
+
+test "a form that's left open doesn't bring back a ship that another tab has removed" {
+  first = open_tab("/fleet")
+  second = open_tab("/fleet")
+  first.click("Edit Aegean Titan")
+  first.type("Speed", "12")
+  second.click("Edit Aegean Titan")
+  second.click("Remove")
+  first.click("Save")
+  expect rows_in(second, ".ships").size == 7
+  expect first.texts(css("dialog h2")) == ["Add a ship"] and first.value("Speed") == "12"
+}
+
+test "Escape leaves a half-filled form, and a double click on Save adds one ship" {
+  tab = open_tab("/fleet")
+  tab.click("Add a ship")
+  tab.type("Name", "Half done")
+  tab.press("escape")
+  expect tab.count(css("dialog")) == 0 and tab.is_disabled("Undo")
+  enter_new_ship(tab)
+  tab.double_click("Save")
+  expect rows_in(tab, ".ships").size == 9
+}

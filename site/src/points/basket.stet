@@ -4,20 +4,18 @@ import ../parts/show
 import ../rules/rating { Weight, Weighted, max_weight }
 import ../rules/units { Id }
 
-// The voyage whose slider is under the pointer. The wakes pick out its part.
-pub var pointed_at: Id? = none
-
-pub view Basket() {
+// `on.point` is given the voyage whose slider is under the pointer.
+pub view Basket(on.point: Id?) {
   live total_weight = desk.basket.sum(item => item.weight)
 
   <ul aria-label="Weights">
     for i, item in desk.basket key item.route.voyage.id {
-      <WeightSlider item={item} colour={show.voyage_colour(i)} total_weight={@total_weight}/>
+      <WeightSlider item={item} colour={show.voyage_colour(i)} total_weight={@total_weight} on.point={on.point(value)}/>
     }
   </ul>
 }
 
-view WeightSlider(item: Weighted, colour: Int, total_weight: Int) {
+view WeightSlider(item: Weighted, colour: Int, total_weight: Int, on.point: Id?) {
   live id = item.route.voyage.id
 
   fn slide(weight: Weight) {
@@ -27,8 +25,8 @@ view WeightSlider(item: Weighted, colour: Int, total_weight: Int) {
 
   <li
     class="voyage-{colour}"
-    on.pointerenter={@pointed_at = @id}
-    on.pointerleave={@pointed_at = none}
+    on.pointerenter={on.point(@id)}
+    on.pointerleave={on.point(none)}
   >
     <span class="name" data-tip="{item.route.from.name} → {item.route.to.name}">
       <span class="swatch square"></span>

@@ -5,12 +5,13 @@ import ../parts/show
 import ../parts/tanker { Tanker }
 import ../rules/rating { prospects }
 import ../rules/statement { Line }
-import ./basket
+import ../rules/units { Id }
 
 // The scale stays put until a ship passes this, so that the others don't seem to move.
 const usual_top_points = 160.0
 
-pub view Race() {
+// While a voyage is `picked_out`, the other voyages' parts of the wakes fade.
+pub view Race(picked_out: Id?) {
   live lines = desk.statement.lines
   live order = @lines.sorted_by(line => -line.points.units).map(line => line.ship.id)
   live top_points =
@@ -29,6 +30,7 @@ pub view Race() {
       for line in @lines key line.ship.id {
         <Lane
           line={line}
+          picked_out={picked_out}
           place={@order.find(line.ship.id) else 0}
           rank={1 + @lines.count(other => other.points > line.points)}
         />
@@ -38,7 +40,7 @@ pub view Race() {
 }
 
 // Ships with the same points have the same `rank`, but each has its own `place`.
-view Lane(line: Line, place: Int, rank: Int) {
+view Lane(line: Line, place: Int, rank: Int, picked_out: Id?) {
   <li class="lane" style.--place={place} style.--points={F64(line.points.units) / 100.0}>
     <span class="rank">{rank}</span>
     <div class="who">
@@ -46,7 +48,7 @@ view Lane(line: Line, place: Int, rank: Int) {
       <small>{line.ship.owner}</small>
     </div>
     <div class="water">
-      <Wake line={line}/>
+      <Wake line={line} picked_out={picked_out}/>
       <Tanker ship={line.ship}/>
     </div>
     <div class="score">
@@ -56,7 +58,7 @@ view Lane(line: Line, place: Int, rank: Int) {
   </li>
 }
 
-view Wake(line: Line) {
+view Wake(line: Line, picked_out: Id?) {
   live parts = prospects(line.ship.particulars, desk.basket).parts(desk.pool.fuel_price)
 
   <div class="wake" aria-hidden="true">
@@ -64,7 +66,7 @@ view Wake(line: Line) {
       part = @parts.get(i) else continue
       <span
         class="voyage-{show.voyage_colour(i)}"
-        class.faded={basket.pointed_at is some(id) and id != item.route.voyage.id}
+        class.faded={picked_out is some(id) and id != item.route.voyage.id}
         style.flex-grow={show.to_float(part).round()}
         data-tip="{item.route.voyage.name} adds {show.dollars(part)} a day"
       ></span>

@@ -3,6 +3,7 @@ import ../frame { Frame }
 import ../parts/fuel_price { FuelPriceControl }
 import ../pool_file
 import ../rules/example { example_pool }
+import ../rules/units { Id }
 import ./basket { Basket }
 import ./first_steps { FirstSteps }
 import ./owners { Owners }
@@ -25,11 +26,13 @@ view PointsScreen() at "/" in Frame {
 }
 
 view Desk() {
+  var pointed_at: Id? = none
+
   <div class="desk">
     <section class="panel controls">
       <h2>"Basket of voyages"</h2>
       <SavedWeightings/>
-      <Basket/>
+      <Basket on.point={@pointed_at = value}/>
       <hr/>
       <FuelPriceControl/>
       if desk.pool.ships == @example_ships {
@@ -39,7 +42,7 @@ view Desk() {
         </small>
       }
     </section>
-    <section class="panel" aria-label="Points"><Race/></section>
+    <section class="panel" aria-label="Points"><Race picked_out={@pointed_at}/></section>
     <section class="panel owners"><Owners/></section>
   </div>
 }

@@ -48,3 +48,12 @@ test "dear fuel favours the thrifty, and a price that's out of range is turned d
   tab.type("Slide the fuel price", "777")
   expect tab.value("Fuel, $ a tonne") == "777"
 }
+
+test "pointing at a slider picks out its voyage, until the screen is left" {
+  tab = open_tab("/")
+  tab.hover("Weight of Baltic winter")
+  expect tab.count(css(".faded")) == 40 and tab.count(css(".faded.voyage-4")) == 0
+  tab.press_in("Fleet", "enter")
+  tab.back()
+  expect tab.count(css(".lane")) == 8 and tab.count(css(".faded")) == 0
+}
