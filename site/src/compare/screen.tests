@@ -1,6 +1,8 @@
 // The expected figures were worked out apart from this program, in exact fractions.
+import json
 import test_tabs { BrowserTab, css, open_tab }
 import ../driving { rows_in, set_fuel_price }
+import ../rules/samples { seesaw_pool }
 
 with test_tabs
 
@@ -72,6 +74,9 @@ test "each weighting shows every owner's gain, and its own price for overtaking"
     "Hard winter | −$168,838.56 | +$296,396.86 | −$215,473.34 | +$87,915.04 | at $738 | In use",
   ]
 
+  gulf = tab.bounding_box(css("tr:nth-child(2) .mix .voyage-0"))
+  expect (gulf.width / tab.bounding_box(css("tr:nth-child(2) .mix")).width - 0.45).abs() < 0.01
+
   tab.click("Use Long-haul boom")
   expect verdict(tab)[0] == "Arctic Tern overtakes Niger Star when fuel reaches $1,063 a tonne"
 }
@@ -96,4 +101,15 @@ test "the screen moves on when another tab removes a ship that it's comparing" {
   other.click("Edit Little Egret")
   other.click("Remove")
   expect verdict(tab)[0] == "Arctic Tern overtakes Niger Star when fuel reaches $738 a tonne"
+}
+
+test "a lead that changes hands three times is told in order" {
+  tab = open_tab("/compare")
+  tab.store(:local, "tanker-pool", json.encode(seesaw_pool()))
+  tab.reload()
+  expect verdict(tab) == [
+    "Auk overtakes Brute when fuel reaches $376 a tonne",
+    "That’s $124 below today’s price, with the weights in use. Brute goes ahead at $706. Auk goes ahead at $1,501.",
+  ]
+  expect tab.texts(css(".pass")) == ["$376", "$706", "$1,501"]
 }

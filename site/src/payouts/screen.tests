@@ -19,8 +19,13 @@ test "each ship's payout is shown under her owner's total, and nothing is left o
   expect figures_of(tab, "Aegean Titan") == "19 of 31 | 84.38 | 1,603.22 | $337,800.79"
   expect figures_of(tab, "Arctic Tern") == "31 of 31 | 140.80 | 4,364.80 | $919,669.71"
   expect figures_of(tab, "Sooty Tern") == "27 of 31 | 140.80 | 3,801.60 | $801,002.65"
-  expect tab.texts(css(".subtotal")).sorted()
-    == ["$1,380,419.02", "$1,720,672.36", "$819,778.26", "$941,447.81"]
+  expect tab.texts(css("tr:has(.subtotal)")) == [
+    "Halvorsen Tank 2 $1,720,672.36",
+    "Kallis Maritime 2 $819,778.26",
+    "Lim Brothers 2 $941,447.81",
+    "Okafor Lines 2 $1,380,419.02",
+  ]
+
   expect totals(tab) == [
     "$4,862,317.45", "Dec 1, 2026 to Dec 31, 2026",
     "$4,862,317.45", "$0.00 left over",
@@ -64,6 +69,9 @@ test "a ship that's out for the whole period gets nothing, and the others get it
   expect figures_of(tab, "Arctic Tern") == "31 of 31 | 140.80 | 4,364.80 | $1,150,838.13"
   expect totals(tab)[3] == "$0.00 left over"
   expect rows_in(tab, ".spells")[3] == "Niger Star | Repairs | Nov 20, 2026 | Jan 5, 2027 | 31"
+  bar = tab.bounding_box(css(".timeline:has([aria-label*=Niger])"))
+  gap = tab.bounding_box("Niger Star: Repairs")
+  expect (gap.x - bar.x).abs() < 1.0 and (gap.width - bar.width).abs() < 1.0
 }
 
 test "spells that overlap cost each day once, and one that runs backward is refused" {
@@ -100,4 +108,15 @@ test "when every ship is laid up, the page says that the money is held" {
 
   expect tab.has_text(css(".alert"), "nobody can be paid. The pool holds on to $4,862,317.45.")
   expect totals(tab)[2..4] == ["$0.00", "$4,862,317.45 left over"]
+}
+
+test "the statement says which weights it was worked out with" {
+  tab = open_tab("/")
+  tab.click("Long-haul boom")
+  tab.click("Payouts")
+  expect totals(tab)[5] == "Long-haul boom, fuel at $620"
+  tab.click(css("nav a", text: "Points"))
+  tab.type("Weight of Gulf diesel", "1")
+  tab.click("Payouts")
+  expect totals(tab)[5] == "Unsaved weights, fuel at $620"
 }

@@ -10,7 +10,12 @@ pub view Basket(on.point: Id?) {
 
   <ul aria-label="Weights">
     for i, item in desk.basket key item.route.voyage.id {
-      <WeightSlider item={item} colour={show.voyage_colour(i)} total_weight={@total_weight} on.point={on.point(value)}/>
+      <WeightSlider
+        item={item}
+        colour={show.voyage_colour(i)}
+        total_weight={@total_weight}
+        on.point={on.point(value)}
+      />
     }
   </ul>
 }
@@ -23,11 +28,7 @@ view WeightSlider(item: Weighted, colour: Int, total_weight: Int, on.point: Id?)
     desk.drag(:weight(voyage), pool => pool.set_weight(voyage, weight))
   }
 
-  <li
-    class="voyage-{colour}"
-    on.pointerenter={on.point(@id)}
-    on.pointerleave={on.point(none)}
-  >
+  <li class="voyage-{colour}" on.pointerenter={on.point(@id)} on.pointerleave={on.point(none)}>
     <span class="name" data-tip="{item.route.from.name} → {item.route.to.name}">
       <span class="swatch square"></span>
       {item.route.voyage.name}

@@ -22,6 +22,8 @@ test "a wake is as long as the points, and is divided by voyage" {
   niger = tab.bounding_box(css(".lane:nth-child(7) .wake"))
   expect (atlas.width / niger.width - 73.79 / 149.53).abs() < 0.005
   expect niger.y < atlas.y
+  expect ((tab.bounding_box(css(".average")).x - niger.x) / niger.width - 100.0 / 149.53).abs()
+    < 0.005
 
   // Her two voyages have 15% each, and make $48,813 and $36,719 a day.
   gulf = css(".lane:nth-child(1) .wake .voyage-0")

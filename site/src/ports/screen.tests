@@ -21,6 +21,7 @@ test "the harbour says why each ship fits or doesn't, and draws her keel against
     "1.4 m too deep", "0.1 m to spare", "2.4 m to spare", "2.4 m to spare",
     "0.8 m to spare", "Refused", "0.6 m to spare", "3.6 m to spare",
   ]
+  expect tab.is_visible("13.0 m deep, 250 m long")
   expect tab.texts(css(".barred strong")) == ["Aegean Atlas", "Coral Orchid"]
 
   hull = tab.bounding_box(css(".harbour li:first-child .bottom"))

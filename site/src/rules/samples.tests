@@ -74,3 +74,16 @@ pub fn small_pool() -> Pool {
   pool.earnings = 1_000_000
   pool
 }
+
+// Auk passes Brute at $376 a tonne, falls behind at $706 and passes her again at $1,501.
+pub fn seesaw_pool() -> Pool {
+  var pool = small_pool()
+  thirsty = Particulars { ..handy, capacity: 40_000, fuel_at_sea: 40, fuel_in_port: 10 }
+  pool.remove_ship(3)
+  pool.put_ship(Ship { id: 2, name: "Brute", owner: "Bo", particulars: thirsty })
+  pool.put_voyage(Voyage { ..crossing, parcel: 30_000, freight_rate: 11, dues: 0 })
+  pool.put_voyage(Voyage { ..crossing, id: 2, name: "Long haul", freight_rate: 51, dues: 0 })
+  pool.set_weight(1, 75)
+  pool.set_weight(2, 25)
+  pool
+}

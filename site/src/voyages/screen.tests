@@ -20,6 +20,7 @@ test "a worksheet shows the sums, with the best ship first and the barred ones l
   tab = open_tab("/voyages")
   tab.click("Irish Sea shuttle")
   expect tab.is_visible("Up to 26,000 t at $13.00 a tonne")
+  expect tab.is_visible("680 miles each way, 3.5 days in port, fuel at $620")
   expect tab.texts(css(".call a")) == ["Rotterdam", "Dublin"]
 
   // 1,360 miles at 12.5 knots is 4.53 days on 11.5 tonnes, and then there are 3.5 on 2.5 tonnes.
@@ -27,6 +28,10 @@ test "a worksheet shows the sums, with the best ship first and the barred ones l
   expect rows[0] == "Little Egret | 26,000 | 8.03 | 60.8 | $338,000 | $37,724 | $70,000 | $28,677"
   expect rows[1] == "Arctic Tern | 26,000 | 7.86 | 84.2 | $338,000 | $52,198 | $70,000 | $27,456"
   expect rows[3] == "Aegean Atlas | Dublin: too deep"
+
+  // The second bar is 27,456 / 28,677 of the first.
+  bar = css(".worksheet tbody tr:nth-child(2) .bar")
+  expect (tab.attribute(bar, "style") else "").contains("0.957")
 }
 
 test "a loss is shown as one, though it counts as nothing" {
