@@ -130,10 +130,6 @@ pub proof fn a_restriction_never_pays(
   require every port in ship.banned_from { restricted.banned_from.has(port) }
   claim rating(restricted, basket, price) <= rating(ship, basket, price)
 
-  prove every item in basket {
-    credit(item.route, restricted, price) <= credit(item.route, ship, price)
-  }
-
   sum_le(
     basket,
     item => item.weight * credit(item.route, restricted, price),
