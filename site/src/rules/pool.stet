@@ -146,6 +146,9 @@ pub fn Pool.owners(self) -> List<Text> {
 }
 
 pub fn Pool.spells_of(self, ship: Id) -> List<Spell> {
+  claim every _, spell in @spells { result.has(spell) == (spell.ship == ship) }
+  claim every spell in result { @spells.get(spell.id) == spell }
+
   @spells.values().filter(spell => spell.ship == ship)
 }
 
