@@ -60,7 +60,7 @@ h2 { font-family: var(--font-heading); font-size: 1.25rem }
 }
 
 main.flow { max-width: 84rem; padding-top: 1.25rem }
-main.flow > * { margin-block: 0 1rem }
+main.flow > :not(dialog) { margin-block: 0 1rem }
 
 /* What several screens share */
 

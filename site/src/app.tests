@@ -1,5 +1,5 @@
 import json
-import test_tabs { css, open_tab }
+import test_tabs { css, open_tab, wait }
 import ./crowd { crowded_pool }
 import ./rules/units { Usd }
 
@@ -39,4 +39,13 @@ test "a crowded pool's payouts still add up as the fuel price slides" {
   paid = tab.texts(css(".paid"))
     .map(text => Usd.read(text.replace("$", "").replace(",", "")) else panic("that's a sum"))
   expect paid.size == 16 and paid.sum() == 4_862_317.45
+}
+
+test "a dialog opens in the middle of the window" {
+  tab = open_tab("/ports")
+  tab.resize(1280, 800)
+  tab.click("Add a port")
+  wait(1s)
+  box = tab.bounding_box(css("dialog"))
+  expect box.y > 100.0 and box.y + box.height < 700.0
 }

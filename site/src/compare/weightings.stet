@@ -27,6 +27,7 @@ pub view Weightings(pair: (Ship, Ship)?) {
     <Listing
       rows={@table}
       label="Saved weightings"
+      pins_first={true}
       empty="Save some weights on the Points screen, and they’ll be compared here."
     >
       view cell(row, field) {

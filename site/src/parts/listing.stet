@@ -10,12 +10,13 @@ pub view Listing<T: fields.Fields + Owned + Copy>(
   empty: Str,
   cell: view(T, Text),
   cards: Bool = true,
+  pins_first: Bool = false,
 ) {
   <data_table.Table
     table={rows}
     label={label}
     empty={empty}
-    class="pin-first"
+    class={if pins_first { "pin-first" } else { "" }}
     cards={cards}
     cell={cell}
   />

@@ -9,7 +9,7 @@ const sky = 52.0
 const tonnes_a_puff = 12
 
 // Draws into an <svg>, in metres, with her stern at x = 0 and her waterline at y = 0.
-pub view Hull(ship: Ship) {
+view Hull(ship: Ship) {
   length = F64(ship.particulars.length)
   keel = F64(ship.particulars.draught.units) / 10.0 * stretch
 

@@ -14,13 +14,13 @@ data LedgerRow { line: Line, point_days: Hundredths }
 LedgerRow is fields.Fields
 
 const columns: List<data_table.Column> = [
-  column("line.ship.name", "Ship", width: 190),
+  column("line.ship.name", "Ship", width: 230),
   column("line.ship.owner", "Owner", hidden: true),
+  column("line.days", "Days", width: 110),
+  column("line.points", "Points", width: 85),
+  column("point_days", "Point-days", width: 110),
+  column("line.payout", "Payout", width: 150),
   column("timeline", "Service", has_data: false),
-  column("line.days", "Days in service", width: 140),
-  column("line.points", "Points", width: 100),
-  column("point_days", "Point-days", width: 130),
-  column("line.payout", "Payout", width: 170),
   actions_column("Actions"),
 ]
 

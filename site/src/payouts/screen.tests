@@ -5,11 +5,11 @@ import ../rules/example { example_pool }
 
 with test_tabs
 
-// Returns the four figures in a ship's row, which come after her timeline.
+// Returns the four figures in a ship's row.
 fn figures_of(tab: BrowserTab, ship: Str) -> Text {
   cells = tab.texts(css(".ledger :is(td, th)"))
   at = cells.find_where(cell => cell == ship) else panic("the ship has a row")
-  cells[at + 2..at + 6].join(" | ")
+  cells[at + 1..at + 5].join(" | ")
 }
 
 fn totals(tab: BrowserTab) -> List<Text> { tab.texts(css(".stats dd")) }

@@ -2,7 +2,7 @@
   --day: calc(100% / var(--days));
   position: relative;
   width: 100%;
-  min-width: 8rem;
+  min-width: 5rem;
   height: 1rem;
   background: linear-gradient(to right, var(--owner) max(100% - 2px, 70%), transparent 0) 0 / var(--day);
 }

@@ -16,8 +16,8 @@ PortRow is fields.Fields
 
 const columns: List<data_table.Column> = [
   column("port.name", "Port"),
-  column("port.max_draught", "Draught, m"),
-  column("port.max_length", "Length, m"),
+  column("port.max_draught", "Draught"),
+  column("port.max_length", "Length"),
   column("ships_admitted", "Ships"),
   actions_column("Actions"),
 ]
@@ -65,7 +65,7 @@ view PortsScreen(port: Id? = none) at "/ports" in Frame {
             }
             "ships_admitted" => "{row.ships_admitted} of {desk.pool.ships.size}"
             "actions" => <EditButton name={row.port.name} on.click={@editing = row.port.id}/>
-            else => "{@table.cell_text(row, field)}"
+            else => "{@table.cell_text(row, field)} m"
           }
         }
       </Listing>

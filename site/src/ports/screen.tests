@@ -6,11 +6,11 @@ with test_tabs
 test "each port lists its limits, and how many ships it admits" {
   tab = open_tab("/ports")
   expect rows_in(tab, ".ports")[3..] == [
-    "Santos | 14.5 | 250 | 8 of 8",
-    "Porvoo Ice | 15.3 | 280 | 3 of 8",
-    "New York | 13.0 | 250 | 6 of 8",
-    "Lagos | 12.5 | 210 | 6 of 8",
-    "Dublin | 10.8 | 190 | 3 of 8",
+    "Santos | 14.5 m | 250 m | 8 of 8",
+    "Porvoo Ice | 15.3 m | 280 m | 3 of 8",
+    "New York | 13.0 m | 250 m | 6 of 8",
+    "Lagos | 12.5 m | 210 m | 6 of 8",
+    "Dublin | 10.8 m | 190 m | 3 of 8",
   ]
 }
 
@@ -53,7 +53,7 @@ test "a port can be added and removed, but not while a voyage calls there" {
   fill_in(tab, [("Name", "Oulu"), ("Deepest draught", "11"), ("Greatest length", "200")])
   tab.click("Only ice-class ships may enter")
   tab.click("Save")
-  expect rows_in(tab, ".ports")[8] == "Oulu Ice | 11.0 | 200 | 2 of 8"
+  expect rows_in(tab, ".ports")[8] == "Oulu Ice | 11.0 m | 200 m | 2 of 8"
   tab.click("Edit Oulu")
   tab.click("Remove")
   expect rows_in(tab, ".ports").size == 8

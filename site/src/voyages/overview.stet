@@ -20,7 +20,12 @@ pub view Overview() {
     "Each ship’s daily profit with fuel at {show.fuel_price(desk.pool.fuel_price)} a tonne. Her rating is their weighted average, in which a loss, or a voyage that she can’t make, counts as nothing."
   </p>
   <div class="overview">
-    <Listing rows={@table} label="Daily profits" empty="No ship has joined the pool yet.">
+    <Listing
+      rows={@table}
+      label="Daily profits"
+      pins_first={true}
+      empty="No ship has joined the pool yet."
+    >
       view cell(row, field) {
         match field {
           "ship.name" => <OwnerTag owner={row.ship.owner} name={row.ship.name}/>
