@@ -96,6 +96,20 @@ test "a spell is drawn over its own days, and opens from there" {
   expect figures_of(tab, "Aegean Titan").starts_with("31 of 31 |")
 }
 
+test "removing a spell or a ship leaves all other days out of service unpaid" {
+  tab = open_tab("/payouts")
+  take_out(tab, "Sooty Tern", "2026-12-01", "2026-12-02")
+  tab.click("Edit Engine repairs of Sooty Tern")
+  tab.click("Remove")
+  tab.click("Fleet")
+  tab.click("Edit Aegean Titan")
+  tab.click("Remove")
+  tab.click("Payouts")
+  expect figures_of(tab, "Sooty Tern").starts_with("29 of 31 |")
+  expect figures_of(tab, "Coral Orchid").starts_with("28 of 31 |")
+  expect rows_in(tab, ".spells").size == 2
+}
+
 test "when every ship is laid up, the page says that the money is held" {
   tab = open_tab("/payouts")
   tab.click("Enter earnings")

@@ -38,6 +38,10 @@ pub type Pool {
   claim every id, voyage in @voyages {
     voyage.id == id and @ports.has(voyage.load_port) and @ports.has(voyage.discharge_port)
   }
+  // No other change, even one that's added later, alters the days out of a ship that stays.
+  claim every method except [put_spell, remove_spell] {
+    every id, spell in old @spells { @spells.get(id) == spell or not @ships.has(spell.ship) }
+  }
 
 pub Pool is Json
 
@@ -57,13 +61,38 @@ pub fn Pool.new(period: Period) -> Pool {
 
 pub fn is_same_name(a: Str, b: Str) -> Bool { unicode.name_key(a) == unicode.name_key(b) }
 
+// The record is in its old place, or last if it's new, and the others are as they were.
+spec fn is_put<T>(before: Map<Id, T>, after: Map<Id, T>, id: Id, record: T) -> Bool {
+  identical(after.get(id), some(record))
+    and after.keys() == (if before.has(id) { before.keys() } else { before.keys() + [id] })
+    and every other, kept in before { other == id or identical(after.get(other), some(kept)) }
+}
+
+// The record has gone, and the others are as they were, in the same order.
+spec fn is_removed<T>(before: Map<Id, T>, after: Map<Id, T>, id: Id) -> Bool {
+  identical(after.entry_list(), before.entry_list().filter(entry => entry.key != id))
+}
+
 // Each `put` adds a record, or replaces the one that has its id.
 pub fn Pool.put_ship(edit self, ship: Ship) {
+  claim fails
+    == any id, other in old @ships { id != ship.id and is_same_name(other.name, ship.name.trim()) }
+
+  claim if fails { identical(self, old self) }
+  claim identical(self, Pool { ..old self, ships: @ships })
+  claim if succeeds {
+    @ships.get(ship.id) is some(entered)
+      and is_put(old @ships, @ships, ship.id, entered)
+      and entered.name == ship.name.trim()
+      and (entered.owner == ship.owner.trim() or is_same_name(entered.owner, ship.owner.trim()))
+      and entered.particulars == ship.particulars
+  }
+
   others = @ships.values().filter(other => other.id != ship.id)
-  if others.any(other => is_same_name(other.name, ship.name)) { fail Refusal.name_taken }
+  if others.any(other => is_same_name(other.name, ship.name.trim())) { fail Refusal.name_taken }
 
   // An owner whose name is typed in another case is still the same owner.
-  fleetmate: read Ship? = others.first_where(other => is_same_name(other.owner, ship.owner))
+  fleetmate: read Ship? = others.first_where(other => is_same_name(other.owner, ship.owner.trim()))
   @ships[ship.id] = Ship {
     ..ship,
     name: ship.name.trim(),
@@ -71,12 +100,25 @@ pub fn Pool.put_ship(edit self, ship: Ship) {
   }
 }
 
+// Her spells go with her, and no other ship's do.
 pub fn Pool.remove_ship(edit self, id: Id) {
+  claim is_removed(old @ships, @ships, id)
+  claim identical(
+    @spells.entry_list(),
+    (old @spells).entry_list().filter(entry => entry.value.ship != id),
+  )
+  claim identical(self, Pool { ..old self, ships: @ships, spells: @spells })
+
   @spells.retain((_, spell) => spell.ship != id)
   @ships.retain((other, _) => other != id)
 }
 
 pub fn Pool.put_port(edit self, port: Port) {
+  claim fails
+    == any id, other in old @ports { id != port.id and is_same_name(other.name, port.name) }
+  claim if fails { identical(self, old self) } else { is_put(old @ports, @ports, port.id, port) }
+  claim identical(self, Pool { ..old self, ports: @ports })
+
   if @ports.any((id, other) => id != port.id and is_same_name(other.name, port.name)) {
     fail Refusal.name_taken
   }
@@ -85,6 +127,11 @@ pub fn Pool.put_port(edit self, port: Port) {
 }
 
 pub fn Pool.remove_port(edit self, id: Id) {
+  claim fails
+    == any _, voyage in old @voyages { voyage.load_port == id or voyage.discharge_port == id }
+  claim if fails { identical(self, old self) } else { is_removed(old @ports, @ports, id) }
+  claim identical(self, Pool { ..old self, ports: @ports })
+
   for _, voyage in @voyages {
     if voyage.load_port == id or voyage.discharge_port == id {
       fail Refusal.port_in_use(voyage.name)
@@ -95,6 +142,25 @@ pub fn Pool.remove_port(edit self, id: Id) {
 }
 
 pub fn Pool.put_voyage(edit self, voyage: Voyage) {
+  spec has_ports = old @ports.has(voyage.load_port) and old @ports.has(voyage.discharge_port)
+  spec is_taken = any id, other in old @voyages {
+    id != voyage.id and is_same_name(other.name, voyage.name)
+  }
+
+  claim succeeds == (has_ports and not is_taken)
+  claim if fails {
+    identical(self, old self)
+  } else {
+    is_put(old @voyages, @voyages, voyage.id, voyage)
+  }
+
+  claim identical(self, Pool { ..old self, voyages: @voyages, weights: @weights })
+  claim if old @voyages.has(voyage.id) {
+    identical(@weights, old @weights)
+  } else if succeeds {
+    is_put(old @weights, @weights, voyage.id, new_voyage_weight)
+  }
+
   if not @ports.has(voyage.load_port) or not @ports.has(voyage.discharge_port) {
     fail Refusal.no_such_port
   }
@@ -107,26 +173,69 @@ pub fn Pool.put_voyage(edit self, voyage: Voyage) {
   @voyages[voyage.id] = voyage
 }
 
-pub fn Pool.remove_voyage(edit self, id: Id) { @voyages.retain((other, _) => other != id) }
+pub fn Pool.remove_voyage(edit self, id: Id) {
+  claim is_removed(old @voyages, @voyages, id)
+  claim identical(self, Pool { ..old self, voyages: @voyages })
+
+  @voyages.retain((other, _) => other != id)
+}
 
 pub fn Pool.put_spell(edit self, spell: Spell) {
+  claim succeeds == old @ships.has(spell.ship)
+  claim if fails {
+    identical(self, old self)
+  } else {
+    is_put(old @spells, @spells, spell.id, spell)
+  }
+
+  claim identical(self, Pool { ..old self, spells: @spells })
+
   if not @ships.has(spell.ship) { fail Refusal.no_such_ship }
   @spells[spell.id] = spell
 }
 
-pub fn Pool.remove_spell(edit self, id: Id) { @spells.retain((other, _) => other != id) }
+pub fn Pool.remove_spell(edit self, id: Id) {
+  claim is_removed(old @spells, @spells, id)
+  claim identical(self, Pool { ..old self, spells: @spells })
 
-pub fn Pool.set_weight(edit self, voyage: Id, weight: Weight) { @weights[voyage] = weight }
+  @spells.retain((other, _) => other != id)
+}
+
+pub fn Pool.set_weight(edit self, voyage: Id, weight: Weight) {
+  claim is_put(old @weights, @weights, voyage, weight)
+  claim identical(self, Pool { ..old self, weights: @weights })
+
+  @weights[voyage] = weight
+}
 
 // Saves the weights in use, in place of any weighting of that name.
 pub fn Pool.save_weighting(edit self, new_id: Id, name: Name) {
+  spec saved_id = (old self).weighting_named(name)?.id else new_id
+  claim is_put(old @weightings, @weightings, saved_id, Weighting {
+    id: saved_id,
+    name,
+    weights: @weights,
+  })
+
+  claim identical(self, Pool { ..old self, weightings: @weightings })
+
   id = @weighting_named(name)?.id else new_id
   @weightings[id] = Weighting { id, name, weights: @weights }
 }
 
-pub fn Pool.remove_weighting(edit self, id: Id) { @weightings.retain((other, _) => other != id) }
+pub fn Pool.remove_weighting(edit self, id: Id) {
+  claim is_removed(old @weightings, @weightings, id)
+  claim identical(self, Pool { ..old self, weightings: @weightings })
+
+  @weightings.retain((other, _) => other != id)
+}
 
 pub fn Pool.weighting_named(self, name: Str) -> Weighting? {
+  claim (result is none) == every _, other in @weightings { not is_same_name(other.name, name) }
+  claim if result is some(found) {
+    @weightings.get(found.id) == found and is_same_name(found.name, name)
+  }
+
   @weightings.values().first_where(weighting => is_same_name(weighting.name, name))
 }
 

@@ -1,4 +1,5 @@
 import ./samples { crossing, deep_port, handy, small_pool, spell }
+import ./statement { settle }
 
 test "an edited ship keeps its place, and can't take another's name" {
   var pool = small_pool()
@@ -38,6 +39,32 @@ test "a ship's spells go with it" {
   pool.remove_ship(1)
   expect pool.spells.is_empty()
   expect pool.put_spell(repairs) fails Refusal.no_such_ship
+}
+
+// Auk has two spells, and Crake one.
+fn pool_with_spells() -> Pool {
+  var pool = small_pool()
+  pool.put_spell(spell("2027-01-01", "2027-01-05"))
+  pool.put_spell(Spell { ..spell("2027-01-10", "2027-01-11"), id: 2, ship: 3 })
+  pool.put_spell(Spell { ..spell("2027-01-20", "2027-01-22"), id: 3 })
+  pool
+}
+
+fn days_by_ship(pool: Pool) -> List<Int> {
+  settle(pool, pool.weights).lines.map(line => Int(line.days))
+}
+
+test "when a ship leaves, the others keep their days out of service" {
+  var pool = pool_with_spells()
+  expect days_by_ship(pool) == [23, 31, 29]
+  pool.remove_ship(1)
+  expect pool.spells.keys() == [2] and days_by_ship(pool) == [31, 29]
+}
+
+test "when a spell is removed, the ship keeps her other spells" {
+  var pool = pool_with_spells()
+  pool.remove_spell(1)
+  expect pool.spells.keys() == [2, 3] and days_by_ship(pool) == [28, 31, 29]
 }
 
 test "a new voyage has a little weight now, and none in what was saved before it" {
