@@ -4,13 +4,19 @@ import storage
 import extra/undo
 import ./rules/example { example_pool }
 import ./rules/pool { Pool, Weighting }
+import ./rules/reading { read_mended }
 import ./rules/statement { settle }
 import ./rules/units { Id }
 
 pub type Slider = weight(voyage: Id) | fuel_price
 
 // An Undo would erase what another tab has saved, so that ends the history.
-live store = storage.slot("tanker-pool", example_pool(), on.outside_change: forget_history())
+live store = storage.slot(
+  "tanker-pool",
+  example_pool(),
+  from_text: read_mended,
+  on.outside_change: forget_history(),
+)
 
 var history = undo.History<Pool>.new(max_steps: 200)
 

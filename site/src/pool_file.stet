@@ -10,6 +10,7 @@ import widgets/toasts
 import ./desk
 import ./rules/example { example_pool }
 import ./rules/pool { Pool }
+import ./rules/reading { first_clash }
 import ./rules/service { Period }
 
 var is_open = false
@@ -53,12 +54,18 @@ action read(file: File) {
   skip if running
 
   text = await Files.read_text(file) else ""
-  pool = json.try_decode<Pool>(text) else return toasts.show(
-    "That file isn’t a pool that this page saved, so nothing has changed.",
-    kind: :error,
-  )
+  pool = json.try_decode<Pool>(text)
+    else return toasts.show("That file {fault_of(text)}, so nothing has changed.", kind: :error)
 
   replace_with(pool, "the one in that file")
+}
+
+fn fault_of(text: Str) -> Text {
+  match first_clash(text) {
+    some(:same_name(kind, name)) => "has two {kind} named “{name}”"
+    some(:two_spellings(first, second)) => "spells an owner both “{first}” and “{second}”"
+    none => "isn’t a pool that this page saved"
+  }
 }
 
 action replace_with(other: Pool, description: Text) {

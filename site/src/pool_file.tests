@@ -35,6 +35,32 @@ test "a file that isn't a pool changes nothing" {
   expect tab.is_disabled("Undo")
 }
 
+test "a file whose names clash changes nothing, and the page says which they are" {
+  (from, to, fault) = each(
+    ("Little Egret", "Niger Star", "has two ships named “Niger Star”"),
+    (
+      "Lim Brothers",
+      "KALLIS MARITIME",
+      "spells an owner both “Kallis Maritime” and “KALLIS MARITIME”",
+    ),
+  )
+
+  tab = open_tab("/")
+  drop_file(tab, json.encode(example_pool()).replace(from, to))
+  expect tab.is_visible("That file {fault}, so nothing has changed.")
+  expect tab.is_disabled("Undo")
+}
+
+test "a pool with clashing names that the browser already has is mended, and not lost" {
+  tab = open_tab("/")
+  text = json.encode(example_pool()).replace("Little Egret", "Niger Star")
+  tab.store(:local, "tanker-pool", text.replace("Lim Brothers", "KALLIS MARITIME"))
+  tab.reload()
+  expect tab.count(css(".alert")) == 0
+  expect tab.texts(css(".who strong"))[6..] == ["Niger Star", "Niger Star (2)"]
+  expect tab.texts(css(".paid")) == ["$1,761,226.07", "$1,720,672.36", "$1,380,419.02"]
+}
+
 test "the pool is replaced only after a yes, and that can be undone" {
   tab = open_tab("/")
   before = points_shown(tab)

@@ -38,6 +38,30 @@ pub type Pool {
   claim every id, voyage in @voyages {
     voyage.id == id and @ports.has(voyage.load_port) and @ports.has(voyage.discharge_port)
   }
+  // No two ships have the same name, and nor do two ports, voyages or weightings.
+  // allow(slow-guard): Pairs are compared only when a pool is read, in 20 ms for 64 ships.
+  claim every a, ship in @ships {
+    every b, other in @ships { a >= b or not is_same_name(ship.name, other.name) }
+  }
+  // allow(slow-guard): As for ships.
+  claim every a, port in @ports {
+    every b, other in @ports { a >= b or not is_same_name(port.name, other.name) }
+  }
+  // allow(slow-guard): As for ships.
+  claim every a, voyage in @voyages {
+    every b, other in @voyages { a >= b or not is_same_name(voyage.name, other.name) }
+  }
+  // allow(slow-guard): As for ships.
+  claim every a, weighting in @weightings {
+    every b, other in @weightings { a >= b or not is_same_name(weighting.name, other.name) }
+  }
+  // An owner has one spelling, and so is paid one total.
+  // allow(slow-guard): As for names.
+  claim every _, ship in @ships {
+    every _, other in @ships {
+      ship.owner >= other.owner or not is_same_name(ship.owner, other.owner)
+    }
+  }
   // No other change, even one that's added later, alters the days out of a ship that stays.
   claim every method except [put_spell, remove_spell] {
     every id, spell in old @spells { @spells.get(id) == spell or not @ships.has(spell.ship) }

@@ -1,0 +1,62 @@
+import ./example { example_pool }
+import ./statement { settle }
+
+// The example as a file, in which one name has been changed to another.
+fn edited(from: Str, to: Str) -> Text {
+  json.encode(example_pool()).replace("\"{from}\"", "\"{to}\"")
+}
+
+fn mended(text: Str) -> Pool { read_mended(text) else panic("only its names are wrong") }
+
+test "a file in which two records share a name is refused, and the name is given" {
+  (kind, from, to) = each(
+    ("ships", "Little Egret", "Niger Star"),
+    ("ships", "Little Egret", "niger star "),
+    ("ports", "Dublin", "LAGOS"),
+    ("voyages", "Baltic winter", "Gulf diesel"),
+    ("weightings", "Hard winter", "Pool agreement"),
+  )
+
+  expect json.try_decode<Pool>(edited(from, to)) is none
+  expect first_clash(edited(from, to)) == Clash.same_name(kind, to)
+  expect json.encode(mended(edited(from, to))) == edited(from, "{to.trim()} (2)")
+}
+
+test "a file that spells an owner in two ways is refused" {
+  text = edited("Lim Brothers", "KALLIS MARITIME")
+  expect json.try_decode<Pool>(text) is none
+  expect first_clash(text) == Clash.two_spellings("Kallis Maritime", "KALLIS MARITIME")
+  expect json.encode(mended(text)) == edited("Lim Brothers", "Kallis Maritime")
+}
+
+test "a sound pool is read as it is, and one with any other fault isn't read" {
+  text = json.encode(example_pool())
+  expect first_clash(text) is none and read_mended(text) == example_pool()
+
+  lost_port = edited("Dublin", "Lagos").replace(`"discharge_port":7`, `"discharge_port":70`)
+  expect read_mended(lost_port) is none and read_mended("damaged") is none
+}
+
+test "a number that's in use is skipped, and a long name still fits" {
+  long = "é".repeat(40)
+  text = edited("Aegean Atlas", "Tern")
+    .replace("Aegean Titan", "tern")
+    .replace("Arctic Tern", "Tern (2)")
+    .replace("Sooty Tern", "TERN")
+    .replace("Jade Orchid", long)
+    .replace("Coral Orchid", long)
+  expect mended(text).ships.values()[..6].map(ship => "{ship.name}")
+    == ["Tern", "tern (3)", "Tern (2)", "TERN (4)", long, "{"é".repeat(35)} (2)"]
+}
+
+test "whatever its ships are called, a mended pool pays each the same" (names: List<Name>) {
+  var saved = json.decode<Names>(json.encode(example_pool()))
+  for id, edit ship in saved.ships {
+    ship.name = names.get(id % 3) else ship.name
+    ship.owner = names.get(id) else ship.owner
+  }
+
+  (before, after) = (example_pool(), mended(json.encode(saved)))
+  expect settle(after, after.weights).lines.map(line => line.payout)
+    == settle(before, before.weights).lines.map(line => line.payout)
+}
