@@ -1,4 +1,5 @@
 // Turns each ship's daily profit on a weighted basket of voyages into points.
+import ./profit { daily_profit, earns_as_well, thrift_and_room_never_lower_a_profit }
 import ./ships { Particulars, may_enter }
 import ./units { FuelPrice, Hundredths }
 import ./voyages { Daily, ProfitLine, Route }
@@ -21,7 +22,7 @@ pub type Prospects { lines: List<(ProfitLine, Weight)>, total_weight: Int }
 // Otherwise a ship that can't enter a port would be rated above one that can.
 pub spec fn credit(route: Route, ship: Particulars, price: FuelPrice) -> Int {
   if not may_enter(ship, route.from) or not may_enter(ship, route.to) { return 0 }
-  max(0, route.voyage.estimate(ship).profit_line().at(price).units)
+  max(0, daily_profit(route.voyage, ship, price))
 }
 
 pub spec fn weighted_credit(basket: [Weighted], ship: Particulars, price: FuelPrice) -> Int {
@@ -133,6 +134,34 @@ pub proof fn a_restriction_never_pays(
   sum_le(
     basket,
     item => item.weight * credit(item.route, restricted, price),
+    item => item.weight * credit(item.route, ship, price),
+  )
+}
+
+pub proof fn a_better_ship_is_never_rated_lower(
+  ship: Particulars,
+  other: Particulars,
+  basket: [Weighted],
+  price: FuelPrice,
+) {
+  require earns_as_well(ship, other)
+  require every item in basket {
+    every port in [item.route.from, item.route.to] {
+      may_enter(ship, port) or not may_enter(other, port)
+    }
+  }
+
+  claim rating(ship, basket, price) >= rating(other, basket, price)
+
+  prove every item in basket {
+    credit(item.route, other, price) <= credit(item.route, ship, price)
+  } by {
+    thrift_and_room_never_lower_a_profit(item.route.voyage, ship, other, price)
+  }
+
+  sum_le(
+    basket,
+    item => item.weight * credit(item.route, other, price),
     item => item.weight * credit(item.route, ship, price),
   )
 }

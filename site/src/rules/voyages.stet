@@ -1,4 +1,5 @@
 // Sails one ship through one model voyage on paper: out laden, and back empty.
+import ./profit { daily_profit, days_at_sea, days_in_all, freight_less_dues, fuel_burnt }
 import ./ships { Barrier, Particulars, Port, may_enter }
 import ./units {
   Dues, FreightRate, FuelPrice, Hundredths, Id, Knots, Miles, Name, PortDays, Tonnes, Usd,
@@ -46,7 +47,12 @@ fn days_to_sail(miles: Size, speed: Knots) -> Hundredths {
 }
 
 pub fn Voyage.estimate(self, ship: Particulars) -> Estimate {
-  claim result.cargo <= ship.capacity and result.cargo <= @parcel
+  claim result.cargo == min(ship.capacity, @parcel)
+  claim result.sea_days.units == days_at_sea(self, ship)
+  claim result.days.units == days_in_all(self, ship)
+  claim result.fuel.units == fuel_burnt(self, ship)
+  claim result.dues.units == 100 * @dues
+  claim result.freight.units - result.dues.units == freight_less_dues(self, ship)
 
   cargo = min(ship.capacity, @parcel)
   sea_days = days_to_sail(2 * @distance, ship.speed)
@@ -72,6 +78,12 @@ pub fn Estimate.profit_line(self) -> ProfitLine {
 pub fn Estimate.fuel_bill(self, price: FuelPrice) -> Thousandths { @fuel * price }
 
 pub fn ProfitLine.at(self, price: FuelPrice) -> Daily { @before_fuel - @burn * price }
+
+// These are the last two figures that a voyage's worksheet works out.
+pub proof fn worksheet_is_right(voyage: Voyage, ship: Particulars, price: FuelPrice) {
+  claim voyage.estimate(ship).fuel_bill(price).units == price * fuel_burnt(voyage, ship)
+  claim voyage.estimate(ship).profit_line().at(price).units == daily_profit(voyage, ship, price)
+}
 
 // Returns the first port that the ship can't enter, and why.
 pub fn Route.barrier(self, ship: Particulars) -> (Port, Barrier)? {
