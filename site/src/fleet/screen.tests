@@ -66,6 +66,27 @@ test "a sister gets the same points, whoever owns her" {
   expect tab.texts(css(".owners dt"))[4] == "Newcomer"
 }
 
+test "a ban by a port that has been removed doesn't set a ship apart from her sister" {
+  tab = open_tab("/ports")
+  tab.click("Add a port")
+  fill_in(tab, [("Name", "Oulu"), ("Deepest draught", "11"), ("Greatest length", "200")])
+  tab.click("Save")
+  tab.click("Fleet")
+  tab.click("Edit Sooty Tern")
+  tab.type("Ports that refuse her, whatever her size", "oul")
+  tab.click(role(:option, "Oulu"))
+  tab.click("Save")
+  expect tab.texts(css(".ship small"))[2..4] == ["Ice class", "Ice class, Refused by Oulu"]
+
+  tab.click("Ports")
+  tab.click("Edit Oulu")
+  tab.click("Remove")
+  tab.click("Fleet")
+  expect tab.texts(css(".ship small"))[2..4] == ["Ice class", "Ice class"]
+  tab.click("Points")
+  expect tab.texts(css(".score strong"))[2..4] == ["140.80", "140.80"]
+}
+
 test "a ban takes a voyage out of a ship's rating" {
   tab = open_tab("/fleet")
   tab.click("Edit Aegean Atlas")

@@ -1,8 +1,9 @@
 // The pool's rules, proved of the statement for every pool and every weighting.
 import ./pool { Pool, Weights }
-import ./rating { points, rating }
+import ./profit { earns_as_well }
+import ./rating { a_better_ship_is_never_rated_lower, points, rating }
 import ./service { working_days }
-import ./ships { may_enter }
+import ./ships { Particulars, may_enter }
 import ./statement { settle }
 
 pub proof fn every_ship_has_a_line(pool: Pool, weights: Weights) {
@@ -56,12 +57,46 @@ pub proof fn a_ship_that_is_barred_everywhere_has_no_points(pool: Pool, weights:
   }
 }
 
+// Two ships look the same on the page, which shows their bans in no order of their own, and doesn't
+// show a ban by a port that has been removed.
+spec fn look_the_same(a: Particulars, b: Particulars, pool: Pool) -> Bool {
+  Particulars { ..a, banned_from: [] } == Particulars { ..b, banned_from: [] }
+    and every id, _ in pool.ports { a.banned_from.has(id) == b.banned_from.has(id) }
+}
+
 pub proof fn identical_ships_get_identical_points(pool: Pool, weights: Weights) {
   spec lines = settle(pool, weights).lines
   claim every a in lines {
     every b in lines {
-      a.ship.particulars != b.ship.particulars or a.points == b.points
+      not look_the_same(a.ship.particulars, b.ship.particulars, pool) or a.points == b.points
     }
+  }
+
+  a_better_ship_never_gets_fewer_points(pool, weights)
+}
+
+// She has the same speed, carries as much, burns no more, and can enter each port that the other can.
+spec fn is_as_good(ship: Particulars, other: Particulars, pool: Pool) -> Bool {
+  earns_as_well(ship, other)
+    and every _, port in pool.ports { may_enter(ship, port) or not may_enter(other, port) }
+}
+
+pub proof fn a_better_ship_never_gets_fewer_points(pool: Pool, weights: Weights) {
+  spec lines = settle(pool, weights).lines
+  claim every a in lines {
+    every b in lines {
+      if is_as_good(a.ship.particulars, b.ship.particulars, pool) { a.rating >= b.rating and a.points >= b.points }
+    }
+  }
+
+  points_come_from_the_basket(pool, weights)
+  a_higher_rating_never_gets_fewer_points(pool, weights)
+  prove every a in lines {
+    every b in lines {
+      if is_as_good(a.ship.particulars, b.ship.particulars, pool) { a.rating >= b.rating }
+    }
+  } by {
+    a_better_ship_is_never_rated_lower(a.ship.particulars, b.ship.particulars, pool.basket(weights), pool.fuel_price)
   }
 }
 
