@@ -2,6 +2,7 @@
 import json
 import test_tabs { BrowserTab, css, open_tab }
 import ../driving { rows_in, set_fuel_price }
+import ../rules/example { example_pool }
 import ../rules/samples { seesaw_pool }
 
 with test_tabs
@@ -79,6 +80,27 @@ test "each weighting shows every owner's gain, and its own price for overtaking"
 
   tab.click("Use Long-haul boom")
   expect verdict(tab)[0] == "Arctic Tern overtakes Niger Star when fuel reaches $1,063 a tonne"
+}
+
+test "each gain stays under its own owner, however the owners are ordered or named" {
+  tab = open_tab("/compare")
+  var pool = example_pool()
+  ships = pool.ships.values()
+
+  // Kallis's ships are entered again last, and two owners get names that a column might have.
+  for ship in ships[..2] {
+    spells = pool.spells_of(ship.id)
+    pool.remove_ship(ship.id)
+    pool.put_ship(ship)
+    for spell in spells { pool.put_spell(spell) }
+  }
+
+  text = json.encode(pool).replace("Lim Brothers", "actions").replace("Okafor Lines", "A.P. “O”, 1")
+  tab.store(:local, "tanker-pool", text)
+  expect tab.texts(css(".weightings th"))[1..5]
+    == ["Halvorsen Tank", "actions", "A.P. “O”, 1", "Kallis Maritime"]
+  expect rows_in(tab, ".weightings")[1]
+    == "Long-haul boom | −$441,206.11 | +$104,386.54 | −$216,995.58 | +$553,815.15 | at $1,063 | Use"
 }
 
 test "a weighting can put the thrifty ship ahead from the start, or never" {

@@ -14,9 +14,11 @@ import ../rules/ships { Ship }
 import ../rules/statement { settle }
 import ../rules/units { Id, Usd }
 
-// The gains are in the order of the owners.
-data WeightingRow { id: Id, name: Text, gains: List<Usd> }
-WeightingRow is fields.Fields
+// An owner's column is known by the owner's name after this, so it can't be taken for another.
+const owner_prefix = "owner:"
+
+data WeightingRow { id: Id, name: Text, gains: Map<Text, Usd> = Map() }
+WeightingRow is fields.Fields { skip gains }
 
 pub view Weightings(pair: (Ship, Ship)?) {
   live rows = desk.pool.weightings.values().map(row_for)
@@ -42,7 +44,8 @@ pub view Weightings(pair: (Ship, Ship)?) {
             />
           }
           "actions" => <Buttons weighting={weighting}/>
-          else => if field.to_int() is some(owner) and row.gains.get(owner) is some(gain) {
+          else => if field.strip_prefix(owner_prefix) is some(owner)
+              and row.gains.get(owner) is some(gain) {
             <Gain amount={gain}/>
           }
         }
@@ -53,14 +56,13 @@ pub view Weightings(pair: (Ship, Ship)?) {
 
 fn row_for(weighting: Weighting) -> WeightingRow {
   gains = settle(desk.pool, weighting.weights).gains_over(desk.benchmark_statement)
-  WeightingRow { id: weighting.id, name: weighting.name, gains: gains.values() }
+  WeightingRow { id: weighting.id, name: weighting.name, gains }
 }
 
-// An owner's column is known by its position among the owners.
 fn columns(pair: (Ship, Ship)?) -> List<data_table.Column> {
   var all: List<data_table.Column> = [column("name", "Weighting")]
-  for i, owner in desk.owners {
-    all.push(column("{i}", owner, numeric: true, has_data: false))
+  for owner in desk.owners {
+    all.push(column("{owner_prefix}{owner}", owner, numeric: true, has_data: false))
   }
 
   if pair is some((chaser, _)) {

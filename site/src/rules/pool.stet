@@ -265,6 +265,14 @@ pub fn Pool.weighting_named(self, name: Str) -> Weighting? {
 
 // Until one is chosen, or once that's removed, the first saved weighting is the benchmark.
 pub fn Pool.benchmark(self) -> Weighting? {
+  claim (result is none) == @weightings.is_empty()
+  claim if result is some(found) { identical(@weightings.get(found.id), result) }
+  claim if @benchmark_id is some(id) and @weightings.has(id) {
+    result?.id == id
+  } else {
+    result?.id == @weightings.keys().first()
+  }
+
   if @benchmark_id is some(id) and @weightings.get(id) is some(chosen) { return chosen }
   @weightings.values().first()
 }
@@ -275,6 +283,12 @@ pub fn Pool.is_using(self, weighting: Weighting) -> Bool {
 
 // Returns each owner once, in the order of their first ships.
 pub fn Pool.owners(self) -> List<Text> {
+  claim every owner: Text {
+    result.has(owner) == any _, ship in @ships { ship.owner == owner }
+  }
+
+  claim every i, owner in result { not result[..i].has(owner) }
+
   Set<Text>.of(@ships.values().map(ship => ship.owner)).into_list()
 }
 

@@ -1,5 +1,5 @@
 // The pool's rules, proved of the statement for every pool and every weighting.
-import ./pool { Pool, Weights }
+import ./pool { Pool, Weighting, Weights }
 import ./profit { earns_as_well }
 import ./rating { a_better_ship_is_never_rated_lower, points, rating }
 import ./service { working_days }
@@ -75,7 +75,8 @@ pub proof fn identical_ships_get_identical_points(pool: Pool, weights: Weights) 
   a_better_ship_never_gets_fewer_points(pool, weights)
 }
 
-// She has the same speed, carries as much, burns no more, and can enter each port that the other can.
+// She has the same speed, carries as much, burns no more, and can enter each port that the other
+// can.
 spec fn is_as_good(ship: Particulars, other: Particulars, pool: Pool) -> Bool {
   earns_as_well(ship, other)
     and every _, port in pool.ports { may_enter(ship, port) or not may_enter(other, port) }
@@ -85,7 +86,9 @@ pub proof fn a_better_ship_never_gets_fewer_points(pool: Pool, weights: Weights)
   spec lines = settle(pool, weights).lines
   claim every a in lines {
     every b in lines {
-      if is_as_good(a.ship.particulars, b.ship.particulars, pool) { a.rating >= b.rating and a.points >= b.points }
+      if is_as_good(a.ship.particulars, b.ship.particulars, pool) {
+        a.rating >= b.rating and a.points >= b.points
+      }
     }
   }
 
@@ -96,7 +99,12 @@ pub proof fn a_better_ship_never_gets_fewer_points(pool: Pool, weights: Weights)
       if is_as_good(a.ship.particulars, b.ship.particulars, pool) { a.rating >= b.rating }
     }
   } by {
-    a_better_ship_is_never_rated_lower(a.ship.particulars, b.ship.particulars, pool.basket(weights), pool.fuel_price)
+    a_better_ship_is_never_rated_lower(
+      a.ship.particulars,
+      b.ship.particulars,
+      pool.basket(weights),
+      pool.fuel_price,
+    )
   }
 }
 
@@ -105,4 +113,26 @@ pub proof fn a_higher_rating_never_gets_fewer_points(pool: Pool, weights: Weight
   claim every a in lines {
     every b in lines { a.rating > b.rating or a.points <= b.points }
   }
+}
+
+// Between any two weightings, each owner has a gain or a loss, and those cancel out.
+pub proof fn one_owners_gain_is_the_others_loss(pool: Pool, weights: Weights, benchmark: Weights) {
+  spec gains = settle(pool, weights).gains_over(settle(pool, benchmark))
+  claim every _, ship in pool.ships { gains.has(ship.owner) }
+  claim gains.values().sum(gain => gain.units) == 0
+
+  payouts_equal_earnings(pool, weights)
+  payouts_equal_earnings(pool, benchmark)
+  every_ship_has_a_line(pool, weights)
+  every_ship_has_a_line(pool, benchmark)
+  days_out_of_service_earn_nothing(pool, weights)
+  days_out_of_service_earn_nothing(pool, benchmark)
+}
+
+// The page names a saved weighting as the one in use only if it gives the same statement.
+pub proof fn a_weighting_in_use_pays_the_same(pool: Pool, weighting: Weighting) {
+  require pool.is_using(weighting)
+  claim settle(pool, weighting.weights) == settle(pool, pool.weights)
+
+  prove pool.basket(weighting.weights) == pool.basket(pool.weights)
 }

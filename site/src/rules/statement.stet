@@ -45,18 +45,29 @@ fn basis_for(stakes: [Stake]) -> Basis {
   if do_points_count(stakes) { :points_and_days } else { :days_alone }
 }
 
+pub spec fn cents_paid_to(owner: Str, lines: [Line]) -> Int {
+  lines.filter(line => line.ship.owner == owner).sum(line => line.payout.units)
+}
+
 // Returns what each owner is paid, in the order of their first ships.
 pub fn Statement.by_owner(self) -> Map<Text, Usd> {
   claim result.values().sum(paid => paid.units) == @lines.sum(line => line.payout.units)
-  claim every owner, paid in result {
-    paid.units == @lines.filter(line => line.ship.owner == owner).sum(line => line.payout.units)
+  claim every owner: Text {
+    result.has(owner) == @lines.any(line => line.ship.owner == owner)
+  }
+
+  claim every owner: Text {
+    (result.get(owner)?.units else 0) == cents_paid_to(owner, @lines)
   }
 
   var totals = Map<Text, Usd>()
   for at, line in @lines {
     invariant every owner: Text {
-      (totals.get(owner)?.units else 0)
-        == @lines[..at].filter(one => one.ship.owner == owner).sum(one => one.payout.units)
+      (totals.get(owner)?.units else 0) == cents_paid_to(owner, @lines[..at])
+    }
+
+    invariant every owner: Text {
+      totals.has(owner) == @lines[..at].any(one => one.ship.owner == owner)
     }
 
     totals.get_or_insert(line.ship.owner, 0) += line.payout
@@ -67,7 +78,35 @@ pub fn Statement.by_owner(self) -> Map<Text, Usd> {
 
 // Returns how much more each owner is paid here than in another statement for the same fleet.
 pub fn Statement.gains_over(self, other: Statement) -> Map<Text, Usd> {
+  claim result.values().sum(gain => gain.units)
+    == @lines.sum(line => line.payout.units) - other.lines.sum(line => line.payout.units)
+  claim every owner: Text {
+    result.has(owner)
+      == (@lines.any(line => line.ship.owner == owner)
+        or other.lines.any(line => line.ship.owner == owner))
+  }
+
+  claim every owner, gain in result {
+    gain.units == cents_paid_to(owner, @lines) - cents_paid_to(owner, other.lines)
+  }
+
   var gains = @by_owner()
-  for owner, paid in other.by_owner() { gains.get_or_insert(owner, 0) -= paid }
+  for at, line in other.lines {
+    invariant gains.values().sum(gain => gain.units)
+      == @lines.sum(one => one.payout.units) - other.lines[..at].sum(one => one.payout.units)
+    invariant every owner: Text {
+      (gains.get(owner)?.units else 0)
+        == cents_paid_to(owner, @lines) - cents_paid_to(owner, other.lines[..at])
+    }
+
+    invariant every owner: Text {
+      gains.has(owner)
+        == (@lines.any(one => one.ship.owner == owner)
+          or other.lines[..at].any(one => one.ship.owner == owner))
+    }
+
+    gains.get_or_insert(line.ship.owner, 0) -= line.payout
+  }
+
   gains
 }
