@@ -1,4 +1,5 @@
 // The pool's rules, proved of the statement for every pool and every weighting.
+import ./cents { are_odd_cents_fair }
 import ./pool { Pool, Weighting, Weights }
 import ./profit { earns_as_well }
 import ./rating { a_better_ship_is_never_rated_lower, points, rating }
@@ -34,6 +35,53 @@ pub proof fn payouts_follow_points_and_days(pool: Pool, weights: Weights) {
     every line in statement.lines {
       exact = pool.earnings.units * line.points.units * line.days
       (line.payout.units * whole - exact).abs() < whole
+    }
+  }
+
+  prove whole == statement.lines.map(line => line.points.units * line.days).sum()
+}
+
+// If no ship in service has points, each payout is less than a cent from her share by days alone.
+pub proof fn without_points_payouts_follow_days(pool: Pool, weights: Weights) {
+  spec statement = settle(pool, weights)
+  spec whole = statement.lines.sum(line => line.days)
+  claim (statement.basis is :days_alone)
+    == (statement.lines.any(line => line.days > 0)
+      and statement.lines.all(line => line.days == 0 or line.points == 0))
+  claim if statement.basis is :days_alone {
+    every line in statement.lines {
+      (line.payout.units * whole - pool.earnings.units * line.days).abs() < whole
+    }
+  }
+}
+
+// An odd cent goes to the ship that rounding cost the most, or else to the one that was entered
+// first. So does an odd cent of a loss.
+pub proof fn odd_cents_go_where_rounding_cost_most(pool: Pool, weights: Weights) {
+  spec statement = settle(pool, weights)
+  spec paid = statement.lines.map(line => line.payout.units.abs())
+  spec stakes = statement.lines.map(line => {
+    if statement.basis is :points_and_days { line.points.units * line.days } else { line.days }
+  })
+
+  claim statement.basis is :unpaid or are_odd_cents_fair(paid, pool.earnings.units.abs(), stakes)
+}
+
+// No ship is billed when the pool has earned, or paid when it has lost.
+pub proof fn payouts_have_the_sign_of_the_earnings(pool: Pool, weights: Weights) {
+  claim every line in settle(pool, weights).lines {
+    (pool.earnings < 0 or line.payout >= 0) and (pool.earnings > 0 or line.payout <= 0)
+  }
+}
+
+// So sisters with the same days are a cent apart at most, and only in the first one's direction.
+pub proof fn more_points_and_days_never_get_a_smaller_share(pool: Pool, weights: Weights) {
+  spec lines = settle(pool, weights).lines
+  claim every i, a in lines {
+    every j, b in lines {
+      if a.points >= b.points and a.days >= b.days {
+        a.payout.units.abs() >= b.payout.units.abs() - (if i > j { 1 } else { 0 })
+      }
     }
   }
 }

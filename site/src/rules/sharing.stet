@@ -1,6 +1,7 @@
 // Shares a sum of money by points and days in service.
+import ./cents { are_odd_cents_fair, split }
 import ./rating { Points }
-import ./units { Usd }
+import ./units { Earnings, Usd }
 
 // What one ship brings to the share-out.
 pub data Stake { points: Points, days: Size } where points >= 0
@@ -18,7 +19,7 @@ pub spec fn weight_of(stake: Stake, stakes: [Stake]) -> Int {
 
 // Returns each stake's payout, or none if no ship was in service on any day. The cents that are
 // left over from rounding go to the ships that it cost the most.
-pub fn share_out(earnings: Usd, stakes: [Stake]) -> List<Usd>? {
+pub fn share_out(earnings: Earnings, stakes: [Stake]) -> List<Usd>? {
   claim (result is none) == every stake in stakes { stake.days == 0 }
   claim if result is some(payouts) {
     payouts.size == stakes.size and payouts.sum(payout => payout.units) == earnings.units
@@ -38,8 +39,30 @@ pub fn share_out(earnings: Usd, stakes: [Stake]) -> List<Usd>? {
     }
   }
 
+  claim if result is some(payouts) {
+    are_odd_cents_fair(
+      payouts.map(payout => payout.units.abs()),
+      earnings.units.abs(),
+      stakes.map(stake => weight_of(stake, stakes)),
+    )
+  }
+
+  claim if result is some(payouts) {
+    every i, a in stakes {
+      every j, b in stakes {
+        if a.points >= b.points and a.days >= b.days {
+          payouts[i].units.abs() >= payouts[j].units.abs() - (if i > j { 1 } else { 0 })
+        }
+      }
+    }
+  }
+
+  if stakes.all(stake => stake.days == 0) { return none }
   uses_points = do_points_count(stakes)
   weights =
     stakes.map(stake => if uses_points { stake.points.units * stake.days } else { stake.days })
-  earnings.split_by_weights(weights)
+
+  // A loss is split as the same gain would be.
+  split(earnings.units.abs(), weights)
+    .map(cents => Usd.units(if earnings < 0 { -cents } else { cents }))
 }

@@ -1,6 +1,6 @@
 fn stake(points: Int, days: Size) -> Stake { Stake { points: Points.units(points * 100), days } }
 
-fn payouts(earnings: Usd, stakes: [Stake]) -> List<Usd> {
+fn payouts(earnings: Earnings, stakes: [Stake]) -> List<Usd> {
   share_out(earnings, stakes) else panic("some ship was in service")
 }
 
@@ -24,4 +24,24 @@ test "days alone decide when no ship in service has points" {
 test "nothing can be paid when no ship was in service" {
   expect share_out(400, [stake(100, 0)]) is none
   expect share_out(400, []) is none
+}
+
+// Few values, so that ships often tie for a cent.
+type Few = Int where 0 <= it <= 4
+
+test "the shares are those of Stet's own largest remainder method" (
+  earnings: Earnings,
+  fleet: List<(Few, Few)>,
+) {
+  stakes = fleet.map(((points, days)) => stake(points, days)) + [stake(1, 1)]
+  weights = stakes.map(one => one.points.units * one.days)
+  expect share_out(earnings, stakes) == earnings.split_by_weights(weights)
+}
+
+test "the most that can be entered is shared among a thousand ships without overflow" {
+  sign = each(1, -1)
+  stakes = [stake(99_001, 366)] + List.filled(999, stake(1, 366))
+  shares = payouts(Usd.units(sign * 100_000_000_000_000), stakes)
+  expect shares[0] == Usd.units(sign * 99_001_000_000_000)
+  expect shares[1..].all(share => share == Usd.units(sign * 1_000_000_000))
 }
