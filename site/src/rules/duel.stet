@@ -1,5 +1,5 @@
 // How a small ship fares against a large one as fuel gets dearer.
-import ./overtaking { overtaking_prices }
+import ./overtaking { is_ahead, overtaking_prices }
 import ./rating { Points, Weighted, points, prospects, rating }
 import ./ships { Particulars, Ship }
 import ./statement { Line }
@@ -13,9 +13,20 @@ pub data Pass { price: FuelPrice, by: Side }
 pub data Duel { first_ahead: Side?, passes: List<Pass> }
 
 pub fn duel(chaser: Particulars, leader: Particulars, basket: [Weighted]) -> Duel {
+  claim (result.first_ahead is some(:chaser)) == is_ahead(chaser, leader, basket, min_fuel_price)
+  claim (result.first_ahead is some(:leader)) == is_ahead(leader, chaser, basket, min_fuel_price)
+  claim every price: FuelPrice {
+    result.passes.has(Pass { price, by: :chaser })
+        == overtaking_prices(chaser, leader, basket).has(price)
+      and result.passes.has(Pass { price, by: :leader })
+        == overtaking_prices(leader, chaser, basket).has(price)
+  }
+
+  claim every i in 1..result.passes.size { result.passes[i - 1].price <= result.passes[i].price }
+
   gap = rating(chaser, basket, min_fuel_price) - rating(leader, basket, min_fuel_price)
-  won = overtaking_prices(chaser, leader, basket).map(price => Pass { price, by: :chaser })
-  lost = overtaking_prices(leader, chaser, basket).map(price => Pass { price, by: :leader })
+  (won, lost) =
+    (overtaking_prices(chaser, leader, basket), overtaking_prices(leader, chaser, basket))
   Duel {
     first_ahead: if gap > 0 {
       some(Side.chaser)
@@ -24,8 +35,19 @@ pub fn duel(chaser: Particulars, leader: Particulars, basket: [Weighted]) -> Due
     } else {
       none
     },
-    passes: (won + lost).sorted_by(pass => Int(pass.price)),
+    passes: in_order(won, lost),
   }
+}
+
+fn in_order(won: [FuelPrice], lost: [FuelPrice]) -> List<Pass> {
+  claim every price: FuelPrice {
+    result.has(Pass { price, by: :chaser }) == won.has(price)
+      and result.has(Pass { price, by: :leader }) == lost.has(price)
+  }
+
+  passes =
+    won.map(price => Pass { price, by: :chaser }) + lost.map(price => Pass { price, by: :leader })
+  passes.sorted_by(pass => Int(pass.price))
 }
 
 // Suggests two ships to compare: the smaller and thriftier one that's closest behind a larger. If
@@ -52,6 +74,11 @@ fn is_chasing(small: Line, large: Line) -> Bool {
 
 // Returns the whole fleet's points at each of the prices.
 pub fn points_at(ships: [Ship], basket: [Weighted], prices: [FuelPrice]) -> List<List<Points>> {
+  claim result.size == prices.size
+  claim every i, price in prices {
+    result[i] == points(ships.map(ship => rating(ship.particulars, basket, price)))
+  }
+
   fleet = ships.map(ship => prospects(ship.particulars, basket))
   prices.map(price => points(fleet.map(ship => ship.rating(price))))
 }

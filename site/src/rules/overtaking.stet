@@ -33,7 +33,7 @@ pub fn overtaking_prices(
   prices
 }
 
-spec fn is_ahead(
+pub spec fn is_ahead(
   ship: Particulars,
   other: Particulars,
   basket: [Weighted],

@@ -1,4 +1,5 @@
 // The pool's rules, proved of the statement for every pool and every weighting.
+import json
 import ./cents { are_odd_cents_fair }
 import ./pool { Pool, Weighting, Weights }
 import ./profit { earns_as_well }
@@ -183,4 +184,11 @@ pub proof fn a_weighting_in_use_pays_the_same(pool: Pool, weighting: Weighting) 
   claim settle(pool, weighting.weights) == settle(pool, pool.weights)
 
   prove pool.basket(weighting.weights) == pool.basket(pool.weights)
+}
+
+// The order of the ships is kept too, since that can decide an odd cent.
+pub proof fn a_saved_pool_reads_back(pool: Pool) {
+  claim if json.encode(pool) returns text {
+    if json.try_decode<Pool>(text) returns opened { json.is_copy(opened, pool) }
+  }
 }

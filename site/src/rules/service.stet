@@ -43,3 +43,20 @@ pub fn Period.days_in_service(self, spells: [Spell]) -> Size {
 }
 
 pub fn Period.days_lost_to(self, spell: Spell) -> Int { @days() - @days_in_service([spell]) }
+
+// However the spells overlap, a ship never gains a day by having another entered.
+pub proof fn a_spell_never_adds_days(period: Period, spells: [Spell], more: [Spell]) {
+  require every spell in spells { more.has(spell) }
+  claim working_days(period, more) <= working_days(period, spells)
+}
+
+// A ship that's never out has the whole period, and one that's out from end to end has none of it.
+pub proof fn days_run_from_all_to_none(period: Period, spells: [Spell]) {
+  claim working_days(period, []) == period.days()
+  claim every spell in spells {
+    if spell.first.day_number() <= period.first.day_number()
+        and period.last.day_number() <= spell.last.day_number() {
+      working_days(period, spells) == 0
+    }
+  }
+}
