@@ -141,8 +141,6 @@ pub proof fn a_better_ship_never_gets_fewer_points(pool: Pool, weights: Weights)
     }
   }
 
-  points_come_from_the_basket(pool, weights)
-  a_higher_rating_never_gets_fewer_points(pool, weights)
   prove every a in lines {
     every b in lines {
       if is_as_good(a.ship.particulars, b.ship.particulars, pool) { a.rating >= b.rating }

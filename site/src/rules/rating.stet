@@ -158,10 +158,4 @@ pub proof fn a_better_ship_is_never_rated_lower(
   } by {
     thrift_and_room_never_lower_a_profit(item.route.voyage, ship, other, price)
   }
-
-  sum_le(
-    basket,
-    item => item.weight * credit(item.route, other, price),
-    item => item.weight * credit(item.route, ship, price),
-  )
 }
