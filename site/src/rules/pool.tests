@@ -22,6 +22,16 @@ test "an owner typed in another case is the same owner" {
   expect pool.owners() == ["Ann", "Bo"]
 }
 
+// The claims about names take this function as it comes.
+test is_same_name {
+  "Niger Star", " NIGER STAR " => true
+  "Ægir", "æGIR"               => true
+  "Andr\u{e9}", "Andre\u{301}" => true
+  "Auk", "Auk\u{a0}"           => true
+  "André", "Andre"             => false
+  "Auk", "Auk II"              => false
+}
+
 test "a port can go only when no voyage calls there" {
   var pool = small_pool()
   expect pool.remove_port(2) fails Refusal.port_in_use("Crossing")
