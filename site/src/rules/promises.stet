@@ -75,7 +75,8 @@ pub proof fn payouts_have_the_sign_of_the_earnings(pool: Pool, weights: Weights)
   }
 }
 
-// So sisters with the same days are a cent apart at most, and only in the first one's direction.
+// The exception is an odd cent that goes to an earlier ship. So sisters with the same days are a
+// cent apart at most.
 pub proof fn more_points_and_days_never_get_a_smaller_share(pool: Pool, weights: Weights) {
   spec lines = settle(pool, weights).lines
   claim every i, a in lines {
