@@ -31,6 +31,24 @@ test "a whole drag is one step" {
   expect tab.value(gulf) == "15" and tab.is_disabled("Undo")
 }
 
+test "a replaced pool comes back, even after an arrow key has been held on a slider" {
+  tab = open_tab("/")
+  set_fuel_price(tab, "700")
+  tab.click("Your pool")
+  tab.click("Load the example")
+  tab.click("Replace")
+  tab.focus("Slide the fuel price")
+  tab.key_down("right")
+  for _ in 1..210 { tab.key_repeat("right") }
+  tab.key_up("right")
+  expect tab.value("Fuel, $ a tonne") == "830"
+
+  for _ in 0..210 { tab.press("control+z") }
+  expect tab.value("Fuel, $ a tonne") == "620"
+  tab.press("control+z")
+  expect tab.value("Fuel, $ a tonne") == "700"
+}
+
 test "two tabs keep each other's changes, and neither can undo the other's" {
   first = open_tab("/")
   second = open_tab("/")
