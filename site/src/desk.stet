@@ -1,5 +1,6 @@
 // The pool that's open, which is saved in the browser. Other files change it through this one, so
 // every change can be undone.
+import json
 import storage
 import extra/undo
 import ./rules/example { example_pool }
@@ -18,7 +19,9 @@ live store = storage.slot(
   on.outside_change: forget_history(),
 )
 
-var history = undo.History<Pool>.new(max_steps: 200)
+// No step is ever dropped, since an old one may be the only copy of a pool that was replaced. A
+// step takes about 5 KB for 64 ships.
+var history = undo.History<Pool>.new(max_steps: 1 << 50)
 
 // The slider whose drag is the latest step in the history.
 var dragged: Slider? = none
@@ -58,9 +61,12 @@ fn save<E>(make_change: pure fn(edit Pool) fails E) -> Pool? fails E {
   @store.change(saved => {
     before = copy saved
     make_change(edit saved)
-    if saved == before { none } else { some(before) }
+    if is_same_pool(saved, before) { none } else { some(before) }
   })
 }
+
+// `==` ignores the order of the records, which can decide an odd cent.
+fn is_same_pool(a: Pool, b: Pool) -> Bool { a == b and json.encode(a) == json.encode(b) }
 
 pub fn undo_step() {
   var restored = copy @pool

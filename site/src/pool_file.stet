@@ -73,7 +73,7 @@ action replace_with(other: Pool, description: Text) {
 
   is_sure = await dialog.confirm(
     "Replace this pool with {description}?",
-    detail: "You can undo that until you reload or close the page.",
+    detail: "You can undo that until you reload or close the page, or change the pool in another tab.",
     accept: "Replace",
     is_destructive: true,
   )
