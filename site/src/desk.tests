@@ -1,3 +1,4 @@
+import json
 import test_tabs { open_tab }
 import ./driving { set_fuel_price }
 
@@ -58,4 +59,14 @@ test "two tabs keep each other's changes, and neither can undo the other's" {
   expect first.is_disabled("Undo")
   second.click("Undo")
   expect first.value("Fuel, $ a tonne") == "620" and first.value(gulf) == "60"
+}
+
+test "Undo doesn't erase another tab's change that this one hasn't heard of" {
+  tab = open_tab("/")
+  set_fuel_price(tab, "700")
+  theirs = json.encode(example_pool()).replace("Little Egret", "Great Egret")
+  tab.store(:local, "tanker-pool", theirs, is_heard: false)
+  tab.click("Undo")
+  expect tab.stored(:local, "tanker-pool") == theirs
+  expect tab.is_visible("Great Egret") and tab.is_disabled("Undo") and tab.is_disabled("Redo")
 }
