@@ -88,3 +88,35 @@ test "that's so after more than a thousand changes" {
 test "opening a file that differs only in its order can be undone" {
   expect_all_can_be_undone([:type_fuel, :open_reordered_file])
 }
+
+type Move = undo | redo | slide_fuel | slide_weight | use_weighting
+
+fn make(tab: BrowserTab, moves: [Move]) {
+  for count, move in moves {
+    match move {
+      :undo => tab.press("control+z")
+      :redo => tab.press("control+shift+z")
+      :slide_fuel => carry_out(tab, :slide_fuel, count)
+      :slide_weight => carry_out(tab, :slide_weight, count)
+      :use_weighting => carry_out(tab, :use_weighting, count)
+    }
+  }
+}
+
+test "another tab's change is kept, whether or not this tab has heard of it" (
+  before: [Move; 3],
+  after: [Move; 3],
+  is_heard: Bool,
+) {
+  set_time_limit(120s)
+  tab = open_tab("/")
+  make(tab, before)
+  tab.store(
+    :local,
+    "tanker-pool",
+    saved(tab).replace("Little Egret", "Great Egret"),
+    is_heard: is_heard,
+  )
+  make(tab, after)
+  expect saved(tab).contains("Great Egret")
+}
