@@ -70,14 +70,20 @@ fn is_same_pool(a: Pool, b: Pool) -> Bool { a == b and json.encode(a) == json.en
 
 pub fn undo_step() {
   var restored = copy @pool
-  if @history.undo(edit restored) { @store.set(restored) }
+  if @history.undo(edit restored) { restore(restored) }
   @dragged = none
 }
 
 pub fn redo_step() {
   var restored = copy @pool
-  if @history.redo(edit restored) { @store.set(restored) }
+  if @history.redo(edit restored) { restore(restored) }
   @dragged = none
+}
+
+// If another tab has saved a pool that this one hasn't yet heard of, that pool stays.
+fn restore(restored: Pool) {
+  shown = copy @pool
+  @store.change(saved => if is_same_pool(saved, shown) { saved = restored })
 }
 
 fn forget_history() {

@@ -70,3 +70,14 @@ test "Undo doesn't erase another tab's change that this one hasn't heard of" {
   expect tab.stored(:local, "tanker-pool") == theirs
   expect tab.is_visible("Great Egret") and tab.is_disabled("Undo") and tab.is_disabled("Redo")
 }
+
+test "changes that couldn't be saved can still be undone and redone" {
+  tab = open_tab("/")
+  set_fuel_price(tab, "700")
+  tab.set_storage_full(true)
+  for price in ["800", "900"] { set_fuel_price(tab, price) }
+  for (button, price) in [("Undo", "800"), ("Undo", "700"), ("Undo", "620"), ("Redo", "700")] {
+    tab.click(button)
+    expect tab.value("Fuel, $ a tonne") == price
+  }
+}
