@@ -135,3 +135,20 @@ test "a lead that changes hands three times is told in order" {
   ]
   expect tab.texts(css(".pass")) == ["$376", "$706", "$1,501"]
 }
+
+test "a weighting whose voyages have all been removed is said to pay by days alone" {
+  tab = open_tab("/compare")
+  var pool = example_pool()
+  for voyage in 0..4 { pool.remove_voyage(voyage) }
+  tab.store(:local, "tanker-pool", json.encode(pool))
+
+  // Kallis's ships can make neither voyage that's left, and have 50 of the fleet's 229 days.
+  expect rows_in(tab, ".weightings")[1].starts_with("Long-haul boom | +$1,061,641.37 |")
+  warning = "With “Long-haul boom”, no ship in service has any points. Gains that involve it come from sharing by days in service alone."
+  expect tab.texts(css(".alert")) == [warning]
+
+  tab.type("Compared with", "Long-haul boom")
+  tab.click("Points")
+  expect tab.texts(css(".gain"))[0] == "−$1,061,641.37"
+  expect tab.texts(css(".alert")) == [warning]
+}
