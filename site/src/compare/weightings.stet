@@ -3,6 +3,7 @@ import fields
 import icons { Icon }
 import extra/data_table { actions_column, column }
 import ../desk
+import ../parts/basis { DaysAloneNotice }
 import ../parts/forms
 import ../parts/gain { BenchmarkPicker, Gain }
 import ../parts/listing { Listing }
@@ -17,7 +18,7 @@ import ../rules/units { Id, Usd }
 // An owner's column is known by the owner's name after this, so it can't be taken for another.
 const owner_prefix = "owner:"
 
-data WeightingRow { id: Id, name: Text, gains: Map<Text, Usd> = Map() }
+data WeightingRow { id: Id, name: Text, is_by_days_alone: Bool, gains: Map<Text, Usd> = Map() }
 WeightingRow is fields.Fields { skip gains }
 
 pub view Weightings(pair: (Ship, Ship)?) {
@@ -26,6 +27,7 @@ pub view Weightings(pair: (Ship, Ship)?) {
 
   <section class="panel weightings">
     <header><h2>"Who gains by each saved weighting"</h2><BenchmarkPicker/></header>
+    <DaysAloneNotice names={@rows.filter(row => row.is_by_days_alone).map(row => row.name)}/>
     <Listing
       rows={@table}
       label="Saved weightings"
@@ -55,8 +57,13 @@ pub view Weightings(pair: (Ship, Ship)?) {
 }
 
 fn row_for(weighting: Weighting) -> WeightingRow {
-  gains = settle(desk.pool, weighting.weights).gains_over(desk.benchmark_statement)
-  WeightingRow { id: weighting.id, name: weighting.name, gains }
+  statement = settle(desk.pool, weighting.weights)
+  WeightingRow {
+    id: weighting.id,
+    name: weighting.name,
+    is_by_days_alone: statement.basis is :days_alone,
+    gains: statement.gains_over(desk.benchmark_statement),
+  }
 }
 
 fn columns(pair: (Ship, Ship)?) -> List<data_table.Column> {

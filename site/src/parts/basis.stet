@@ -13,3 +13,14 @@ pub view BasisNotice() {
     </p>
   }
 }
+
+// Warns of the saved weightings, by name, whose gains are shown though they share by days alone.
+pub view DaysAloneNotice(names: List<Text>) {
+  if names.is_empty() { return }
+
+  listed = names.map(name => "“{name}”").join(" or ")
+
+  <p class="alert warning" role="status">
+    "With {listed}, no ship in service has any points. Gains that involve {if names.size == 1 { "it" } else { "them" }} come from sharing by days in service alone."
+  </p>
+}

@@ -1,5 +1,5 @@
 import ../desk
-import ../parts/basis { BasisNotice }
+import ../parts/basis { BasisNotice, DaysAloneNotice }
 import ../parts/gain { BenchmarkPicker, Gain }
 import ../parts/show
 
@@ -13,6 +13,9 @@ pub view Owners() {
     <BenchmarkPicker/>
   </header>
   <BasisNotice/>
+  if desk.benchmark is some(benchmark) and desk.benchmark_statement.basis is :days_alone {
+    <DaysAloneNotice names={[benchmark.name]}/>
+  }
   <dl>
     for owner, paid in @payouts {
       <div class="owner-{show.owner_colour(owner)}">
