@@ -151,3 +151,16 @@ test "Escape leaves a half-filled form, and a double click on Save adds one ship
   tab.double_click("Save")
   expect rows_in(tab, ".ships").size == 9
 }
+
+test "a doubled or a no-break space makes neither a new ship nor a new owner" {
+  tab = open_tab("/fleet")
+  enter_new_ship(tab)
+  fill_in(tab, [("Name", "Niger  Star"), ("Owner", "Lim\u{a0}Brothers")])
+  tab.click("Save")
+  expect tab.is_visible("That name is already in use.")
+  tab.type("Name", "Storm Petrel")
+  tab.click("Save")
+  tab.click("Points")
+  expect tab.texts(css(".owners dt"))
+    == ["Kallis Maritime", "Halvorsen Tank", "Lim Brothers", "Okafor Lines"]
+}
