@@ -32,6 +32,51 @@ test is_same_name {
   "Auk", "Auk II"              => false
 }
 
+// What can stand between two words, and is drawn as one space.
+table Gap  | text: Str {
+  plain    | " "
+  doubled  | "  "
+  no_break | "\u{a0}"
+  narrow   | "\u{202f}"
+  tab      | "\t"
+  marked   | " \u{200e} "
+}
+
+// What can stand inside a word, and isn't drawn.
+table Unseen  | text: Str {
+  nothing     | ""
+  zero_width  | "\u{200b}"
+  soft_hyphen | "\u{ad}"
+  direction   | "\u{200f}"
+  order_mark  | "\u{feff}"
+}
+
+data Typing { before: Gap?, between: Gap, inside: Unseen, after: Gap? }
+
+// Returns a name of two words as it might be typed or pasted.
+fn Typing.of(self, first: Str, second: Str) -> Name {
+  words = "{first[..1]}{@inside.text}{first[1..]}{@between.text}{second}{@inside.text}"
+  "{@before?.text else ""}{words}{@after?.text else ""}"
+}
+
+test "names that are drawn alike are one name, and others aren't" (one: Typing, other: Typing) {
+  (name, alike) = (one.of("Far", "North"), other.of("Far", "North"))
+  var pool = small_pool()
+  pool.put_ship(Ship { id: 8, name, owner: name, particulars: handy })
+  pool.put_port(Port { ..deep_port, id: 8, name })
+  pool.put_voyage(Voyage { ..crossing, id: 8, name })
+  pool.save_weighting(8, name)
+
+  twin = Ship { id: 9, name: alike, owner: alike, particulars: handy }
+  expect pool.put_ship(twin) fails Refusal.name_taken
+  expect pool.put_port(Port { ..deep_port, id: 9, name: alike }) fails Refusal.name_taken
+  expect pool.put_voyage(Voyage { ..crossing, id: 9, name: alike }) fails Refusal.name_taken
+  expect pool.weighting_named(alike)?.id == 8
+
+  pool.put_ship(Ship { ..twin, name: other.of("Farn", "Orth") })
+  expect pool.ships.size == 5 and pool.owners().size == 3
+}
+
 test "a port can go only when no voyage calls there" {
   var pool = small_pool()
   expect pool.remove_port(2) fails Refusal.port_in_use("Crossing")
