@@ -10,7 +10,7 @@ import widgets/toasts
 import ./desk
 import ./rules/example { example_pool }
 import ./rules/pool { Pool }
-import ./rules/reading { first_clash }
+import ./rules/reading { first_clash, read_file }
 import ./rules/service { Period }
 
 var is_open = false
@@ -54,7 +54,7 @@ action read(file: File) {
   skip if running
 
   text = await Files.read_text(file) else ""
-  pool = json.try_decode<Pool>(text)
+  pool = read_file(text)
     else return toasts.show("That file {fault_of(text)}, so nothing has changed.", kind: :error)
 
   replace_with(pool, "the one in that file")

@@ -51,6 +51,15 @@ test "a file whose names clash changes nothing, and the page says which they are
   expect tab.is_disabled("Undo")
 }
 
+test "a file that an earlier version saved with names that look alike is mended, and not refused" {
+  tab = open_tab("/")
+  text = json.encode(example_pool()).replace("Little Egret", "Niger  Star")
+  drop_file(tab, text.replace("Lim Brothers", "Kallis\u{a0}Maritime"))
+  tab.click("Replace")
+  expect tab.texts(css(".who strong"))[6..] == ["Niger Star", "Niger Star (2)"]
+  expect tab.texts(css(".paid")) == ["$1,761,226.07", "$1,720,672.36", "$1,380,419.02"]
+}
+
 test "a pool with clashing names that the browser already has is mended, and not lost" {
   tab = open_tab("/")
   text = json.encode(example_pool()).replace("Little Egret", "Niger Star")

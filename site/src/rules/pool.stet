@@ -39,7 +39,7 @@ pub type Pool {
     voyage.id == id and @ports.has(voyage.load_port) and @ports.has(voyage.discharge_port)
   }
   // No two ships have the same name, and nor do two ports, voyages or weightings.
-  // allow(slow-guard): Pairs are compared only when a pool is read, in 20 ms for 64 ships.
+  // allow(slow-guard): Pairs are compared only when a pool is read, in under 0.1 s for 64 ships.
   claim every a, ship in @ships {
     every b, other in @ships { a >= b or not is_same_name(ship.name, other.name) }
   }
@@ -83,7 +83,14 @@ pub fn Pool.new(period: Period) -> Pool {
   }
 }
 
-pub fn is_same_name(a: Str, b: Str) -> Bool { unicode.name_key(a) == unicode.name_key(b) }
+pub fn is_same_name(a: Str, b: Str) -> Bool { name_key(a) == name_key(b) }
+
+// Leaves out a name's case, and all that the page wouldn't show: which spaces are between its
+// words, and characters that aren't drawn.
+pub fn name_key(name: Str) -> Text {
+  drawn = unicode.split_where(name, unicode.is_default_ignorable).join("")
+  unicode.name_key(unicode.words(drawn).join(" "))
+}
 
 // The record is in its old place, or last if it's new, and the others are as they were.
 spec fn is_put<T>(before: Map<Id, T>, after: Map<Id, T>, id: Id, record: T) -> Bool {

@@ -1,7 +1,7 @@
 // Reads a pool whose names clash, which a file that was edited by hand may have.
 import json { Json }
 import unicode
-import ./pool { Pool }
+import ./pool { Pool, name_key }
 import ./units { Id, Name }
 
 pub type Clash = same_name(kind: Text, name: Text) | two_spellings(first: Text, second: Text)
@@ -17,10 +17,16 @@ data Names is Json {
 
 data Named is Json { name: Name, owner: Name? = none, rest: json.Unknown }
 
+// A clash of names refuses a file. But earlier versions of the page itself saved names that differ
+// only in their inner spaces or in unseen characters, so those are mended.
+pub fn read_file(text: Str) -> Pool? {
+  if first_clash(text) is none { read_mended(text) } else { none }
+}
+
 // Says why a file was refused, if its names are the reason.
 pub fn first_clash(text: Str) -> Clash? {
   var names = try json.try_decode<Names>(text)
-  names.mend().first()
+  names.mend(unicode.name_key).first()
 }
 
 // Earlier versions opened such files and kept them in the browser, where they can't be corrected by
@@ -28,28 +34,29 @@ pub fn first_clash(text: Str) -> Clash? {
 pub fn read_mended(text: Str) -> Pool? {
   if json.try_decode<Pool>(text) is some(pool) { return pool }
   var names = try json.try_decode<Names>(text)
-  _ = names.mend()
+  _ = names.mend(name_key)
   json.try_decode<Pool>(json.encode(names))
 }
 
-fn Names.mend(edit self) -> List<Clash> {
-  var clashes = number_repeats(edit @ships, "ships")
-  clashes.append(unite_owners(edit @ships))
-  clashes.append(number_repeats(edit @ports, "ports"))
-  clashes.append(number_repeats(edit @voyages, "voyages"))
-  clashes.append(number_repeats(edit @weightings, "weightings"))
+// Two names clash if they have the same key.
+fn Names.mend(edit self, key_of: fn(Str) -> Text) -> List<Clash> {
+  var clashes = number_repeats(edit @ships, "ships", key_of)
+  clashes.append(unite_owners(edit @ships, key_of))
+  clashes.append(number_repeats(edit @ports, "ports", key_of))
+  clashes.append(number_repeats(edit @voyages, "voyages", key_of))
+  clashes.append(number_repeats(edit @weightings, "weightings", key_of))
   clashes
 }
 
 // The first record keeps the name, and each later one gets a number, as in "Niger Star (2)".
-fn number_repeats(edit records: Map<Id, Named>, kind: Str) -> List<Clash> {
-  var taken = Set.of(records.values().map(record => unicode.name_key(record.name)))
+fn number_repeats(edit records: Map<Id, Named>, kind: Str, key_of: fn(Str) -> Text) -> List<Clash> {
+  var taken = Set.of(records.values().map(record => key_of(record.name)))
   var seen = Set<Text>(), clashes = List<Clash>()
   for _, edit record in records {
-    if seen.add(unicode.name_key(record.name)) { continue }
+    if seen.add(key_of(record.name)) { continue }
     clashes.push(:same_name(kind, record.name))
     var number = 2
-    while not taken.add(unicode.name_key(numbered(record.name, number))) { number += 1 }
+    while not taken.add(key_of(numbered(record.name, number))) { number += 1 }
     record.name = numbered(record.name, number)
   }
 
@@ -60,11 +67,11 @@ fn number_repeats(edit records: Map<Id, Named>, kind: Str) -> List<Clash> {
 fn numbered(name: Str, number: Int) -> Name { "{name.trim().first_bytes(70)} ({number})" }
 
 // Each owner is spelled as on their first ship.
-fn unite_owners(edit ships: Map<Id, Named>) -> List<Clash> {
+fn unite_owners(edit ships: Map<Id, Named>, key_of: fn(Str) -> Text) -> List<Clash> {
   var spellings = Map<Text, Name>(), clashes = List<Clash>()
   for _, edit ship in ships {
     owner = ship.owner else continue
-    first = spellings.get_or_insert(unicode.name_key(owner), owner)
+    first = spellings.get_or_insert(key_of(owner), owner)
     if first != owner { clashes.push(:two_spellings(first, owner)) }
     ship.owner = first
   }

@@ -17,7 +17,7 @@ test "a file in which two records share a name is refused, and the name is given
     ("weightings", "Hard winter", "Pool agreement"),
   )
 
-  expect json.try_decode<Pool>(edited(from, to)) is none
+  expect json.try_decode<Pool>(edited(from, to)) is none and read_file(edited(from, to)) is none
   expect first_clash(edited(from, to)) == Clash.same_name(kind, to)
   expect json.encode(mended(edited(from, to))) == edited(from, "{to.trim()} (2)")
 }
@@ -27,6 +27,19 @@ test "a file that spells an owner in two ways is refused" {
   expect json.try_decode<Pool>(text) is none
   expect first_clash(text) == Clash.two_spellings("Kallis Maritime", "KALLIS MARITIME")
   expect json.encode(mended(text)) == edited("Lim Brothers", "Kallis Maritime")
+}
+
+test "names that only look alike are mended, in a file as in the browser" {
+  (from, to, after) = each(
+    ("Little Egret", "Niger  Star", "Niger  Star (2)"),
+    ("Dublin", "New\u{a0}York", "New\u{a0}York (2)"),
+    ("Baltic winter", "Gulf die\u{ad}sel", "Gulf die\u{ad}sel (2)"),
+    ("Hard winter", "Pool  agreement", "Pool  agreement (2)"),
+    ("Okafor Lines", "Lim  Brothers", "Lim Brothers"),
+  )
+
+  expect json.encode(mended(edited(from, to))) == edited(from, after)
+  expect read_file(edited(from, to)) == mended(edited(from, to))
 }
 
 test "a sound pool is read as it is, and one with any other fault isn't read" {
