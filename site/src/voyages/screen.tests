@@ -34,6 +34,14 @@ test "a worksheet shows the sums, with the best ship first and the barred ones l
   expect (tab.attribute(bar, "style") else "").contains("0.957")
 }
 
+test "a worksheet's tonnes of fuel, at the price, come to its bill" {
+  tab = open_tab("/voyages?voyage=0")
+
+  // 36.78 days on 52 tonnes and 5 on 8 are 1,952.56 tonnes, which at $620 cost $1,210,587.20.
+  expect rows_in(tab, ".worksheet")[0]
+    == "Aegean Atlas | 90,000 | 41.78 | 1,952.560 | $3,870,000 | $1,210,587 | $620,000 | $48,813"
+}
+
 test "a loss is shown as one, though it counts as nothing" {
   tab = open_tab("/")
   set_fuel_price(tab, "2000")
