@@ -25,8 +25,8 @@ test "a worksheet shows the sums, with the best ship first and the barred ones l
 
   // 1,360 miles at 12.5 knots is 4.53 days on 11.5 tonnes, and then there are 3.5 on 2.5 tonnes.
   rows = rows_in(tab, ".worksheet")
-  expect rows[0] == "Little Egret | 26,000 | 8.03 | 60.8 | $338,000 | $37,724 | $70,000 | $28,677"
-  expect rows[1] == "Arctic Tern | 26,000 | 7.86 | 84.2 | $338,000 | $52,198 | $70,000 | $27,456"
+  expect rows[0] == "Little Egret | 26,000 | 8.03 | 60.845 | $338,000 | $37,724 | $70,000 | $28,677"
+  expect rows[1] == "Arctic Tern | 26,000 | 7.86 | 84.190 | $338,000 | $52,198 | $70,000 | $27,456"
   expect rows[3] == "Aegean Atlas | Dublin: too deep"
 
   // The second bar is 27,456 / 28,677 of the first.
@@ -73,7 +73,7 @@ test "a new voyage opens at its worksheet, and joins the basket" {
   tab.type("Discharge at", "Dublin")
   tab.click("Save")
   expect rows_in(tab, ".worksheet")[2]
-    == "Little Egret | 26,000 | 20.00 | 194.0 | $533,000 | $120,280 | $30,000 | $19,136"
+    == "Little Egret | 26,000 | 20.00 | 194.000 | $533,000 | $120,280 | $30,000 | $19,136"
   tab.click("Points")
   expect tab.texts(css(".share"))[6] == "9.1%"
 }
@@ -85,7 +85,7 @@ test "an edit changes only what was typed" {
   tab.click("Save")
   expect tab.texts(css(".call a")) == ["Rotterdam", "Dublin"]
   expect rows_in(tab, ".worksheet")[0]
-    == "Little Egret | 26,000 | 8.03 | 60.8 | $364,000 | $37,724 | $70,000 | $31,915"
+    == "Little Egret | 26,000 | 8.03 | 60.845 | $364,000 | $37,724 | $70,000 | $31,915"
 }
 
 test "a removed voyage leaves the basket, and the rest share its weight" {

@@ -79,7 +79,7 @@ view Figure(sums: Sums, field: Str, best: Daily) {
   match field {
     "sums.cargo" => "{sums.cargo.with_commas()}"
     "sums.days" => "{sums.days}"
-    "sums.fuel" => "{locale.number(sums.fuel, decimals: 1)}"
+    "sums.fuel" => "{locale.number(sums.fuel, decimals: 3)}"
     "sums.freight" => "{show.dollars(sums.freight)}"
     "sums.fuel_bill" => "{show.dollars(sums.fuel_bill)}"
     "sums.dues" => "{show.dollars(sums.dues)}"
