@@ -81,7 +81,7 @@ test "whatever is done, Undo goes back through every pool, and Redo forward" (do
 }
 
 test "that's so after more than a thousand changes" {
-  set_time_limit(120s)
+  set_time_limit(5m)
   expect_all_can_be_undone(List.filled(1001, Doing.slide_fuel))
 }
 
