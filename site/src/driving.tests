@@ -1,5 +1,5 @@
 // Steps and readings that the tests of several screens share.
-import test_tabs { BrowserTab, css }
+import test_tabs { BrowserTab, css, role }
 
 with test_tabs
 
@@ -21,3 +21,20 @@ pub fn rows_in(tab: BrowserTab, element: Str) -> List<Text> {
   cells = tab.texts(css("{element} tbody tr:not([aria-hidden]) > :is(td, th)"))
   cells.chunks(width).map(row => row.filter(cell => not cell.is_blank()).join(" | "))
 }
+
+pub fn go_to(tab: BrowserTab, screen: Str) { tab.click(css("nav a", text: screen)) }
+
+// Leaves the tab on the payouts' screen.
+pub fn payout_of(tab: BrowserTab, ship: Str) -> Text {
+  go_to(tab, "Payouts")
+  cells = tab.texts(css(".ledger :is(td, th)"))
+  cells[(cells.find_where(cell => cell == ship) else panic("the ship has a row")) + 4]
+}
+
+// These two need a ship's form to be open.
+pub fn add_ban(tab: BrowserTab, port: Str) {
+  tab.type("Ports that refuse her, whatever her size", port)
+  tab.click(role(:option, port))
+}
+
+pub fn lift_ban(tab: BrowserTab, port: Str) { tab.click("Remove {port}") }
