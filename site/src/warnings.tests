@@ -1,6 +1,7 @@
 // Wherever the page shows money that was shared by days alone, it says so, and nowhere else.
 import json
 import test_tabs { css, open_tab }
+import ./driving { go_to }
 import ./rules/pool { Pool }
 import ./rules/samples { small_pool, spell }
 import ./rules/service { Spell }
@@ -64,5 +65,38 @@ test "each screen warns of just the weights behind its figures that pay by days 
   for id, mix in saved {
     expect tab.texts(css(".alert")).any(text => text.contains("“Plan {id}”"))
       == is_by_days_alone(mix, season)
+  }
+}
+
+type Outcome = loss | nothing | profit
+
+test "just when the pool has lost, each screen says that days decide, and none blames the weights" (
+  season: Season,
+  saved: [Mix; 2],
+  in_use: Mix,
+  is_bo_out: Bool,
+  outcome: Outcome,
+) {
+  set_time_limit(120s)
+  var pool = pool_with(season, saved, in_use)
+  if is_bo_out {
+    pool.put_spell(Spell { ..spell("2027-01-01", "2027-01-31"), id: 2, ship: 2 })
+  }
+
+  pool.earnings = match outcome {
+    :loss => -0.01
+    :nothing => 0
+    :profit => 0.01
+  }
+
+  tab = open_tab("/")
+  tab.store(:local, "tanker-pool", json.encode(pool))
+  for screen in ["Points", "Compare", "Payouts"] {
+    go_to(tab, screen)
+    expect tab.has_text(css("main"), "A loss is shared by days") == (outcome is :loss)
+    if outcome is not :loss { continue }
+    for words in ["has any points", "Give some weight", "to see who gains", "by her points"] {
+      expect not tab.has_text(css("main"), words)
+    }
   }
 }

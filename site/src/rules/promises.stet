@@ -56,6 +56,21 @@ pub proof fn without_points_payouts_follow_days(pool: Pool, weights: Weights) {
   }
 }
 
+// No owner can shift a loss onto the others. These two pools may differ in all but the loss, which
+// ships there are and their days, and so in any ban, particular, voyage, weight or price of fuel.
+pub proof fn only_days_change_a_bill(
+  pool: Pool,
+  weights: Weights,
+  other: Pool,
+  other_weights: Weights,
+) {
+  require pool.earnings < 0 and other.earnings == pool.earnings
+  require other.ships.keys() == pool.ships.keys()
+  require other.period == pool.period and identical(other.spells, pool.spells)
+  claim settle(other, other_weights).lines.map(line => line.payout)
+    == settle(pool, weights).lines.map(line => line.payout)
+}
+
 // An odd cent goes to the ship that rounding cost the most, or else to the one that was entered
 // first. So does an odd cent of a loss.
 pub proof fn odd_cents_go_where_rounding_cost_most(pool: Pool, weights: Weights) {
