@@ -37,4 +37,4 @@ pub fn add_ban(tab: BrowserTab, port: Str) {
   tab.click(role(:option, port))
 }
 
-pub fn lift_ban(tab: BrowserTab, port: Str) { tab.click("Remove {port}") }
+pub fn lift_ban(tab: BrowserTab, port: Str) { tab.click("Remove: {port}") }

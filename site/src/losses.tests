@@ -1,4 +1,5 @@
 // A loss is shared by days in service. The expected figures were worked out apart from the program.
+import csv
 import test_tabs { BrowserTab, css, open_tab }
 import ./driving { add_ban, fill_in, go_to, lift_ban, payout_of, points_shown }
 import ./rules/example { example_pool }
@@ -33,8 +34,8 @@ test "a loss is billed by days, and each screen says so" {
   expect tab.has_text(css(".alert"), notice)
 
   tab.click("Download CSV")
-  for i, row in tab.downloads()[0].text().lines()[1..] {
-    expect row.ends_with(",{bills_by_days[i].replace("$", "").replace(",", "")}")
+  for i, row in csv.rows(tab.downloads()[0].text(), ',')[1..] {
+    expect row[6] == bills_by_days[i].replace("$", "").replace(",", "")
   }
 
   go_to(tab, "Points")

@@ -5,6 +5,7 @@ import ./driving { go_to }
 import ./rules/pool { Pool }
 import ./rules/samples { small_pool, spell }
 import ./rules/service { Spell }
+import ./rules/units { Usd }
 
 with test_tabs
 
@@ -68,35 +69,30 @@ test "each screen warns of just the weights behind its figures that pay by days 
   }
 }
 
-type Outcome = loss | nothing | profit
-
-test "just when the pool has lost, each screen says that days decide, and none blames the weights" (
-  season: Season,
-  saved: [Mix; 2],
-  in_use: Mix,
-  is_bo_out: Bool,
-  outcome: Outcome,
-) {
+test "just when the pool has lost, each screen says that days decide, and none blames the weights" {
   set_time_limit(120s)
-  var pool = pool_with(season, saved, in_use)
-  if is_bo_out {
+  is_laid_up = each(false, true)
+  var pool = pool_with(
+    Season { is_ann_out: is_laid_up, is_fuel_dear: false, is_crossing_removed: false },
+    [Mix { crossing: false, long_haul: each(false, true) }],
+    Mix { crossing: each(false, true), long_haul: false },
+  )
+
+  if is_laid_up {
     pool.put_spell(Spell { ..spell("2027-01-01", "2027-01-31"), id: 2, ship: 2 })
   }
 
-  pool.earnings = match outcome {
-    :loss => -0.01
-    :nothing => 0
-    :profit => 0.01
-  }
-
   tab = open_tab("/")
-  tab.store(:local, "tanker-pool", json.encode(pool))
-  for screen in ["Points", "Compare", "Payouts"] {
-    go_to(tab, screen)
-    expect tab.has_text(css("main"), "A loss is shared by days") == (outcome is :loss)
-    if outcome is not :loss { continue }
-    for words in ["has any points", "Give some weight", "to see who gains", "by her points"] {
-      expect not tab.has_text(css("main"), words)
+  for cents in [-1, 0, 1] {
+    pool.earnings = Usd.units(cents)
+    tab.store(:local, "tanker-pool", json.encode(pool))
+    for screen in ["Points", "Compare", "Payouts"] {
+      go_to(tab, screen)
+      expect tab.has_text(css("main"), "A loss is shared by days") == (cents < 0)
+      if cents >= 0 { continue }
+      for words in ["has any points", "Give some weight", "to see who gains", "by her points"] {
+        expect not tab.has_text(css("main"), words)
+      }
     }
   }
 }

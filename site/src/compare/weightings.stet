@@ -3,7 +3,7 @@ import fields
 import icons { Icon }
 import extra/data_table { actions_column, column }
 import ../desk
-import ../parts/basis { DaysAloneNotice }
+import ../parts/basis { BasisNotice, DaysAloneNotice }
 import ../parts/forms
 import ../parts/gain { BenchmarkPicker, Gain }
 import ../parts/listing { Listing }
@@ -27,6 +27,7 @@ pub view Weightings(pair: (Ship, Ship)?) {
 
   <section class="panel weightings">
     <header><h2>"Who gains by each saved weighting"</h2><BenchmarkPicker/></header>
+    if desk.is_loss { <BasisNotice/> }
     <DaysAloneNotice names={@rows.filter(row => row.is_by_days_alone).map(row => row.name)}/>
     <Listing
       rows={@table}

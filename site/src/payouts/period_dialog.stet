@@ -31,7 +31,7 @@ pub view PeriodDialog(on.close) {
         <label>"First day" <input type="date" value={edit @draft.period.first}/></label>
         <label>"Last day" <input type="date" value={edit @draft.period.last}/></label>
       </div>
-      <p class="muted">"Enter a loss with a minus sign. It’s shared in the same way."</p>
+      <p class="muted">"Enter a loss with a minus sign. It’s shared by days in service alone."</p>
       <FormButtons on.cancel={on.close()}/>
     </form>
   </dialog.AlertDialog>

@@ -24,7 +24,11 @@ view PayoutsScreen() at "/payouts" in Frame {
     <hgroup>
       <h1>"Payouts"</h1>
       <p>
-        "Each ship is paid by her points times her days in service, and the payouts add up to the cent."
+        if desk.is_loss {
+          "Each ship is billed by her days in service, and the bills add up to the cent."
+        } else {
+          "Each ship is paid by her points times her days in service, and the payouts add up to the cent."
+        }
       </p>
     </hgroup>
     <div class="row">

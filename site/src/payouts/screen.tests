@@ -44,7 +44,7 @@ test "a new period has its own days, and a loss is shared too" {
   )
   tab.type("Last day", "2027-02-28")
   tab.click("Save")
-  expect figures_of(tab, "Aegean Titan") == "28 of 28 | 84.38 | 2,362.64 | -$105.48"
+  expect figures_of(tab, "Aegean Titan") == "28 of 28 | 84.38 | 2,362.64 | -$125.00"
   expect totals(tab)[2..4] == ["-$1,000.01", "$0.00 left over"]
 }
 

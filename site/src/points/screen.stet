@@ -18,7 +18,8 @@ view PointsScreen() at "/" in Frame {
     <hgroup>
       <h1>"What is each ship worth to the pool?"</h1>
       <p>
-        "Every ship sails the same voyages on paper, and her daily profit becomes her points. Move a slider to see who gains."
+        "Every ship sails the same voyages on paper, and her daily profit becomes her points."
+        if not desk.is_loss { " Move a slider to see who gains." }
       </p>
     </hgroup>
   </header>

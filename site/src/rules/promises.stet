@@ -1,6 +1,6 @@
 // The pool's rules, proved of the statement for every pool and every weighting.
 import json
-import ./cents { are_odd_cents_fair }
+import ./cents { are_odd_cents_fair, split }
 import ./pool { Pool, Weighting, Weights }
 import ./profit { earns_as_well }
 import ./rating { a_better_ship_is_never_rated_lower, points, rating }
@@ -31,7 +31,7 @@ pub proof fn payouts_follow_points_and_days(pool: Pool, weights: Weights) {
   spec statement = settle(pool, weights)
   spec whole = statement.lines.sum(line => line.points.units * line.days)
   claim (statement.basis is :points_and_days)
-    == statement.lines.any(line => line.points > 0 and line.days > 0)
+    == (pool.earnings >= 0 and statement.lines.any(line => line.points > 0 and line.days > 0))
   claim if statement.basis is :points_and_days {
     every line in statement.lines {
       exact = pool.earnings.units * line.points.units * line.days
@@ -47,9 +47,23 @@ pub proof fn without_points_payouts_follow_days(pool: Pool, weights: Weights) {
   spec statement = settle(pool, weights)
   spec whole = statement.lines.sum(line => line.days)
   claim (statement.basis is :days_alone)
-    == (statement.lines.any(line => line.days > 0)
+    == (pool.earnings >= 0
+      and statement.lines.any(line => line.days > 0)
       and statement.lines.all(line => line.days == 0 or line.points == 0))
   claim if statement.basis is :days_alone {
+    every line in statement.lines {
+      (line.payout.units * whole - pool.earnings.units * line.days).abs() < whole
+    }
+  }
+}
+
+// Each bill is less than a cent from the ship's exact share of the loss by days in service.
+pub proof fn bills_follow_days(pool: Pool, weights: Weights) {
+  spec statement = settle(pool, weights)
+  spec whole = statement.lines.sum(line => line.days)
+  claim (statement.basis is :loss_by_days)
+    == (pool.earnings < 0 and statement.lines.any(line => line.days > 0))
+  claim if statement.basis is :loss_by_days {
     every line in statement.lines {
       (line.payout.units * whole - pool.earnings.units * line.days).abs() < whole
     }
@@ -67,8 +81,46 @@ pub proof fn only_days_change_a_bill(
   require pool.earnings < 0 and other.earnings == pool.earnings
   require other.ships.keys() == pool.ships.keys()
   require other.period == pool.period and identical(other.spells, pool.spells)
-  claim settle(other, other_weights).lines.map(line => line.payout)
-    == settle(pool, weights).lines.map(line => line.payout)
+
+  spec lines = settle(pool, weights).lines
+  spec other_lines = settle(other, other_weights).lines
+  claim other_lines.size == lines.size
+  claim every i, line in lines { other_lines[i].payout == line.payout }
+
+  prove other.ships.values().map(ship => ship.id) == pool.ships.values().map(ship => ship.id)
+  a_loss_is_split_by_days(pool, weights)
+  a_loss_is_split_by_days(other, other_weights)
+  if settle(pool, weights) returns _ and settle(other, other_weights) returns _ {
+    days = lines.map(line => Int(line.days))
+    other_days = other_lines.map(line => Int(line.days))
+    prove other_days == days
+    prove other_days.sum() == days.sum()
+    if days.sum() > 0 {
+      equal_weights_split_alike(-pool.earnings.units, days, other_days)
+      prove every i, line in lines { -line.payout.units == split(-pool.earnings.units, days)[i] }
+      prove every i, line in other_lines {
+        -line.payout.units == split(-other.earnings.units, other_days)[i]
+      }
+
+      prove split(-pool.earnings.units, days) == split(-pool.earnings.units, other_days)
+      prove split(-pool.earnings.units, days) == split(-other.earnings.units, other_days)
+    }
+  }
+}
+
+proof fn equal_weights_split_alike(total: Size, weights: [Int], others: [Int]) {
+  require weights.all(weight => weight >= 0) and weights.sum() > 0 and others == weights
+  claim split(total, weights) == split(total, others)
+}
+
+proof fn a_loss_is_split_by_days(pool: Pool, weights: Weights) {
+  require pool.earnings < 0
+
+  spec lines = settle(pool, weights).lines
+  spec days = lines.map(line => Int(line.days))
+  claim every i, line in lines {
+    -line.payout.units == if days.sum() > 0 { split(-pool.earnings.units, days)[i] } else { 0 }
+  }
 }
 
 // An odd cent goes to the ship that rounding cost the most, or else to the one that was entered

@@ -1,4 +1,4 @@
-// Shares a sum of money by points and days in service.
+// Shares earnings by points and days in service, and a loss by days alone.
 import ./cents { are_odd_cents_fair, split }
 import ./rating { Points }
 import ./units { Earnings, Usd }
@@ -6,13 +6,14 @@ import ./units { Earnings, Usd }
 // What one ship brings to the share-out.
 pub data Stake { points: Points, days: Size } where points >= 0
 
-// Whether any ship was both in service and worth some points. If none was, the money still has to
-// be paid, so days in service alone decide.
-pub fn do_points_count(stakes: [Stake]) -> Bool {
-  stakes.any(stake => stake.points > 0 and stake.days > 0)
+// Points have no say in a loss, or a ship would gain by being barred. Nor have they if no ship in
+// service has any, since the money still has to be paid.
+pub fn do_points_count(earnings: Earnings, stakes: [Stake]) -> Bool {
+  earnings >= 0 and stakes.any(stake => stake.points > 0 and stake.days > 0)
 }
 
-pub spec fn weight_of(stake: Stake, stakes: [Stake]) -> Int {
+pub spec fn weight_of(stake: Stake, earnings: Earnings, stakes: [Stake]) -> Int {
+  if earnings < 0 { return stake.days }
   has_points = any one in stakes { one.points > 0 and one.days > 0 }
   if has_points { stake.points.units * stake.days } else { stake.days }
 }
@@ -33,9 +34,9 @@ pub fn share_out(earnings: Earnings, stakes: [Stake]) -> List<Usd>? {
 
   // Each payout is less than a cent from its exact share.
   claim if result is some(payouts) {
-    whole = stakes.sum(stake => weight_of(stake, stakes))
+    whole = stakes.sum(stake => weight_of(stake, earnings, stakes))
     every i, stake in stakes {
-      (payouts[i].units * whole - earnings.units * weight_of(stake, stakes)).abs() < whole
+      (payouts[i].units * whole - earnings.units * weight_of(stake, earnings, stakes)).abs() < whole
     }
   }
 
@@ -43,7 +44,7 @@ pub fn share_out(earnings: Earnings, stakes: [Stake]) -> List<Usd>? {
     are_odd_cents_fair(
       payouts.map(payout => payout.units.abs()),
       earnings.units.abs(),
-      stakes.map(stake => weight_of(stake, stakes)),
+      stakes.map(stake => weight_of(stake, earnings, stakes)),
     )
   }
 
@@ -58,11 +59,11 @@ pub fn share_out(earnings: Earnings, stakes: [Stake]) -> List<Usd>? {
   }
 
   if stakes.all(stake => stake.days == 0) { return none }
-  uses_points = do_points_count(stakes)
+  uses_points = do_points_count(earnings, stakes)
   weights =
     stakes.map(stake => if uses_points { stake.points.units * stake.days } else { stake.days })
 
-  // A loss is split as the same gain would be.
+  // The odd cents of a loss are placed as those of a gain are.
   split(earnings.units.abs(), weights)
     .map(cents => Usd.units(if earnings < 0 { -cents } else { cents }))
 }

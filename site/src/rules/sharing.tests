@@ -13,8 +13,9 @@ test "an odd cent goes to the ship that rounding cost the most, and never to an 
   expect payouts(1, [stake(100, 5), stake(100, 5), stake(100, 5)]) == [0.34, 0.33, 0.33]
 }
 
-test "a loss is shared in the same way" {
+test "a loss is shared by days, whatever the points" {
   expect payouts(-1, [stake(100, 0), stake(100, 1), stake(100, 2)]) == [0, -0.33, -0.67]
+  expect payouts(-1, [stake(0, 5), stake(100, 5), stake(200, 5)]) == [-0.34, -0.33, -0.33]
 }
 
 test "days alone decide when no ship in service has points" {
@@ -34,14 +35,14 @@ test "the shares are those of Stet's own largest remainder method" (
   fleet: List<(Few, Few)>,
 ) {
   stakes = fleet.map(((points, days)) => stake(points, days)) + [stake(1, 1)]
-  weights = stakes.map(one => one.points.units * one.days)
+  weights =
+    stakes.map(one => if earnings < 0 { Int(one.days) } else { one.points.units * one.days })
   expect share_out(earnings, stakes) == earnings.split_by_weights(weights)
 }
 
 test "the most that can be entered is shared among a thousand ships without overflow" {
-  sign = each(1, -1)
   stakes = [stake(99_001, 366)] + List.filled(999, stake(1, 366))
-  shares = payouts(Usd.units(sign * 100_000_000_000_000), stakes)
-  expect shares[0] == Usd.units(sign * 99_001_000_000_000)
-  expect shares[1..].all(share => share == Usd.units(sign * 1_000_000_000))
+  shares = payouts(1_000_000_000_000, stakes)
+  expect shares[0] == 990_010_000_000 and shares[1..].all(share => share == 10_000_000)
+  expect payouts(-1_000_000_000_000, stakes) == List<Usd>.filled(1000, -1_000_000_000)
 }

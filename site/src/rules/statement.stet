@@ -3,15 +3,16 @@ import ./pool { Pool, Weights }
 import ./rating { Points, points, rating }
 import ./sharing { Stake, do_points_count, share_out }
 import ./ships { Ship }
-import ./units { Usd }
+import ./units { Earnings, Usd }
 import ./voyages { Daily }
 
 pub data Line { ship: Ship, rating: Daily, points: Points, days: Size, payout: Usd }
 
 pub fn Line.point_days(self) -> Points { @points * @days }
 
-// `unpaid` is for a period in which no ship was in service, so that nobody can be paid.
-pub type Basis = points_and_days | days_alone | unpaid
+// `days_alone` is for earnings when no ship in service has points. `unpaid` is for a period in
+// which no ship was in service, so that nobody can be paid or billed.
+pub type Basis = points_and_days | days_alone | loss_by_days | unpaid
 
 pub data Statement { lines: List<Line>, basis: Basis }
 
@@ -26,7 +27,7 @@ pub fn settle(pool: Pool, weights: Weights) -> Statement {
   })
 
   shares = share_out(pool.earnings, stakes)
-  basis = if shares is none { Basis.unpaid } else { basis_for(stakes) }
+  basis = if shares is none { Basis.unpaid } else { basis_for(pool.earnings, stakes) }
   payouts = shares else List<Usd>.filled(ships.size, 0)
   lines = List.filled_by(ships.size, i => {
     Line {
@@ -41,8 +42,9 @@ pub fn settle(pool: Pool, weights: Weights) -> Statement {
   Statement { lines, basis }
 }
 
-fn basis_for(stakes: [Stake]) -> Basis {
-  if do_points_count(stakes) { :points_and_days } else { :days_alone }
+fn basis_for(earnings: Earnings, stakes: [Stake]) -> Basis {
+  if do_points_count(earnings, stakes) { return :points_and_days }
+  if earnings < 0 { :loss_by_days } else { :days_alone }
 }
 
 pub spec fn cents_paid_to(owner: Str, lines: [Line]) -> Int {
