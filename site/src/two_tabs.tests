@@ -1,0 +1,119 @@
+// A form saves just what was changed in it, whatever another tab has saved meanwhile.
+import json
+import test_tabs { BrowserTab, css, open_tab }
+import ./driving { add_ban, fill_in, go_to, lift_ban, payout_of, rows_in }
+import ./rules/example { example_pool }
+import ./rules/pool { Pool }
+import ./rules/samples { day }
+import ./rules/service { Period, Spell }
+import ./rules/ships { Particulars, Ship }
+
+with test_tabs
+
+fn save_unheard(tab: BrowserTab, pool: Pool) {
+  tab.store(:local, "tanker-pool", json.encode(pool), is_heard: false)
+}
+
+fn expect_niger_star(tab: BrowserTab, remarks: Str, points: Str, payout: Str) {
+  expect tab.texts(css(".ship small"))[6] == remarks
+  go_to(tab, "Points")
+  expect tab.texts(css(".score strong"))[6] == points
+  expect payout_of(tab, "Niger Star") == payout
+}
+
+test "a ban from each of two tabs is kept" {
+  (first, second) = (open_tab("/fleet"), open_tab("/fleet"))
+  for (tab, port) in [(first, "Lagos"), (second, "Santos")] {
+    tab.click("Edit Niger Star")
+    add_ban(tab, port)
+  }
+
+  for tab in [first, second] { tab.click("Save") }
+  expect_niger_star(
+    first,
+    "Ice class, Refused by Santos, Refused by Lagos",
+    "113.33",
+    "$743,333.35",
+  )
+}
+
+test "one tab lifts a ban and another adds one, whichever saves first" {
+  (first, second) = (open_tab("/fleet"), open_tab("/fleet"))
+  for tab in [first, second] { tab.click("Edit Coral Orchid") }
+  lift_ban(first, "New York")
+  add_ban(second, "Lagos")
+  for tab in each([first, second], [second, first]) { tab.click("Save") }
+  expect first.texts(css(".ship small"))[5] == "Refused by Lagos"
+}
+
+test "a new speed doesn't wipe out a ban that this tab hasn't heard of" {
+  tab = open_tab("/fleet")
+  tab.click("Edit Niger Star")
+  var pool = example_pool()
+  niger = copy pool.ships[6]
+  pool.put_ship(Ship {
+    ..niger,
+    particulars: Particulars { ..niger.particulars, banned_from: [6] },
+  })
+
+  save_unheard(tab, pool)
+  tab.type("Speed", "14.0")
+  tab.click("Save")
+  expect rows_in(tab, ".ships")[6].contains("| 52,000 | 14.0 |")
+  expect_niger_star(tab, "Ice class, Refused by Lagos", "131.83", "$862,812.18")
+}
+
+test "dates that only clash together are refused, and can then be corrected" {
+  is_heard = each(false, true)
+  (button, first, last, message) = each(
+    (
+      "Edit Dry dock of Aegean Titan",
+      "First day out",
+      "Last day out",
+      "The last day can't be before the first.",
+    ),
+    ("Enter earnings", "First day", "Last day", "A period ends on or after its first day"),
+  )
+
+  tab = open_tab("/payouts")
+  tab.click(button)
+  tab.type(last, "2026-12-10")
+  var pool = example_pool()
+  pool.put_spell(Spell { ..pool.spells[1], first: day("2026-12-15") })
+  pool.period = Period { ..pool.period, first: day("2026-12-15") }
+  tab.store(:local, "tanker-pool", json.encode(pool), is_heard: is_heard)
+  tab.click("Save")
+  expect tab.stored(:local, "tanker-pool") == json.encode(pool)
+  expect tab.has_text(css("dialog .field-error"), message)
+  expect tab.value(first) == "2026-12-15" and tab.value(last) == "2026-12-10"
+
+  tab.type(last, "2026-12-16")
+  tab.click("Save")
+  expect (tab.stored(:local, "tanker-pool") else "").contains(
+    `"first":"2026-12-15","last":"2026-12-16"`
+  )
+}
+
+test "a form doesn't bring back a record whose removal this tab hasn't heard of" {
+  (address, button, field) = each(
+    ("/fleet", "Edit Niger Star", "Name"),
+    ("/ports", "Edit Dublin", "Name"),
+    ("/voyages?voyage=5", "Edit this voyage", "Name"),
+    ("/payouts", "Edit Dry dock of Aegean Titan", "Why"),
+  )
+
+  tab = open_tab(address)
+  tab.click(button)
+  tab.type(field, "Renamed")
+  var pool = example_pool()
+  pool.remove_ship(6)
+  pool.remove_voyage(5)
+  pool.remove_port(7)
+  pool.remove_spell(1)
+  save_unheard(tab, pool)
+  tab.click("Save")
+  expect tab.stored(:local, "tanker-pool") == json.encode(pool)
+  expect tab.has_text(css("dialog"), "This has been removed in another tab")
+  tab.click("Save")
+  expect tab.stored(:local, "tanker-pool") == json.encode(pool)
+}
