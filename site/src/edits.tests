@@ -76,18 +76,19 @@ fn save(tab: BrowserTab) -> Text? {
   tab.stored(:local, "tanker-pool")
 }
 
-test "two tabs' saves come to the same as one tab that makes both changes" (
-  form: Form,
-  changes: [ChangedBy; 12],
-  is_heard: Bool,
-) {
+test "two tabs' saves come to the same as one tab that makes both changes" {
   set_time_limit(120s)
+  (form, is_heard) = (Form.all[each(0..Form.all.size)], each(false, true))
+
+  // Each field has a turn at each way of being changed.
+  turn = each(0..ChangedBy.all.size)
   (earlier, later, alone) =
     (open_form(form, "earlier"), open_form(form, "later"), open_form(form, "alone"))
   for i, field in form.fields() {
-    if changes[i] is :earlier | :both { change(earlier, field, false) }
-    if changes[i] is :later | :both { change(later, field, true) }
-    if changes[i] is not :neither { change(alone, field, changes[i] is not :earlier) }
+    changed_by = ChangedBy.all[(i + turn) % ChangedBy.all.size]
+    if changed_by is :earlier | :both { change(earlier, field, false) }
+    if changed_by is :later | :both { change(later, field, true) }
+    if changed_by is not :neither { change(alone, field, changed_by is not :earlier) }
   }
 
   later.store(:local, "tanker-pool", save(earlier), is_heard: is_heard)

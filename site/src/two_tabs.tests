@@ -117,3 +117,61 @@ test "a form doesn't bring back a record whose removal this tab hasn't heard of"
   tab.click("Save")
   expect tab.stored(:local, "tanker-pool") == json.encode(pool)
 }
+
+test "a field that's changed and put back counts as left alone" {
+  is_heard = each(false, true)
+  (tab, other) = (open_tab("/fleet"), open_tab("/fleet", browser: "other"))
+  for one in [tab, other] {
+    one.click("Edit Niger Star")
+    fill_in(one, [("Speed", "12"), ("Cargo capacity", "100")])
+    add_ban(one, "Lagos")
+  }
+
+  fill_in(tab, [("Speed", "14.5"), ("Cargo capacity", "52,000")])
+  lift_ban(tab, "Lagos")
+  other.click("Save")
+  theirs = other.stored(:local, "tanker-pool")
+  tab.store(:local, "tanker-pool", theirs, is_heard: is_heard)
+  tab.click("Save")
+  expect tab.count(css("dialog")) == 0 and tab.stored(:local, "tanker-pool") == theirs
+}
+
+test "a ban is kept if its port was away while another was picked" {
+  tab = open_tab("/fleet")
+  var pool = example_pool()
+  pool.remove_voyage(2)
+  pool.remove_port(5)
+  tab.store(:local, "tanker-pool", json.encode(pool))
+  tab.click("Edit Coral Orchid")
+  add_ban(tab, "Lagos")
+  save_unheard(tab, example_pool())
+  tab.click("Save")
+  expect tab.texts(css(".ship small"))[5] == "Refused by New York, Refused by Lagos"
+}
+
+test "a name, a port or a ship that another tab has just taken away is refused" {
+  (address, button, field, entry, message) = each(
+    ("/fleet", "Edit Niger Star", "Name", "Great Egret", "That name is already in use."),
+    ("/voyages?voyage=0", "Edit this voyage", "Load at", "Dublin", "has been removed."),
+    (
+      "/payouts",
+      "Edit Dry dock of Aegean Titan",
+      "Which ship",
+      "Jade Orchid",
+      "has left the pool.",
+    ),
+  )
+
+  tab = open_tab(address)
+  tab.click(button)
+  tab.type(field, entry)
+  var pool = example_pool()
+  pool.put_ship(Ship { ..pool.ships[7], name: "Great Egret" })
+  pool.remove_ship(4)
+  pool.remove_voyage(5)
+  pool.remove_port(7)
+  save_unheard(tab, pool)
+  tab.click("Save")
+  expect tab.has_text(css("dialog"), message)
+  expect tab.stored(:local, "tanker-pool") == json.encode(pool)
+}

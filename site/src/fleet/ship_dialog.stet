@@ -4,13 +4,17 @@ import widgets/combobox { Combobox, MultiSelect, Option }
 import widgets/dialog
 import ../desk
 import ../parts/forms { FormButtons, NameField, NumberField }
+import ../rules/merging { merge_bans, save_ship }
 import ../rules/ships { Particulars, Ship }
 import ../rules/units { Id, Name }
+
+// The bans as they stood without the form's changes, and with them, when one was last picked.
+data Picks { was: List<Id> = [], now: List<Id> = [] }
 
 pub view ShipDialog(id: Id, sister_of: Ship?, on.close) {
   live saved = desk.pool.ships.get(id)
 
-  // allow(unchecked-edit): The draft follows other tabs, so a save changes only what was typed.
+  // allow(unchecked-edit): Only what was changed here is saved, and the later save wins.
   var draft = Draft.of(@saved).preset((edit new) => {
     if sister_of is some(ship) {
       new.set(Ship { ..ship, name: "{ship.name.first_bytes(70)} II" })
@@ -19,10 +23,17 @@ pub view ShipDialog(id: Id, sister_of: Ship?, on.close) {
     new.id.set(id)
   })
 
+  // A draft takes a list as one field, and once that's edited it stops following other tabs. So the
+  // draft's bans are left alone, and what's picked here is laid over them.
+  var picks = Picks {}
+  live unpicked_bans = @draft.particulars.banned_from.value() else []
+  live bans = merge_bans(@picks.was, @picks.now, @unpicked_bans)
   live title = if @saved is none { "Add a ship" } else { "Edit ship" }
 
   fn save(ship: Ship) {
-    forms.submit(pool => pool.put_ship(ship))
+    was = copy @saved
+    now = Ship { ..ship, particulars: Particulars { ..ship.particulars, banned_from: @bans } }
+    forms.submit(pool => save_ship(edit pool, was, now))
     on.close()
   }
 
@@ -39,6 +50,10 @@ pub view ShipDialog(id: Id, sister_of: Ship?, on.close) {
         <OwnerField owner={edit @draft.owner}/>
       </div>
       <ParticularsFields draft={edit @draft.particulars}/>
+      <BansField
+        banned_from={@bans}
+        on.change={@picks = Picks { was: @unpicked_bans, now: value }}
+      />
       <FormButtons can_remove={@saved is not none} on.remove={remove()} on.cancel={on.close()}/>
     </form>
   </dialog.AlertDialog>
@@ -73,14 +88,13 @@ view ParticularsFields(edit draft: Draft<Particulars>) {
     <input type="checkbox" checked={edit @draft.is_ice_class}/>
     "Ice class"
   </label>
-  <BansField
-    banned_from={@draft.banned_from.value() else []}
-    on.change={@draft.banned_from.set(value)}
-  />
 }
 
 view BansField(banned_from: List<Id>, on.change: List<Id>) {
   var search = ""
+
+  // These aren't shown, but count again if another tab undoes the removal.
+  live by_removed_ports = banned_from.filter(id => not desk.pool.ports.has(id))
 
   <div class="stack bans">
     <label for="bans">"Ports that refuse her, whatever her size"</label>
@@ -89,7 +103,7 @@ view BansField(banned_from: List<Id>, on.change: List<Id>) {
       chosen={port_options(id => banned_from.has(id))}
       options={port_options(_ => true).filter(port => text_search.contains(port.label, @search))}
       on.search={@search = value}
-      on.change={on.change(ports_among(value))}
+      on.change={on.change(ports_among(value) + @by_removed_ports)}
     />
   </div>
 }
@@ -99,7 +113,6 @@ fn port_options(is_wanted: fn(Id) -> Bool) -> List<Option> {
   ports.map(port => Option { value: "{port.id}", label: port.name })
 }
 
-// They're in the pool's order, so two ships with the same bans have equal particulars.
 fn ports_among(chosen: [Option]) -> List<Id> {
   desk.pool.ports.keys().filter(id => chosen.any(option => option.value == "{id}"))
 }

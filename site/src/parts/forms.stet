@@ -9,8 +9,15 @@ import ../rules/pool { Pool, Refusal }
 // Makes a form's change. If the pool refuses it, the form says why and stays open.
 pub fn submit(make_change: pure fn(edit Pool) fails Refusal) {
   desk.change(make_change) catch refusal {
-    fail calls.invalid(explain(refusal), field: if refusal is :name_taken { "name" } else { none })
+    fail calls.invalid(explain(refusal), field: field_at_fault(refusal))
   }
+}
+
+table field_at_fault(refusal: Refusal) -> Str? {
+  :name_taken         => "name"
+  :spell_dates_clash  => "last"
+  :period_dates_clash => "period.last"
+  else                => none
 }
 
 fn explain(refusal: Refusal) -> Text {
@@ -19,6 +26,10 @@ fn explain(refusal: Refusal) -> Text {
     :no_such_port => "One of those ports has been removed."
     :no_such_ship => "That ship has left the pool."
     :port_in_use(voyage) => "“{voyage}” calls there. Change or remove that voyage first."
+    :removed => "This has been removed in another tab, so nothing was saved."
+    :spell_dates_clash =>
+      "Another tab has changed the dates too. The last day can't be before the first."
+    :period_dates_clash => "Another tab has changed the dates too. A period ends on or after its first day, and lasts a year at most."
   }
 }
 

@@ -2,17 +2,17 @@ import editing { Draft }
 import widgets/dialog
 import ../desk
 import ../parts/forms { FormButtons, NumberField }
-import ../rules/service { Period }
-import ../rules/units { Earnings }
-
-data Takings { period: Period, earnings: Earnings }
+import ../rules/merging { Takings, save_takings }
 
 pub view PeriodDialog(on.close) {
-  // allow(unchecked-edit): The draft follows other tabs, so a save changes only what was typed.
-  var draft = Draft.of(Takings { period: desk.pool.period, earnings: desk.pool.earnings })
+  live saved = Takings { period: desk.pool.period, earnings: desk.pool.earnings }
+
+  // allow(unchecked-edit): Only what was changed here is saved, and the later save wins.
+  var draft = Draft.of(@saved)
 
   fn save(takings: Takings) {
-    desk.change(pool => (pool.period, pool.earnings) = (takings.period, takings.earnings))
+    was = copy @saved
+    forms.submit(pool => save_takings(edit pool, was, takings))
     on.close()
   }
 

@@ -2,6 +2,7 @@ import editing { Draft }
 import widgets/dialog
 import ../desk
 import ../parts/forms { FormButtons }
+import ../rules/merging { save_spell }
 import ../rules/service { Spell }
 import ../rules/units { Id }
 
@@ -9,7 +10,7 @@ import ../rules/units { Id }
 pub view SpellDialog(id: Id, ship: Id?, on.close) {
   live saved = desk.pool.spells.get(id)
 
-  // allow(unchecked-edit): The draft follows other tabs, so a save changes only what was typed.
+  // allow(unchecked-edit): Only what was changed here is saved, and the later save wins.
   var draft = Draft.of(@saved).preset((edit new) => {
     new.id.set(id)
     if ship is some(suggested) {
@@ -21,7 +22,8 @@ pub view SpellDialog(id: Id, ship: Id?, on.close) {
   })
 
   fn save(spell: Spell) {
-    forms.submit(pool => pool.put_spell(spell))
+    was = copy @saved
+    forms.submit(pool => save_spell(edit pool, was, spell))
     on.close()
   }
 

@@ -2,18 +2,20 @@ import editing { Draft }
 import widgets/dialog
 import ../desk
 import ../parts/forms { FormButtons, NameField, NumberField }
+import ../rules/merging { save_port }
 import ../rules/ships { Port }
 import ../rules/units { Id }
 
 pub view PortDialog(id: Id, on.close) {
   live saved = desk.pool.ports.get(id)
 
-  // allow(unchecked-edit): The draft follows other tabs, so a save changes only what was typed.
+  // allow(unchecked-edit): Only what was changed here is saved, and the later save wins.
   var draft = Draft.of(@saved).preset((edit new) => new.id.set(id))
   live title = if @saved is none { "Add a port" } else { "Edit port" }
 
   fn save(port: Port) {
-    forms.submit(pool => pool.put_port(port))
+    was = copy @saved
+    forms.submit(pool => save_port(edit pool, was, port))
     on.close()
   }
 

@@ -14,7 +14,14 @@ pub type Weights = Map<Id, Weight>
 
 pub data Weighting { key id: Id, name: Name, weights: Weights }
 
-pub type Refusal = name_taken | no_such_port | no_such_ship | port_in_use(voyage: Text)
+pub type Refusal =
+  | name_taken
+  | no_such_port
+  | no_such_ship
+  | port_in_use(voyage: Text)
+  | removed
+  | spell_dates_clash
+  | period_dates_clash
 
 pub type Pool {
   pub readonly ships: Map<Id, Ship>,

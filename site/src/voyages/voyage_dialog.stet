@@ -2,18 +2,20 @@ import editing { Draft }
 import widgets/dialog
 import ../desk
 import ../parts/forms { FormButtons, NameField, NumberField }
+import ../rules/merging { save_voyage }
 import ../rules/units { Id }
 import ../rules/voyages { Voyage }
 
 pub view VoyageDialog(id: Id, on.save: Id, on.close) {
   live saved = desk.pool.voyages.get(id)
 
-  // allow(unchecked-edit): The draft follows other tabs, so a save changes only what was typed.
+  // allow(unchecked-edit): Only what was changed here is saved, and the later save wins.
   var draft = Draft.of(@saved).preset((edit new) => new.id.set(id))
   live title = if @saved is none { "Add a voyage" } else { "Edit voyage" }
 
   fn save(voyage: Voyage) {
-    forms.submit(pool => pool.put_voyage(voyage))
+    was = copy @saved
+    forms.submit(pool => save_voyage(edit pool, was, voyage))
     on.save(voyage.id)
     on.close()
   }

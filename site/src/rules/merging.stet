@@ -1,0 +1,148 @@
+// Saves just what was changed in a form, since another tab may have changed the rest. Throughout,
+// `was` is the value that the form was editing, `now` is what's in the form, and `saved` is what
+// the pool has. If `was` is none, the form is adding a record.
+import ./pool { Pool, Refusal }
+import ./service { Period, Spell, max_period_days }
+import ./ships { Particulars, Port, Ship }
+import ./units { Earnings, Id }
+import ./voyages { Voyage }
+
+pub data Takings { period: Period, earnings: Earnings }
+
+pub fn save_ship(edit pool: Pool, was: Ship?, now: Ship) {
+  pool.put_ship(to_save(was, now, pool.ships.get(now.id), merge_ship))
+}
+
+pub fn save_port(edit pool: Pool, was: Port?, now: Port) {
+  pool.put_port(to_save(was, now, pool.ports.get(now.id), merge_port))
+}
+
+pub fn save_voyage(edit pool: Pool, was: Voyage?, now: Voyage) {
+  pool.put_voyage(to_save(was, now, pool.voyages.get(now.id), merge_voyage))
+}
+
+pub fn save_spell(edit pool: Pool, was: Spell?, now: Spell) {
+  pool.put_spell(to_save(was, now, pool.spells.get(now.id), merge_spell))
+}
+
+pub fn save_takings(edit pool: Pool, was: Takings, now: Takings) {
+  claim if fails { identical(pool, old pool) }
+  claim if now == was { succeeds and pool == old pool }
+  claim if was.period == old pool.period and was.earnings == old pool.earnings {
+    succeeds and pool.period == now.period and pool.earnings == now.earnings
+  }
+
+  pool.period = merge_period(was.period, now.period, pool.period)
+  pool.earnings = merge(was.earnings, now.earnings, pool.earnings)
+}
+
+fn to_save<T: Copy + Owned>(
+  was: T?,
+  now: T,
+  saved: read T?,
+  merge_all: fn(T, T, T) -> T fails Refusal,
+) -> T {
+  edited = was else return now
+  merge_all(edited, now, saved else fail Refusal.removed)
+}
+
+// If both tabs changed a field, this save is the later, and wins.
+fn merge<T: Equal + Copy + Owned>(was: T, now: T, saved: T) -> T {
+  if now == was { saved } else { now }
+}
+
+// Each port's ban is a field of its own. A list that changes is sorted, so that two ships with the
+// same bans have equal particulars.
+pub fn merge_bans(was: [Id], now: [Id], saved: [Id]) -> List<Id> {
+  claim every port: Id {
+    result.has(port) == if now.has(port) == was.has(port) { saved.has(port) } else { now.has(port) }
+  }
+
+  if now == was { return saved }
+  kept = saved.filter(port => now.has(port) or not was.has(port))
+  added = now.filter(port => not was.has(port) and not saved.has(port))
+  (kept + added).sorted()
+}
+
+fn merge_ship(was: Ship, now: Ship, saved: Ship) -> Ship {
+  claim if now == was { result == saved }
+  claim if saved == was and now.particulars.banned_from == was.particulars.banned_from {
+    result == now
+  }
+
+  Ship {
+    id: merge(was.id, now.id, saved.id),
+    name: merge(was.name, now.name, saved.name),
+    owner: merge(was.owner, now.owner, saved.owner),
+    particulars: merge_particulars(was.particulars, now.particulars, saved.particulars),
+  }
+}
+
+fn merge_particulars(was: Particulars, now: Particulars, saved: Particulars) -> Particulars {
+  Particulars {
+    capacity: merge(was.capacity, now.capacity, saved.capacity),
+    speed: merge(was.speed, now.speed, saved.speed),
+    fuel_at_sea: merge(was.fuel_at_sea, now.fuel_at_sea, saved.fuel_at_sea),
+    fuel_in_port: merge(was.fuel_in_port, now.fuel_in_port, saved.fuel_in_port),
+    draught: merge(was.draught, now.draught, saved.draught),
+    length: merge(was.length, now.length, saved.length),
+    is_ice_class: merge(was.is_ice_class, now.is_ice_class, saved.is_ice_class),
+    banned_from: merge_bans(was.banned_from, now.banned_from, saved.banned_from),
+  }
+}
+
+fn merge_port(was: Port, now: Port, saved: Port) -> Port {
+  claim if now == was { result == saved }
+  claim if saved == was { result == now }
+
+  Port {
+    id: merge(was.id, now.id, saved.id),
+    name: merge(was.name, now.name, saved.name),
+    max_draught: merge(was.max_draught, now.max_draught, saved.max_draught),
+    max_length: merge(was.max_length, now.max_length, saved.max_length),
+    has_ice: merge(was.has_ice, now.has_ice, saved.has_ice),
+  }
+}
+
+fn merge_voyage(was: Voyage, now: Voyage, saved: Voyage) -> Voyage {
+  claim if now == was { result == saved }
+  claim if saved == was { result == now }
+
+  Voyage {
+    id: merge(was.id, now.id, saved.id),
+    name: merge(was.name, now.name, saved.name),
+    load_port: merge(was.load_port, now.load_port, saved.load_port),
+    discharge_port: merge(was.discharge_port, now.discharge_port, saved.discharge_port),
+    distance: merge(was.distance, now.distance, saved.distance),
+    parcel: merge(was.parcel, now.parcel, saved.parcel),
+    freight_rate: merge(was.freight_rate, now.freight_rate, saved.freight_rate),
+    port_days: merge(was.port_days, now.port_days, saved.port_days),
+    dues: merge(was.dues, now.dues, saved.dues),
+  }
+}
+
+fn merge_spell(was: Spell, now: Spell, saved: Spell) -> Spell {
+  claim if now == was { succeeds and result == saved }
+  claim if saved == was { succeeds and result == now }
+
+  first = merge(was.first, now.first, saved.first)
+  last = merge(was.last, now.last, saved.last)
+  if last.day_number() < first.day_number() { fail Refusal.spell_dates_clash }
+  Spell {
+    id: merge(was.id, now.id, saved.id),
+    ship: merge(was.ship, now.ship, saved.ship),
+    reason: merge(was.reason, now.reason, saved.reason),
+    first,
+    last,
+  }
+}
+
+fn merge_period(was: Period, now: Period, saved: Period) -> Period {
+  first = merge(was.first, now.first, saved.first)
+  last = merge(was.last, now.last, saved.last)
+  if not 0 <= last.day_number() - first.day_number() < max_period_days {
+    fail Refusal.period_dates_clash
+  }
+
+  Period { first, last }
+}
