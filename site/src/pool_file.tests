@@ -1,5 +1,5 @@
-import test_tabs { BrowserTab, css, open_tab }
-import ./driving { fill_in, points_shown }
+import test_tabs { BrowserTab, css, open_tab, role }
+import ./driving { fill_in, payout_of, points_shown }
 
 with test_tabs
 
@@ -49,6 +49,35 @@ test "a file whose names clash changes nothing, and the page says which they are
   drop_file(tab, json.encode(example_pool()).replace(from, to))
   expect tab.is_visible("That file {fault}, so nothing has changed.")
   expect tab.is_disabled("Undo")
+}
+
+test "a file with a misspelled field changes nothing, and the page names the field" {
+  (from, to, value) = each(
+    ("banned_from", "baned_from", "[5]"),
+    ("has_ice", "has_ise", "true"),
+    ("is_ice_class", "ice_class", "true"),
+  )
+
+  tab = open_tab("/")
+  drop_file(tab, json.encode(example_pool()).replace("{from}\":{value}", "{to}\":{value}"))
+  expect tab.is_visible(
+    "That file has a field that this page doesn’t know, “{to}”, so nothing has changed."
+  )
+  expect not tab.is_visible(role(:button, "Replace")) and tab.stored(:local, "tanker-pool") is none
+}
+
+test "a file may leave out a ship's bans" {
+  tab = open_tab("/")
+  drop_file(tab, json.encode(example_pool()).replace(`,"banned_from":[5]`, ""))
+  tab.click("Replace")
+  expect payout_of(tab, "Coral Orchid") == "$467,328.78"
+}
+
+test "a pool in the browser still opens if it has an unknown field" {
+  tab = open_tab("/")
+  tab.store(:local, "tanker-pool", json.encode(example_pool()).replace("banned_from", "baned_from"))
+  tab.reload()
+  expect tab.count(css(".alert")) == 0 and payout_of(tab, "Coral Orchid") == "$467,328.78"
 }
 
 test "a file that an earlier version saved with names that look alike is mended, and not refused" {
