@@ -1,4 +1,5 @@
 import ./example { example_pool }
+import ./ships { Particulars, Ship }
 import ./statement { settle }
 
 // The example as a file, in which one name has been changed to another.
@@ -72,4 +73,45 @@ test "whatever its ships are called, a mended pool pays each the same" (names: L
   (before, after) = (example_pool(), mended(json.encode(saved)))
   expect settle(after, after.weights).lines.map(line => line.payout)
     == settle(before, before.weights).lines.map(line => line.payout)
+}
+
+type Stranger = made_up(Text) | misplaced
+
+test "a file is refused for an unknown field in any of its objects, though the browser's pool isn't" (
+  stranger: Stranger,
+  value: json.Sample,
+  place: u8,
+  needs_mending: Bool,
+) {
+  file = edited("Little Egret", if needs_mending { "Niger  Star" } else { "Great Egret" })
+  var pieces = file.split('{').list().map(piece => "{piece}")
+  edit object = pieces[1 + Int(place) % (pieces.size - 1)]
+  field: Text = match stranger {
+    :made_up(letters) => "{letters}?"
+    :misplaced => if object.contains("owner") { "dues" } else { "owner" }
+  }
+
+  object = "{json.quote(field)}:{value.tree().json()},{object}"
+  text = pieces.join("\{")
+  expect read_file(text) is none
+  expect read_mended(text) == mended(file)
+}
+
+test "every file that the page saves opens, whatever is in it" (
+  particulars: Particulars,
+  name: Name,
+  benchmark_id: Id?,
+) {
+  var pool = example_pool()
+  pool.put_ship(Ship { id: 9, name: "Auk", owner: name, particulars })
+  pool.benchmark_id = benchmark_id
+  expect read_file(json.encode(pool)) == pool
+}
+
+test "a field that has a default may be left out, or be null" {
+  (field, value) = each(("banned_from", "[]"), ("is_ice_class", "false"), ("has_ice", "false"))
+  text = json.encode(example_pool())
+  shorter =
+    text.replace(",\"{field}\":{value}", if each(false, true) { ",\"{field}\":null" } else { "" })
+  expect shorter != text and read_file(shorter) == example_pool()
 }
