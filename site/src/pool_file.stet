@@ -10,7 +10,7 @@ import widgets/toasts
 import ./desk
 import ./rules/example { example_pool }
 import ./rules/pool { Pool }
-import ./rules/reading { first_clash, read_file }
+import ./rules/reading { first_clash, first_unknown_field, read_file }
 import ./rules/service { Period }
 
 var is_open = false
@@ -61,6 +61,10 @@ action read(file: File) {
 }
 
 fn fault_of(text: Str) -> Text {
+  if (first_unknown_field(text) catch _ { none }) is some(name) {
+    return "has a field that this page doesn’t know, “{name}”"
+  }
+
   match first_clash(text) {
     some(:same_name(kind, name)) => "has two {kind} named “{name}”"
     some(:two_spellings(first, second)) => "spells an owner both “{first}” and “{second}”"

@@ -1,6 +1,7 @@
-// Reads a pool whose names clash, which a file that was edited by hand may have.
+// Reads a pool that may have been edited by hand, and so have unknown fields or names that clash.
 import json { Json }
 import unicode
+import ./example { example_pool }
 import ./pool { Pool, name_key }
 import ./units { Id, Name }
 
@@ -17,10 +18,39 @@ data Names is Json {
 
 data Named is Json { name: Name, owner: Name? = none, rest: json.Unknown }
 
-// A clash of names refuses a file. But earlier versions of the page itself saved names that differ
-// only in their inner spaces or in unseen characters, so those are mended.
+// An unknown field refuses a file, and so does a clash of names. But earlier versions of the page
+// saved names that differ only in their inner spaces or in unseen characters, so those are mended.
 pub fn read_file(text: Str) -> Pool? {
-  if first_clash(text) is none { read_mended(text) } else { none }
+  unknown = first_unknown_field(text) catch _ { return none }
+  if unknown is none and first_clash(text) is none { read_mended(text) } else { none }
+}
+
+// It fails if the text isn't JSON. `json.decode_strict` won't do here, since it stops at the first
+// fault of any kind, and takes a null for one.
+pub fn first_unknown_field(text: Str) -> Text? {
+  // A field is known if the page writes it for this pool, so no optional in it may be none.
+  var full = example_pool()
+  full.benchmark_id = 1
+  known = Set.of(fields_in(json.parse(json.encode(full)).root(), ""))
+  fields_in(json.parse(text).root(), "").first_where(field => not known.has(field))?.name
+}
+
+// `within` is the name of the field that holds its record.
+data Field { within: Text, name: Text }
+
+// The parser limits how deep this goes.
+fn fields_in(node: json.Node, within: Str) -> List<Field> {
+  var found = List<Field>()
+  match node.value() {
+    :list(items) => for item in items { found.append(fields_in(item, within)) }
+    :object(members) => for member in members {
+      found.push(Field { within, name: member.name })
+      found.append(fields_in(member.value, member.name))
+    }
+    else => {}
+  }
+
+  found
 }
 
 // Says why a file was refused, if its names are the reason.

@@ -93,8 +93,10 @@ test "a file is refused for an unknown field in any of its objects, though the b
 
   object = "{json.quote(field)}:{value.tree().json()},{object}"
   text = pieces.join("\{")
-  expect read_file(text) is none
-  expect read_mended(text) == mended(file)
+  expect read_file(text) is none and first_unknown_field(text) == field
+
+  // Mending reads any record's "owner" as a name, so it needn't pass over one that isn't.
+  if not (needs_mending and field == "owner") { expect read_mended(text) == mended(file) }
 }
 
 test "every file that the page saves opens, whatever is in it" (
@@ -114,4 +116,12 @@ test "a field that has a default may be left out, or be null" {
   shorter =
     text.replace(",\"{field}\":{value}", if each(false, true) { ",\"{field}\":null" } else { "" })
   expect shorter != text and read_file(shorter) == example_pool()
+}
+
+test "a misspelled field is named, even if it's needed or the file has other faults" {
+  text = edited("capacity", "capcity").replace(`"id":0`, `"id":-1`)
+  expect read_file(text) is none and first_unknown_field(text) == "capcity"
+
+  deep = edited("fuel_price", "x\":{"[".repeat(5000)}{"]".repeat(5000)},\"fuel_price")
+  expect read_file(deep) is none and first_unknown_field(deep) == "x"
 }
