@@ -1,0 +1,60 @@
+// Text in the browser that can't be read as a pool can be downloaded, until it's discarded.
+import json
+import test_tabs { BrowserTab, css, open_blank_tab, open_tab }
+import ./rules/example { example_pool }
+
+with test_tabs
+
+const gulf = "Weight of Gulf diesel"
+
+fn open_with(stored: [(Str, Str)]) -> BrowserTab {
+  tab = open_blank_tab()
+  for (key, text) in stored { tab.store(:local, key, text) }
+  tab.visit("/")
+  tab
+}
+
+fn button(offer: Int, label: Str) -> Text {
+  css("main > .unread:nth-child({offer + 1}) button", text: label)
+}
+
+// Downloads each text that's on offer.
+fn offered(tab: BrowserTab) -> List<Text> {
+  earlier = tab.downloads().size
+  for offer in 0..tab.count(css(".unread")) { tab.click(button(offer, "Download the text")) }
+  tab.downloads()[earlier..].map(file => file.text())
+}
+
+fn discard(tab: BrowserTab, offer: Int) {
+  tab.click(button(offer, "Discard the text"))
+  tab.click("Discard")
+}
+
+test "an unreadable pool is on offer through changes and reloads, until it's discarded" {
+  whole = json.encode(example_pool())
+  shortened = whole.first_bytes(whole.size - 20)
+  tab = open_with([("tanker-pool", shortened)])
+  expect tab.has_text(css(".alert"), "can’t be read, so this is the example")
+  expect tab.value(gulf) == "15" and offered(tab) == [shortened]
+  tab.type(gulf, "60")
+  expect offered(tab) == [shortened] and not tab.has_text(css(".alert"), "this is the example")
+  tab.reload()
+  expect offered(tab) == [shortened]
+
+  tab.click("Discard the text")
+  tab.click("Cancel")
+  expect offered(tab) == [shortened]
+  discard(tab, 0)
+  expect tab.count(css(".alert")) == 0
+  tab.reload()
+  expect tab.count(css(".alert")) == 0 and tab.value(gulf) == "60"
+  expect tab.stored_keys(:local) == ["tanker-pool"]
+}
+
+test "text that an earlier version set aside is offered exactly as it was" {
+  text = each("\u{feff} Ægir 🚢\r\n\t\u{0}\"\n", "", json.encode(example_pool()))
+  tab = open_with([("tanker-pool", json.encode(example_pool())), ("tanker-pool.unread", text)])
+  expect offered(tab) == [text]
+  discard(tab, 0)
+  expect offered(tab).is_empty() and tab.stored_keys(:local) == ["tanker-pool"]
+}
