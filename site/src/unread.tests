@@ -58,3 +58,53 @@ test "text that an earlier version set aside is offered exactly as it was" {
   discard(tab, 0)
   expect offered(tab).is_empty() and tab.stored_keys(:local) == ["tanker-pool"]
 }
+
+type Event = damage | damage_unheard | slide | slide_elsewhere | undo | reload | discard(offer: u8)
+
+test "whatever happens, just the texts that haven't been discarded are on offer" (
+  has_old_text: Bool,
+  events: [Event; 8],
+) {
+  set_time_limit(120s)
+  var kept: List<Text> = if has_old_text { ["old"] } else { [] }
+  tab = open_with(if has_old_text { [("tanker-pool.unread", "old")] } else { [] })
+  other = open_tab("/")
+  for count, event in events {
+    match event {
+      :damage | :damage_unheard => {
+        // The test itself mustn't write over a text.
+        if kept.any(text => tab.stored(:local, "tanker-pool") == text) { continue }
+        tab.store(:local, "tanker-pool", "damaged {count}", is_heard: event is :damage)
+        kept.push("damaged {count}")
+        if event is :damage_unheard { tab.type(gulf, "{count}") }
+      }
+      :slide => tab.type(gulf, "{count}")
+      :slide_elsewhere => other.type(gulf, "{count}")
+      :undo => tab.press("control+z")
+      :reload => tab.reload()
+      :discard(choice) => if not kept.is_empty() {
+        offer = Int(choice) % kept.size
+        discarded = offered(tab)[offer]
+        discard(tab, offer)
+        kept.retain(text => text != discarded)
+      }
+    }
+
+    expect offered(tab).sorted() == kept.sorted()
+  }
+}
+
+test "no text is lost when the browser is full" {
+  tab = open_with([("tanker-pool", "new"), ("tanker-pool.unread", "old")])
+  tab.set_storage_full(true)
+  tab.type(gulf, "60")
+  expect tab.has_text(css("body"), "Nothing has changed, since this browser has no room")
+  expect tab.value(gulf) == "15" and offered(tab) == ["new", "old"]
+  discard(tab, 1)
+  tab.type(gulf, "60")
+  expect offered(tab) == ["new"]
+  tab.set_storage_full(false)
+  tab.type(gulf, "70")
+  tab.reload()
+  expect tab.value(gulf) == "70" and offered(tab) == ["new"]
+}
