@@ -3,17 +3,21 @@
 import json
 import storage
 import extra/undo
+import widgets/toasts
 import ./rules/example { example_pool }
 import ./rules/pool { Pool, Weighting }
 import ./rules/reading { read_mended }
 import ./rules/statement { settle }
 import ./rules/units { Id }
+import ./unread
+
+pub const pool_key = "tanker-pool"
 
 pub type Slider = weight(voyage: Id) | fuel_price
 
 // An Undo would erase what another tab has saved, so that ends the history.
 live store = storage.slot(
-  "tanker-pool",
+  pool_key,
   example_pool(),
   from_text: read_mended,
   on.outside_change: forget_history(),
@@ -59,11 +63,23 @@ pub fn end_drag() { @dragged = none }
 
 // Returns the pool as it was, unless nothing changed.
 fn save<E>(make_change: pure fn(edit Pool) fails E) -> Pool? fails E {
-  @store.change(saved => {
+  @store.read_again()
+  if @is_unreadable and not unread.make_room() {
+    toasts.show(
+      "Nothing has changed, since this browser has no room to keep both texts that couldn’t be read. Download one, and discard it.",
+      kind: :error,
+    )
+    return none
+  }
+
+  replaced = @store.change(saved => {
     before = copy saved
     make_change(edit saved)
     if is_same_pool(saved, before) { none } else { some(before) }
   })
+
+  unread.look_again()
+  replaced
 }
 
 // `==` ignores the order of the records, which can decide an odd cent.
@@ -84,7 +100,7 @@ pub fn redo_step() {
 // If another tab has saved a pool that this one hasn't yet heard of, that pool stays.
 fn restore(restored: Pool) {
   shown = copy @pool
-  @store.change(saved => if is_same_pool(saved, shown) { saved = restored })
+  _ = save(saved => if is_same_pool(saved, shown) { saved = restored })
 }
 
 fn forget_history() {

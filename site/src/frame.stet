@@ -7,6 +7,7 @@ import widgets/toasts
 import widgets/tooltips
 import ./desk
 import ./pool_file { PoolFileDialog }
+import ./unread { UnreadTexts }
 
 type Shortcut = undo | redo
 
@@ -36,11 +37,7 @@ pub view Frame(children: view()) {
       </div>
     </header>
     <main class="flow">
-      if desk.is_unreadable {
-        <p class="alert danger" role="alert">
-          "The pool that was saved in this browser can’t be read, so this is the example. If you saved yours to a file, open that."
-        </p>
-      }
+      <UnreadTexts/>
       children()
     </main>
     <PoolFileDialog/>

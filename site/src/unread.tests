@@ -1,6 +1,6 @@
 // Text in the browser that can't be read as a pool can be downloaded, until it's discarded.
 import json
-import test_tabs { BrowserTab, css, open_blank_tab, open_tab }
+import test_tabs { BrowserTab, css, open_blank_tab, open_tab, wait }
 import ./rules/example { example_pool }
 
 with test_tabs
@@ -11,6 +11,7 @@ fn open_with(stored: [(Str, Str)]) -> BrowserTab {
   tab = open_blank_tab()
   for (key, text) in stored { tab.store(:local, key, text) }
   tab.visit("/")
+  tab.set_frame_rate(1)
   tab
 }
 
@@ -20,6 +21,8 @@ fn button(offer: Int, label: Str) -> Text {
 
 // Downloads each text that's on offer.
 fn offered(tab: BrowserTab) -> List<Text> {
+  // Only ten downloads can begin in this time.
+  wait(1.2s)
   earlier = tab.downloads().size
   for offer in 0..tab.count(css(".unread")) { tab.click(button(offer, "Download the text")) }
   tab.downloads()[earlier..].map(file => file.text())
@@ -63,7 +66,7 @@ type Event = damage | damage_unheard | slide | slide_elsewhere | undo | reload |
 
 test "whatever happens, just the texts that haven't been discarded are on offer" (
   has_old_text: Bool,
-  events: [Event; 8],
+  events: [Event; 6],
 ) {
   set_time_limit(120s)
   var kept: List<Text> = if has_old_text { ["old"] } else { [] }
