@@ -164,3 +164,15 @@ test "a doubled or a no-break space makes neither a new ship nor a new owner" {
   expect tab.texts(css(".owners dt"))
     == ["Kallis Maritime", "Halvorsen Tank", "Lim Brothers", "Okafor Lines"]
 }
+
+test "a bad draught's message is under it, and the length stays beside it" {
+  tab = open_tab("/fleet")
+  tab.click("Edit Niger Star")
+  tab.type("Laden draught", "99")
+  tab.click("Save")
+  (draught, length) = (tab.bounding_box("Laden draught"), tab.bounding_box("Length"))
+  message = tab.bounding_box(css(".field-error", text: "Enter 2 to 35 metres."))
+  expect length.y == draught.y and length.x > message.x + message.width
+  expect message.y >= draught.y + draught.height
+  expect tab.attribute("Laden draught", "aria-invalid") == "true"
+}
