@@ -1,0 +1,78 @@
+// In every form, a message goes just under its own field, which is marked as invalid.
+import json
+import test_tabs { BrowserTab, css, open_tab, wait }
+import ../rules/example { example_pool }
+
+with test_tabs
+
+// A number's border is that of the box around it and its unit.
+const marked = "dialog :is(.input:has(> [aria-invalid=true]), :not(.input) > [aria-invalid=true])"
+
+fn lefts(tab: BrowserTab) -> List<F64> {
+  tab.bounding_boxes(css("dialog label")).map(box => box.x.round())
+}
+
+fn expect_messages(tab: BrowserTab, count: Int) {
+  wait(1s)
+  before = lefts(tab)
+  tab.click("Save")
+  (fields, messages) = (tab.bounding_boxes(css(marked)), tab.bounding_boxes(css(".field-error")))
+  expect fields.size == count and messages.size == count
+  for i, field in fields {
+    expect (messages[i].x - field.x).abs() < 1.0 and messages[i].width < field.width + 1.0
+    expect 0.0 <= messages[i].y - (field.y + field.height) < 12.0
+  }
+
+  expect lefts(tab) == before
+}
+
+test "each field of a blank form has its message under it" {
+  (address, button, count) = each(
+    ("/fleet", "Add a ship", 8),
+    ("/ports", "Add a port", 3),
+    ("/voyages", "Add a voyage", 8),
+    ("/", "Save these weights", 1),
+  )
+
+  tab = open_tab(address)
+  tab.resize(each(390, 1280), 1200)
+  tab.click(button)
+  expect_messages(tab, count)
+}
+
+test "so has each field of a spell and of the earnings" {
+  (button, field, entry) = each(
+    ("Add days out of service", "Why", ""),
+    ("Add days out of service", "First day out", ""),
+    ("Add days out of service", "Last day out", "2026-11-01"),
+    ("Enter earnings", "The pool’s net earnings", "lots"),
+    ("Enter earnings", "First day", ""),
+    ("Enter earnings", "Last day", "2026-11-01"),
+  )
+
+  tab = open_tab("/payouts")
+  tab.click(button)
+  tab.type(field, entry)
+  expect_messages(tab, 1)
+}
+
+test "so has a choice that another tab has taken away" {
+  (address, button, field, entry) = each(
+    ("/fleet", "Edit Niger Star", "Name", "Great Egret"),
+    ("/voyages?voyage=0", "Edit this voyage", "Load at", "Dublin"),
+    ("/voyages?voyage=0", "Edit this voyage", "Discharge at", "Dublin"),
+    ("/payouts", "Add days out of service", "Which ship", "Jade Orchid"),
+  )
+
+  tab = open_tab(address)
+  tab.click(button)
+  tab.type(field, entry)
+  var pool = example_pool()
+  pool.remove_ship(4)
+  pool.remove_voyage(5)
+  pool.remove_port(7)
+  theirs = json.encode(pool).replace("Little Egret", "Great Egret")
+  tab.store(:local, "tanker-pool", theirs, is_heard: each(false, true))
+  expect_messages(tab, 1)
+  expect tab.attribute(field, "aria-invalid") == "true"
+}
