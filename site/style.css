@@ -126,6 +126,12 @@ main > header button:not(.primary) { border: 1px solid var(--border); background
   align-items: start;
 }
 
+.form-field { display: grid; grid-template-columns: minmax(0, 1fr); gap: 0.3rem }
+.form-field .field-error { margin: 0 }
+
+/* The look marks a bare field, but not the box around a number and its unit. */
+.input:has(> [aria-invalid="true"]) { border-color: var(--destructive); outline-color: var(--destructive) }
+
 .buttons { display: inline-flex; gap: 0.3rem; align-items: center }
 
 form footer .remove { margin-inline-end: auto }

@@ -3,7 +3,7 @@ import text_search
 import widgets/combobox { Combobox, MultiSelect, Option }
 import widgets/dialog
 import ../desk
-import ../parts/forms { FormButtons, NameField, NumberField }
+import ../parts/forms { Field, FormButtons, NameField, NumberField }
 import ../rules/merging { merge_bans, save_ship }
 import ../rules/ships { Particulars, Ship }
 import ../rules/units { Id, Name }
@@ -33,8 +33,8 @@ pub view ShipDialog(id: Id, sister_of: Ship?, on.close) {
   fn save(ship: Ship) {
     was = copy @saved
     now = Ship { ..ship, particulars: Particulars { ..ship.particulars, banned_from: @bans } }
-    forms.submit(pool => save_ship(edit pool, was, now))
-    on.close()
+    await forms.submit(pool => save_ship(edit pool, was, now))
+    await on.close()
   }
 
   fn remove() {
@@ -43,7 +43,7 @@ pub view ShipDialog(id: Id, sister_of: Ship?, on.close) {
   }
 
   <dialog.AlertDialog aria-label={@title} on.close={on.close()}>
-    <form edits={edit @draft} key={id} on.submit={save(form)}>
+    <form edits={edit @draft} key={id} on.submit={await save(form)}>
       <h2>{@title}</h2>
       <div class="fields">
         <NameField value={edit @draft.name}/>
@@ -60,8 +60,7 @@ pub view ShipDialog(id: Id, sister_of: Ship?, on.close) {
 }
 
 view OwnerField(edit owner: Draft<Name>) {
-  <label>
-    "Owner"
+  <Field label="Owner">
     <Combobox
       form-part={edit @owner}
       text={@owner.text()}
@@ -72,7 +71,7 @@ view OwnerField(edit owner: Draft<Name>) {
     >
       view row(known) { {known} }
     </Combobox>
-  </label>
+  </Field>
 }
 
 view ParticularsFields(edit draft: Draft<Particulars>) {

@@ -9,12 +9,18 @@ import ../rules/pool { Pool, Refusal }
 // Makes a form's change. If the pool refuses it, the form says why and stays open.
 pub fn submit(make_change: pure fn(edit Pool) fails Refusal) {
   desk.change(make_change) catch refusal {
+    // Another tab's change may blank a select, which would clear its message. So that's drawn
+    // first.
+    await sleep(0ms)
     fail calls.invalid(explain(refusal), field: field_at_fault(refusal))
   }
 }
 
 table field_at_fault(refusal: Refusal) -> Str? {
   :name_taken         => "name"
+  :no_load_port       => "load_port"
+  :no_discharge_port  => "discharge_port"
+  :no_such_ship       => "ship"
   :spell_dates_clash  => "last"
   :period_dates_clash => "period.last"
   else                => none
@@ -23,7 +29,7 @@ table field_at_fault(refusal: Refusal) -> Str? {
 fn explain(refusal: Refusal) -> Text {
   match refusal {
     :name_taken => "That name is already in use."
-    :no_such_port => "One of those ports has been removed."
+    :no_load_port | :no_discharge_port => "That port has been removed."
     :no_such_ship => "That ship has left the pool."
     :port_in_use(voyage) => "“{voyage}” calls there. Change or remove that voyage first."
     :removed => "This has been removed in another tab, so nothing was saved."
@@ -44,15 +50,19 @@ pub fn remove(name: Str, make_change: pure fn(edit Pool) fails Refusal) -> ignor
   true
 }
 
-pub view NameField(...input) {<label>"Name" <input autocomplete="off" autofocus .../></label>}
+// A message is put after its field's label, so this gives the two a box of their own.
+pub view Field(label: Str, children: view()) {
+  <div class="form-field"><label>{label} children()</label></div>
+}
+
+pub view NameField(...input) {<Field label="Name"><input autocomplete="off" autofocus .../></Field>}
 
 pub view NumberField(label: Str, unit: Str, ...input) {
-  <label>
-    {label}
+  <Field label={label}>
     <span class="input">
       <input inputmode="decimal" autocomplete="off" aria-label={label} .../><span>{unit}</span>
     </span>
-  </label>
+  </Field>
 }
 
 pub view FormButtons(can_remove: Bool = false, on.remove, on.cancel) {

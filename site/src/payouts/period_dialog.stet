@@ -1,7 +1,7 @@
 import editing { Draft }
 import widgets/dialog
 import ../desk
-import ../parts/forms { FormButtons, NumberField }
+import ../parts/forms { Field, FormButtons, NumberField }
 import ../rules/merging { Takings, save_takings }
 
 pub view PeriodDialog(on.close) {
@@ -12,12 +12,12 @@ pub view PeriodDialog(on.close) {
 
   fn save(takings: Takings) {
     was = copy @saved
-    forms.submit(pool => save_takings(edit pool, was, takings))
-    on.close()
+    await forms.submit(pool => save_takings(edit pool, was, takings))
+    await on.close()
   }
 
   <dialog.AlertDialog aria-label="Earnings to share" on.close={on.close()}>
-    <form edits={edit @draft} key="takings" on.submit={save(form)}>
+    <form edits={edit @draft} key="takings" on.submit={await save(form)}>
       <h2>"Earnings to share"</h2>
       // A phone's keypad for decimals has no minus sign.
       <NumberField
@@ -28,8 +28,8 @@ pub view PeriodDialog(on.close) {
         value={edit @draft.earnings}
       />
       <div class="fields">
-        <label>"First day" <input type="date" value={edit @draft.period.first}/></label>
-        <label>"Last day" <input type="date" value={edit @draft.period.last}/></label>
+        <Field label="First day"><input type="date" value={edit @draft.period.first}/></Field>
+        <Field label="Last day"><input type="date" value={edit @draft.period.last}/></Field>
       </div>
       <p class="muted">"Enter a loss with a minus sign. It’s shared by days in service alone."</p>
       <FormButtons on.cancel={on.close()}/>

@@ -1,7 +1,7 @@
 import editing { Draft }
 import widgets/dialog
 import ../desk
-import ../parts/forms { FormButtons }
+import ../parts/forms { Field, FormButtons }
 import ../rules/merging { save_spell }
 import ../rules/service { Spell }
 import ../rules/units { Id }
@@ -23,8 +23,8 @@ pub view SpellDialog(id: Id, ship: Id?, on.close) {
 
   fn save(spell: Spell) {
     was = copy @saved
-    forms.submit(pool => save_spell(edit pool, was, spell))
-    on.close()
+    await forms.submit(pool => save_spell(edit pool, was, spell))
+    await on.close()
   }
 
   fn remove() {
@@ -33,20 +33,19 @@ pub view SpellDialog(id: Id, ship: Id?, on.close) {
   }
 
   <dialog.AlertDialog aria-label="Days out of service" on.close={on.close()}>
-    <form edits={edit @draft} key={id} on.submit={save(form)}>
+    <form edits={edit @draft} key={id} on.submit={await save(form)}>
       <h2>"Days out of service"</h2>
       <div class="fields">
-        <label>
-          "Which ship"
+        <Field label="Which ship">
           <select value={edit @draft.ship}>
             for ship_id, choice in desk.pool.ships {
               <option value={ship_id}>{choice.name}</option>
             }
           </select>
-        </label>
-        <label>"Why" <input autocomplete="off" autofocus value={edit @draft.reason}/></label>
-        <label>"First day out" <input type="date" value={edit @draft.first}/></label>
-        <label>"Last day out" <input type="date" value={edit @draft.last}/></label>
+        </Field>
+        <Field label="Why"><input autocomplete="off" autofocus value={edit @draft.reason}/></Field>
+        <Field label="First day out"><input type="date" value={edit @draft.first}/></Field>
+        <Field label="Last day out"><input type="date" value={edit @draft.last}/></Field>
       </div>
       <FormButtons can_remove={@saved is not none} on.remove={remove()} on.cancel={on.close()}/>
     </form>

@@ -2,6 +2,7 @@
 import icons { Icon }
 import widgets/dialog
 import ../desk
+import ../parts/forms { Field }
 import ../rules/units { Name }
 
 pub view SavedWeightings() {
@@ -37,11 +38,10 @@ view SaveDialog(on.close) {
   <dialog.Dialog aria-label="Save these weights" on.close={on.close()}>
     <form on.submit={save(form)}>
       <h2>"Save these weights"</h2>
-      <label>
-        "Name"
+      <Field label="Name">
         <input name="name" autocomplete="off" autofocus on.input={@typed = value}/>
         if @replaced is some(weighting) { <small>"This replaces “{weighting.name}”."</small> }
-      </label>
+      </Field>
       <footer>
         <button type="button" on.click={on.close()}>"Cancel"</button>
         <button class="primary">

@@ -15,8 +15,8 @@ pub view PortDialog(id: Id, on.close) {
 
   fn save(port: Port) {
     was = copy @saved
-    forms.submit(pool => save_port(edit pool, was, port))
-    on.close()
+    await forms.submit(pool => save_port(edit pool, was, port))
+    await on.close()
   }
 
   fn remove() {
@@ -25,7 +25,7 @@ pub view PortDialog(id: Id, on.close) {
   }
 
   <dialog.AlertDialog aria-label={@title} on.close={on.close()}>
-    <form edits={edit @draft} key={id} on.submit={save(form)}>
+    <form edits={edit @draft} key={id} on.submit={await save(form)}>
       <h2>{@title}</h2>
       <NameField value={edit @draft.name}/>
       <div class="fields">

@@ -16,7 +16,8 @@ pub data Weighting { key id: Id, name: Name, weights: Weights }
 
 pub type Refusal =
   | name_taken
-  | no_such_port
+  | no_load_port
+  | no_discharge_port
   | no_such_ship
   | port_in_use(voyage: Text)
   | removed
@@ -199,10 +200,8 @@ pub fn Pool.put_voyage(edit self, voyage: Voyage) {
     is_put(old @weights, @weights, voyage.id, new_voyage_weight)
   }
 
-  if not @ports.has(voyage.load_port) or not @ports.has(voyage.discharge_port) {
-    fail Refusal.no_such_port
-  }
-
+  if not @ports.has(voyage.load_port) { fail Refusal.no_load_port }
+  if not @ports.has(voyage.discharge_port) { fail Refusal.no_discharge_port }
   if @voyages.any((id, other) => id != voyage.id and is_same_name(other.name, voyage.name)) {
     fail Refusal.name_taken
   }

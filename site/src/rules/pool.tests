@@ -83,7 +83,7 @@ test "a port can go only when no voyage calls there" {
   pool.remove_voyage(1)
   pool.remove_port(2)
   expect pool.ports.keys() == [1]
-  expect pool.put_voyage(crossing) fails Refusal.no_such_port
+  expect pool.put_voyage(crossing) fails Refusal.no_discharge_port
 }
 
 test "a ship's spells go with it" {

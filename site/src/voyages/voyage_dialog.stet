@@ -1,7 +1,7 @@
 import editing { Draft }
 import widgets/dialog
 import ../desk
-import ../parts/forms { FormButtons, NameField, NumberField }
+import ../parts/forms { Field, FormButtons, NameField, NumberField }
 import ../rules/merging { save_voyage }
 import ../rules/units { Id }
 import ../rules/voyages { Voyage }
@@ -15,9 +15,9 @@ pub view VoyageDialog(id: Id, on.save: Id, on.close) {
 
   fn save(voyage: Voyage) {
     was = copy @saved
-    forms.submit(pool => save_voyage(edit pool, was, voyage))
-    on.save(voyage.id)
-    on.close()
+    await forms.submit(pool => save_voyage(edit pool, was, voyage))
+    await on.save(voyage.id)
+    await on.close()
   }
 
   fn remove() {
@@ -26,7 +26,7 @@ pub view VoyageDialog(id: Id, on.save: Id, on.close) {
   }
 
   <dialog.AlertDialog aria-label={@title} on.close={on.close()}>
-    <form edits={edit @draft} key={id} on.submit={save(form)}>
+    <form edits={edit @draft} key={id} on.submit={await save(form)}>
       <h2>{@title}</h2>
       <NameField value={edit @draft.name}/>
       <Terms draft={edit @draft}/>
@@ -48,11 +48,10 @@ view Terms(edit draft: Draft<Voyage?>) {
 }
 
 view PortField(label: Str, ...select) {
-  <label>
-    {label}
+  <Field label={label}>
     <select ...>
       <option value="">"Choose a port"</option>
       for id, port in desk.pool.ports { <option value={id}>{port.name}</option> }
     </select>
-  </label>
+  </Field>
 }
