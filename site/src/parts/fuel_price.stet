@@ -7,11 +7,25 @@ import ../rules/units { FuelPrice, max_fuel_price, min_fuel_price }
 pub view FuelPriceControl() {
   live price: Int = desk.pool.fuel_price
 
-  fn enter(dollars: Int) {
+  // It's none while the box doesn't hold a whole number.
+  var typed: Int? = @price
+
+  task follow_price {
+    restart on @price
+
+    @typed = @price
+  }
+
+  fn enter() {
+    dollars = replace(edit @typed, @price) else return toasts.show(
+      "Fuel is in whole dollars from $100 to $2,000 a tonne.",
+      kind: :warning,
+    )
     valid = FuelPrice.of(dollars)
       else return toasts.show("Fuel can cost from $100 to $2,000 a tonne.", kind: :warning)
 
     desk.change(pool => pool.fuel_price = valid)
+    @typed = @price
   }
 
   fn slide(dollars: Int) {
@@ -21,7 +35,7 @@ pub view FuelPriceControl() {
 
   <div class="fuel">
     <label for="fuel-price"><Icon name={icons.fuel}/>"Fuel, $ a tonne"</label>
-    <input id="fuel-price" inputmode="numeric" value={@price} on.change={enter(value)}/>
+    <input id="fuel-price" inputmode="numeric" value={edit @typed} on.change={enter()}/>
     <input
       type="range"
       aria-label="Slide the fuel price"
