@@ -52,7 +52,8 @@ pub view UnreadTexts() {
 view Offer(text: Str, children: view()) {
   <div class="alert danger unread" role="alert">
     <p>
-      children() " Its text ({text.size.with_noun("byte", "bytes")}) is kept until you discard it."
+      children()
+      " The unreadable text ({text.size.with_noun("byte", "bytes")}) is kept until you discard it."
     </p>
     <div class="row">
       <button on.click={Files.download(File([text], "tanker-pool-unread.json"))}>
