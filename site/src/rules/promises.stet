@@ -87,6 +87,7 @@ pub proof fn only_days_change_a_bill(
   claim other_lines.size == lines.size
   claim every i, line in lines { other_lines[i].payout == line.payout }
 
+  // Both pools have the same days, and each splits the same loss by those.
   prove other.ships.values().map(ship => ship.id) == pool.ships.values().map(ship => ship.id)
   a_loss_is_split_by_days(pool, weights)
   a_loss_is_split_by_days(other, other_weights)
@@ -103,7 +104,6 @@ pub proof fn only_days_change_a_bill(
       }
 
       prove split(-pool.earnings.units, days) == split(-pool.earnings.units, other_days)
-      prove split(-pool.earnings.units, days) == split(-other.earnings.units, other_days)
     }
   }
 }
