@@ -135,3 +135,8 @@ main > header button:not(.primary) { border: 1px solid var(--border); background
 .buttons { display: inline-flex; gap: 0.3rem; align-items: center }
 
 form footer .remove { margin-inline-end: auto }
+
+/* An owner's arrow takes just the room of a ship's dot, so that their names line up. */
+.ledger td > .table-sort { inset-inline-start: 0; margin-inline: 0; padding-inline-start: 0; border: 0; gap: 0 }
+.ledger td > .table-sort > svg { width: 1em; margin-inline: -0.15em 0.3em; opacity: 1 }
+.ledger td > .table-sort > span + span { margin-inline-start: 0.5em }

@@ -83,15 +83,22 @@ view Totals() {
       <dd>{show.period(desk.pool.period)}</dd>
     </div>
     <div>
-      <dt>"Paid out"</dt>
+      <dt>
+        if desk.is_loss { "Billed" } else { "Paid out" }
+      </dt>
       <dd>{show.cents(@paid)}</dd>
       <dd class={if @paid == desk.pool.earnings { "success" } else { "danger" }}>
         "{show.cents(desk.pool.earnings - @paid)} left over"
       </dd>
     </div>
     <div>
-      <dt>"Point-days"</dt>
-      <dd>{locale.number(@lines.sum(line => line.point_days()), decimals: 2)}</dd>
+      if desk.is_loss {
+        <dt>"Days in service"</dt>
+        <dd>{@lines.sum(line => line.days).with_commas()}</dd>
+      } else {
+        <dt>"Point-days"</dt>
+        <dd>{locale.number(@lines.sum(line => line.point_days()), decimals: 2)}</dd>
+      }
       <dd>
         "{@in_use?.name else "Unsaved weights"}, fuel at {show.fuel_price(desk.pool.fuel_price)}"
       </dd>

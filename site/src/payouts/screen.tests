@@ -48,6 +48,29 @@ test "a new period has its own days, and a loss is shared too" {
   expect totals(tab)[2..4] == ["-$1,000.01", "$0.00 left over"]
 }
 
+test "a losing period headlines what was billed, and days in place of point-days" {
+  tab = open_tab("/payouts")
+  expect tab.texts(css(".stats dt")) == ["Pool earnings", "Paid out", "Point-days"]
+  tab.click("Enter earnings")
+  tab.type("The pool’s net earnings", "-0.01")
+  tab.click("Save")
+  expect tab.texts(css(".stats dt")) == ["Pool earnings", "Billed", "Days in service"]
+  expect totals(tab)[4] == "229"
+}
+
+test "owners' names line up with their ships'" {
+  tab = open_tab("/payouts")
+  tab.resize(each(390, 1280), 2400)
+
+  // A ship's name follows her dot, after a gap of 0.45 to its 0.7.
+  dot = tab.bounding_boxes(css(".ledger .swatch"))[0]
+  owners = tab.bounding_boxes(css("tr:has(.subtotal) button > svg + span"))
+  expect owners.size == 4
+  for owner in owners {
+    expect (owner.x - dot.x - dot.width * 1.15 / 0.7).abs() < 1.0
+  }
+}
+
 test "the download has the same payouts" {
   tab = open_tab("/payouts")
   tab.click("Download CSV")
