@@ -1,4 +1,4 @@
-// Counts the days on which a ship was in service.
+// Periods, and the days in them on which a ship was in service.
 import time { Date }
 import ./units { Id, Name }
 
@@ -18,6 +18,25 @@ pub fn Period.days(self) -> Size { @last.day_number() - @first.day_number() + 1 
 
 // Returns how many days into the period a date is, which is negative for an earlier date.
 pub fn Period.offset_of(self, date: Date) -> Int { date.day_number() - @first.day_number() }
+
+pub fn Period.is_before(self, other: Period) -> Bool {
+  @last.day_number() < other.first.day_number()
+}
+
+// Returns the period that opens when this one is closed, or none if the calendar ends too soon.
+pub fn Period.next(self) -> Period? {
+  claim if result is some(next) { next.first.day_number() == @last.day_number() + 1 }
+  claim if result is some(next) and not @is_whole_months() { next.days() == @days() }
+
+  first = try @last.plus_days(1)
+  if not @is_whole_months() { return Period { first, last: try @last.plus_days(@days()) } }
+  months = @first.year_month().months_until(first.year_month())
+  Period { first, last: (try @last.year_month().plus_months(months)).last_day() }
+}
+
+fn Period.is_whole_months(self) -> Bool {
+  @first.day == 1 and @last == @last.year_month().last_day()
+}
 
 pub spec fn is_out_on(day: Int, spells: [Spell]) -> Bool {
   any spell in spells { spell.first.day_number() <= day <= spell.last.day_number() }
