@@ -20,7 +20,7 @@ fn used_pool() -> Pool {
   pool.set_weight(0, 77)
   pool.benchmark_id = 3
   pool.fuel_price = 811
-  pool.period = Period { first: day("2026-11-15"), last: day("2026-12-25") }
+  pool.set_period(Period { first: day("2026-11-15"), last: day("2026-12-25") })
   pool.earnings = 1234.56
   pool
 }
@@ -77,7 +77,7 @@ test "the earnings and each spell change alone" {
   fill_in(tab, [("The pool’s net earnings", "99.01"), ("Last day", "2026-12-31")])
   tab.click("Save")
   pool.earnings = 99.01
-  pool.period = Period { ..pool.period, last: day("2026-12-31") }
+  pool.set_period(Period { ..pool.period, last: day("2026-12-31") })
   expect_saved(tab, pool)
 
   tab.click("Edit Engine repairs of Sooty Tern")

@@ -80,7 +80,7 @@ test "dates that only clash together are refused, and can then be corrected" {
   tab.type(last, "2026-12-10")
   var pool = example_pool()
   pool.put_spell(Spell { ..pool.spells[1], first: day("2026-12-15") })
-  pool.period = Period { ..pool.period, first: day("2026-12-15") }
+  pool.set_period(Period { ..pool.period, first: day("2026-12-15") })
   tab.store(:local, "tanker-pool", json.encode(pool), is_heard: is_heard)
   tab.click("Save")
   expect tab.stored(:local, "tanker-pool") == json.encode(pool)

@@ -5,6 +5,7 @@ import icons { Icon }
 import widgets/toasts
 import ../desk
 import ../rules/pool { Pool, Refusal }
+import ./show
 
 // Makes a form's change. If the pool refuses it, the form says why and stays open.
 pub fn submit(make_change: pure fn(edit Pool) fails Refusal) {
@@ -17,13 +18,14 @@ pub fn submit(make_change: pure fn(edit Pool) fails Refusal) {
 }
 
 table field_at_fault(refusal: Refusal) -> Str? {
-  :name_taken         => "name"
-  :no_load_port       => "load_port"
-  :no_discharge_port  => "discharge_port"
-  :no_such_ship       => "ship"
-  :spell_dates_clash  => "last"
-  :period_dates_clash => "period.last"
-  else                => none
+  :name_taken          => "name"
+  :no_load_port        => "load_port"
+  :no_discharge_port   => "discharge_port"
+  :no_such_ship        => "ship"
+  :spell_dates_clash   => "last"
+  :period_dates_clash  => "period.last"
+  :not_after_closed(_) => "period.first"
+  else                 => none
 }
 
 fn explain(refusal: Refusal) -> Text {
@@ -36,6 +38,12 @@ fn explain(refusal: Refusal) -> Text {
     :spell_dates_clash =>
       "Another tab has changed the dates too. The last day can't be before the first."
     :period_dates_clash => "Another tab has changed the dates too. A period ends on or after its first day, and lasts a year at most."
+    :not_after_closed(last) =>
+      "The period has to start after the last one that was closed, {show.period(last)}."
+    :statement_changed => "The statement has changed since it was shown here, so nothing was closed. Cancel, and check it again."
+    :no_ship_in_service(period) =>
+      "That would leave money with no ship in service to share it, from {show.period(period)}."
+    :no_next_period => "The next period would end after the year 9999, so this one can’t be closed."
   }
 }
 

@@ -29,10 +29,11 @@ pub fn save_takings(edit pool: Pool, was: Takings, now: Takings) {
   claim if fails { identical(pool, old pool) }
   claim if now == was { succeeds and pool == old pool }
   claim if was.period == old pool.period and was.earnings == old pool.earnings {
-    succeeds and pool.period == now.period and pool.earnings == now.earnings
+    succeeds == (every closed in old pool.closed { closed.period().is_before(now.period) })
+      and (fails or (pool.period == now.period and pool.earnings == now.earnings))
   }
 
-  pool.period = merge_period(was.period, now.period, pool.period)
+  pool.set_period(merge_period(was.period, now.period, pool.period))
   pool.earnings = merge(was.earnings, now.earnings, pool.earnings)
 }
 

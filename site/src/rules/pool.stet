@@ -1,6 +1,8 @@
 // All that the desk has entered about one pool, and the changes that can be made to it.
 import json { Json }
 import unicode
+import ./books { ClosedPeriod, ClosingStatement }
+import ./closing { closing_statement }
 import ./rating { Weight, Weighted }
 import ./service { Period, Spell }
 import ./ships { Port, Ship }
@@ -23,6 +25,10 @@ pub type Refusal =
   | removed
   | spell_dates_clash
   | period_dates_clash
+  | not_after_closed(last_closed: Period)
+  | statement_changed
+  | no_ship_in_service(Period)
+  | no_next_period
 
 pub type Pool {
   pub readonly ships: Map<Id, Ship>,
@@ -35,8 +41,11 @@ pub type Pool {
   // The saved weighting that gains and losses are measured from.
   pub benchmark_id: Id? = none,
   pub fuel_price: FuelPrice,
-  pub period: Period,
+  // The period that's open, and its earnings.
+  pub readonly period: Period,
   pub earnings: Earnings,
+  // The oldest is first.
+  pub readonly closed: List<ClosedPeriod> = [],
 }
   claim every id, ship in @ships { ship.id == id }
   claim every id, port in @ports { port.id == id }
@@ -73,6 +82,17 @@ pub type Pool {
   // No other change, even one that's added later, alters the days out of a ship that stays.
   claim every method except [put_spell, remove_spell] {
     every id, spell in old @spells { @spells.get(id) == spell or not @ships.has(spell.ship) }
+  }
+  // No day is in two periods.
+  claim every closed in @closed { closed.period().is_before(@period) }
+  // allow(slow-guard): As for names.
+  claim every later in 0..@closed.size {
+    every earlier in 0..later { @closed[earlier].period().is_before(@closed[later].period()) }
+  }
+  // A closed statement never changes, whatever change is added later.
+  claim every method {
+    @closed.size >= old @closed.size
+      and every i, closed in old @closed { @closed[i].statement == closed.statement }
   }
 
 pub Pool is Json
@@ -237,6 +257,41 @@ pub fn Pool.remove_spell(edit self, id: Id) {
 
   @spells.retain((other, _) => other != id)
 }
+
+pub fn Pool.set_period(edit self, period: Period) {
+  claim succeeds == every closed in old @closed { closed.period().is_before(period) }
+  claim identical(self, if fails { old self } else { Pool { ..old self, period } })
+
+  if @last_closed() is some(last) and not last.is_before(period) {
+    fail Refusal.not_after_closed(last)
+  }
+
+  @period = period
+}
+
+// Fixes the open period's statement, which has to be the one that was shown, and opens the next.
+pub fn Pool.close(edit self, shown: ClosingStatement) {
+  spec can_be_paid = old @earnings == 0 or any entry in shown.shares.entries { entry.days > 0 }
+  claim succeeds
+    == (shown == closing_statement(old self) and can_be_paid and (old @period).next() is not none)
+  claim if fails { identical(self, old self) }
+  claim if succeeds {
+    @closed == old @closed + [ClosedPeriod { statement: shown }]
+      and (old @period).next() == @period
+      and identical(self, Pool { ..old self, closed: @closed, period: @period, earnings: 0 })
+  }
+
+  if shown != closing_statement(self) { fail Refusal.statement_changed }
+  if @earnings != 0 and shown.shares.entries.all(entry => entry.days == 0) {
+    fail Refusal.no_ship_in_service(@period)
+  }
+
+  @period = @period.next() else fail Refusal.no_next_period
+  @closed.push(ClosedPeriod { statement: shown })
+  @earnings = 0
+}
+
+pub fn Pool.last_closed(self) -> Period? { (try @closed.last()).period() }
 
 pub fn Pool.set_weight(edit self, voyage: Id, weight: Weight) {
   claim is_put(old @weights, @weights, voyage, weight)

@@ -1,6 +1,7 @@
 // Reads a pool that may have been edited by hand, and so have unknown fields or names that clash.
 import json { Json }
 import unicode
+import ./closing { closing_statement }
 import ./example { example_pool }
 import ./pool { Pool, name_key }
 import ./units { Id, Name }
@@ -28,11 +29,17 @@ pub fn read_file(text: Str) -> Pool? {
 // It fails if the text isn't JSON. `json.decode_strict` won't do here, since it stops at the first
 // fault of any kind, and takes a null for one.
 pub fn first_unknown_field(text: Str) -> Text? {
-  // A field is known if the page writes it for this pool, so no optional in it may be none.
-  var full = example_pool()
-  full.benchmark_id = 1
-  known = Set.of(fields_in(json.parse(json.encode(full)).root(), ""))
+  known = Set.of(fields_in(json.parse(json.encode(full_pool())).root(), ""))
   fields_in(json.parse(text).root(), "").first_where(field => not known.has(field))?.name
+}
+
+// A field is known if the page writes it for this pool, so no optional in it may be none, and each
+// kind of record has to be there.
+fn full_pool() -> Pool {
+  var pool = example_pool()
+  pool.benchmark_id = 1
+  pool.close(closing_statement(pool)) catch _ { panic("the example can be closed") }
+  pool
 }
 
 // `within` is the name of the field that holds its record.

@@ -1,5 +1,6 @@
 // Ships, ports, voyages and dates in round numbers, for tests to vary.
 import time { Date }
+import ./closing { closing_statement }
 import ./pool { Pool }
 import ./service { Period, Spell }
 import ./ships { Particulars, Port, Ship }
@@ -74,6 +75,8 @@ pub fn small_pool() -> Pool {
   pool.earnings = 1_000_000
   pool
 }
+
+pub fn close(edit pool: Pool) { pool.close(closing_statement(pool)) }
 
 // Auk passes Brute at $376 a tonne, falls behind at $706 and passes her again at $1,501.
 pub fn seesaw_pool() -> Pool {

@@ -28,3 +28,7 @@ pub type FuelPrice = Int where min_fuel_price <= it <= max_fuel_price, "Enter $1
 // It's negative if the pool made a loss.
 pub type Earnings = Usd
   where -1_000_000_000_000 <= it <= 1_000_000_000_000, "Enter a trillion dollars at most."
+
+// A ship's payout or adjustment. The largest adjustment turns the greatest loss into the greatest
+// gain.
+pub type Amount = Usd where -2_000_000_000_000 <= it <= 2_000_000_000_000
