@@ -31,6 +31,32 @@ pub fn payout_of(tab: BrowserTab, ship: Str) -> Text {
   cells[(cells.find_where(cell => cell == ship) else panic("the ship has a row")) + 4]
 }
 
+pub fn enter_earnings(tab: BrowserTab, dollars: Str) {
+  go_to(tab, "Payouts")
+  tab.click("Enter earnings")
+  tab.type("The pool’s net earnings", dollars)
+  tab.click("Save")
+}
+
+pub fn enter_dates(tab: BrowserTab, first: Str, last: Str) {
+  go_to(tab, "Payouts")
+  tab.click("Enter earnings")
+  fill_in(tab, [("First day", first), ("Last day", last)])
+  tab.click("Save")
+}
+
+pub fn close_period(tab: BrowserTab) {
+  go_to(tab, "Payouts")
+  tab.click("Close period")
+  tab.click("Close the period")
+}
+
+// Returns the open period's earnings and dates.
+pub fn open_period(tab: BrowserTab) -> Text {
+  go_to(tab, "Payouts")
+  tab.texts(css(".stats dd"))[..2].join(" for ")
+}
+
 // These two need a ship's form to be open.
 pub fn add_ban(tab: BrowserTab, port: Str) {
   tab.type("Ports that refuse her, whatever her size", port)

@@ -1,19 +1,12 @@
 // A loss is shared by days in service. The expected figures were worked out apart from the program.
 import csv
 import test_tabs { BrowserTab, css, open_tab }
-import ./driving { add_ban, fill_in, go_to, lift_ban, payout_of, points_shown }
+import ./driving { add_ban, enter_earnings, fill_in, go_to, lift_ban, payout_of, points_shown }
 import ./rules/example { example_pool }
 
 with test_tabs
 
 const notice = "A loss is shared by days in service alone"
-
-fn enter_earnings(tab: BrowserTab, dollars: Str) {
-  go_to(tab, "Payouts")
-  tab.click("Enter earnings")
-  tab.type("The pool’s net earnings", dollars)
-  tab.click("Save")
-}
 
 // They're in the fleet's order.
 fn bills(tab: BrowserTab) -> List<Text> {

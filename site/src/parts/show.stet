@@ -1,6 +1,7 @@
 // How figures are written, and which colour each owner and voyage has.
 import locale
 import ../desk
+import ../rules/books { ClosingStatement }
 import ../rules/service { Period }
 import ../rules/ships { Port }
 import ../rules/units { Usd }
@@ -33,6 +34,8 @@ pub fn percent(part: Int, whole: Int) -> Text {
 pub fn cents(amount: Usd) -> Text { locale.money(amount, "USD") }
 
 pub fn period(days: Period) -> Text { "{locale.date(days.first)} to {locale.date(days.last)}" }
+
+pub fn weighting(statement: ClosingStatement) -> Text { statement.weighting else "Unsaved weights" }
 
 pub fn limits(port: Port) -> Text {
   "{port.max_draught} m deep, {port.max_length} m long{if port.has_ice { ", ice class only" } else { "" }}"

@@ -5,14 +5,19 @@ import ../parts/forms { Field, FormButtons, NumberField }
 import ../rules/merging { Takings, save_takings }
 
 pub view PeriodDialog(on.close) {
-  live saved = Takings { period: desk.pool.period, earnings: desk.pool.earnings }
+  live current = Takings { period: desk.pool.period, earnings: desk.pool.earnings }
+
+  // The form stays with the period that it was opened for, even if another tab closes that.
+  var follows = desk.pool.last_closed()
+  var at_first = @current
+  live saved = if @follows == desk.pool.last_closed() { @current } else { @at_first }
 
   // allow(unchecked-edit): Only what was changed here is saved, and the later save wins.
   var draft = Draft.of(@saved)
 
   fn save(takings: Takings) {
-    was = copy @saved
-    await forms.submit(pool => save_takings(edit pool, was, takings))
+    (last_closed, was) = (copy @follows, copy @saved)
+    await forms.submit(pool => save_takings(edit pool, last_closed, was, takings))
     await on.close()
   }
 

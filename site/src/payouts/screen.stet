@@ -5,14 +5,17 @@ import ../desk
 import ../frame { Frame }
 import ../parts/basis { BasisNotice }
 import ../parts/show
+import ../rules/books { ClosingStatement }
+import ../rules/closing { closing_statement }
 import ../rules/statement_csv
 import ../rules/units { Id }
+import ./close_dialog { CloseDialog }
 import ./ledger { Ledger }
 import ./period_dialog { PeriodDialog }
 import ./spell_dialog { SpellDialog }
 import ./spells { Spells }
 
-type OpenDialog = period | new_spell(id: Id, ship: Id) | spell(Id)
+type OpenDialog = period | close(ClosingStatement) | new_spell(id: Id, ship: Id) | spell(Id)
 
 view PayoutsScreen() at "/payouts" in Frame {
   var open: OpenDialog? = none
@@ -33,6 +36,7 @@ view PayoutsScreen() at "/payouts" in Frame {
     </hgroup>
     <div class="row">
       <button on.click={download()}><Icon name={icons.download}/>"Download CSV"</button>
+      <button on.click={@open = :close(closing_statement(desk.pool))}><Icon name={icons.lock}/>"Close period"</button>
       <button class="primary" on.click={@open = :period}>
         <Icon name={icons.pencil}/>"Enter earnings"
       </button>
@@ -60,6 +64,7 @@ view PayoutsScreen() at "/payouts" in Frame {
   match @open {
     none => {}
     some(:period) => <PeriodDialog on.close={@open = none}/>
+    some(:close(shown)) => <CloseDialog shown={shown} on.close={@open = none}/>
     some(:new_spell(id, ship)) => <SpellDialog id={id} ship={ship} on.close={@open = none}/>
     some(:spell(id)) => <SpellDialog id={id} ship={none} on.close={@open = none}/>
   }

@@ -25,14 +25,18 @@ pub fn save_spell(edit pool: Pool, was: Spell?, now: Spell) {
   pool.put_spell(to_save(was, now, pool.spells.get(now.id), merge_spell))
 }
 
-pub fn save_takings(edit pool: Pool, was: Takings, now: Takings) {
+// The open period's dates can change, so it's known by the closed period that it `follows`.
+pub fn save_takings(edit pool: Pool, follows: Period?, was: Takings, now: Takings) {
+  spec is_open = follows == (old pool).last_closed()
+  claim is_open or fails
   claim if fails { identical(pool, old pool) }
-  claim if now == was { succeeds and pool == old pool }
-  claim if was.period == old pool.period and was.earnings == old pool.earnings {
+  claim if is_open and now == was { succeeds and pool == old pool }
+  claim if is_open and was.period == old pool.period and was.earnings == old pool.earnings {
     succeeds == (every closed in old pool.closed { closed.period().is_before(now.period) })
       and (fails or (pool.period == now.period and pool.earnings == now.earnings))
   }
 
+  if follows != pool.last_closed() { fail Refusal.period_not_open }
   pool.set_period(merge_period(was.period, now.period, pool.period))
   pool.earnings = merge(was.earnings, now.earnings, pool.earnings)
 }

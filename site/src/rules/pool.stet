@@ -26,6 +26,7 @@ pub type Refusal =
   | spell_dates_clash
   | period_dates_clash
   | not_after_closed(last_closed: Period)
+  | period_not_open
   | statement_changed
   | no_ship_in_service(Period)
   | no_next_period
