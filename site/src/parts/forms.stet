@@ -41,6 +41,7 @@ fn explain(refusal: Refusal) -> Text {
     :not_after_closed(last) =>
       "The period has to start after the last one that was closed, {show.period(last)}."
     :period_not_open => "This form’s period is no longer open, so nothing was saved. Another tab may have closed it."
+    :not_closed => "This period is no longer closed, so nothing was saved."
     :statement_changed => "The statement has changed since it was shown here, so nothing was closed. Cancel, and check it again."
     :no_ship_in_service(period) =>
       "That would leave money with no ship in service to share it, from {show.period(period)}."

@@ -1,10 +1,10 @@
 // What's kept of a period once it's closed. It has its own copy of every name and figure, so no
 // later change to the pool reaches it.
 import ./rating { Points, Weight }
-import ./service { Period }
+import ./service { Period, Spell }
 import ./units { Amount, Earnings, FuelPrice, Id, Name }
 
-// One ship's part in a settlement.
+// One ship's part in a settlement. `amount` is her payout, or in a correction her adjustment.
 pub data Entry { ship: Id, name: Name, owner: Name, points: Points, days: Size, amount: Amount }
   where points >= 0
 
@@ -23,8 +23,34 @@ pub data ClosingStatement {
   weights: List<VoyageWeight>,
   fuel_price: FuelPrice,
   shares: Settlement,
+  // Each of these shares an earlier period again, by its corrected earnings and days.
+  corrections: List<Settlement>,
 }
 
-pub data ClosedPeriod { statement: ClosingStatement }
+pub data ClosedPeriod {
+  statement: ClosingStatement,
+  // As they were last corrected.
+  earnings: Earnings,
+  // A ship's spells go with her, so this has the days that each removed ship last had.
+  kept_days: Map<Id, Size> = Map(),
+} where kept_days.all((_, days) => days <= statement.shares.period.days())
 
 pub fn ClosedPeriod.period(self) -> Period { @statement.shares.period }
+
+pub fn ClosedPeriod.has_ship(self, ship: Id) -> Bool {
+  @statement.shares.entries.any(entry => entry.ship == ship)
+}
+
+// Returns a ship's corrected days in service, given all of the pool's spells.
+pub fn ClosedPeriod.days_of(self, ship: Id, spells: Map<Id, Spell>) -> Size {
+  if @kept_days.get(ship) is some(days) { return days }
+  @period().days_in_service(spells.values().filter(spell => spell.ship == ship))
+}
+
+pub fn ClosedPeriod.has_ship_in_service(self, spells: Map<Id, Spell>) -> Bool {
+  @statement.shares.entries.any(entry => @days_of(entry.ship, spells) > 0)
+}
+
+pub fn ClosedPeriod.can_be_shared(self, spells: Map<Id, Spell>) -> Bool {
+  @earnings == 0 or @has_ship_in_service(spells)
+}

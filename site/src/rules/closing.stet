@@ -1,5 +1,6 @@
 // Draws up the statement that closing the open period would fix.
 import ./books { ClosingStatement, Entry, Settlement, VoyageWeight }
+import ./corrections { corrections_due }
 import ./pool { Pool }
 import ./statement { Line, settle }
 
@@ -14,6 +15,7 @@ pub fn closing_statement(pool: Pool) -> ClosingStatement {
       earnings: pool.earnings,
       entries: settle(pool, pool.weights).lines.map(entry_for),
     },
+    corrections: corrections_due(pool.closed, pool.spells),
   }
 }
 

@@ -30,6 +30,7 @@ pub type Refusal =
   | statement_changed
   | no_ship_in_service(Period)
   | no_next_period
+  | not_closed
 
 pub type Pool {
   pub readonly ships: Map<Id, Ship>,
@@ -89,6 +90,22 @@ pub type Pool {
   // allow(slow-guard): As for names.
   claim every later in 0..@closed.size {
     every earlier in 0..later { @closed[earlier].period().is_before(@closed[later].period()) }
+  }
+  // No closed period has money that no ship can share.
+  claim every closed in @closed { closed.can_be_shared(@spells) }
+  // Each ship of a closed period has her spells still, or else the days that she last had.
+  claim every closed in @closed {
+    every entry in closed.statement.shares.entries {
+      @ships.has(entry.ship) or closed.kept_days.has(entry.ship)
+    }
+  }
+  // Only a correction changes what a closed period is shared by.
+  claim every method except [put_spell, remove_spell, correct_earnings] {
+    @closed.size >= old @closed.size and every i, closed in old @closed {
+      @closed[i].earnings == closed.earnings and every entry in closed.statement.shares.entries {
+        @closed[i].days_of(entry.ship, @spells) == closed.days_of(entry.ship, old @spells)
+      }
+    }
   }
   // A closed statement never changes, whatever change is added later.
   claim every method {
@@ -160,14 +177,19 @@ pub fn Pool.put_ship(edit self, ship: Ship) {
   }
 }
 
-// Her spells go with her, and no other ship's do.
+// Her spells go with her, and no other ship's do. Each closed period keeps the days that she had.
 pub fn Pool.remove_ship(edit self, id: Id) {
   claim is_removed(old @ships, @ships, id)
   claim identical(
     @spells.entry_list(),
     (old @spells).entry_list().filter(entry => entry.value.ship != id),
   )
-  claim identical(self, Pool { ..old self, ships: @ships, spells: @spells })
+  claim identical(self, Pool { ..old self, ships: @ships, spells: @spells, closed: @closed })
+  claim @closed.size == old @closed.size
+
+  for edit closed in @closed {
+    if closed.has_ship(id) { closed.kept_days[id] = closed.days_of(id, @spells) }
+  }
 
   @spells.retain((_, spell) => spell.ship != id)
   @ships.retain((other, _) => other != id)
@@ -239,7 +261,11 @@ pub fn Pool.remove_voyage(edit self, id: Id) {
 }
 
 pub fn Pool.put_spell(edit self, spell: Spell) {
-  claim succeeds == old @ships.has(spell.ship)
+  spec can_be_shared = every closed in old @closed {
+    closed.can_be_shared(with_spell(old @spells, spell))
+  }
+
+  claim succeeds == (old @ships.has(spell.ship) and can_be_shared)
   claim if fails {
     identical(self, old self)
   } else {
@@ -249,7 +275,17 @@ pub fn Pool.put_spell(edit self, spell: Spell) {
   claim identical(self, Pool { ..old self, spells: @spells })
 
   if not @ships.has(spell.ship) { fail Refusal.no_such_ship }
-  @spells[spell.id] = spell
+  spells = with_spell(@spells, spell)
+  for closed in @closed {
+    if not closed.can_be_shared(spells) { fail Refusal.no_ship_in_service(closed.period()) }
+  }
+
+  @spells = spells
+}
+
+fn with_spell(take spells: Map<Id, Spell>, spell: Spell) -> Map<Id, Spell> {
+  spells[spell.id] = spell
+  spells
 }
 
 pub fn Pool.remove_spell(edit self, id: Id) {
@@ -277,7 +313,7 @@ pub fn Pool.close(edit self, shown: ClosingStatement) {
     == (shown == closing_statement(old self) and can_be_paid and (old @period).next() is not none)
   claim if fails { identical(self, old self) }
   claim if succeeds {
-    @closed == old @closed + [ClosedPeriod { statement: shown }]
+    @closed == old @closed + [ClosedPeriod { statement: shown, earnings: old @earnings }]
       and (old @period).next() == @period
       and identical(self, Pool { ..old self, closed: @closed, period: @period, earnings: 0 })
   }
@@ -288,8 +324,28 @@ pub fn Pool.close(edit self, shown: ClosingStatement) {
   }
 
   @period = @period.next() else fail Refusal.no_next_period
-  @closed.push(ClosedPeriod { statement: shown })
+  @closed.push(ClosedPeriod { statement: shown, earnings: @earnings })
   @earnings = 0
+}
+
+pub fn Pool.correct_earnings(edit self, period: Period, earnings: Earnings) {
+  claim succeeds == any closed in old @closed {
+    closed.period() == period and (earnings == 0 or closed.has_ship_in_service(old @spells))
+  }
+
+  claim if fails { identical(self, old self) }
+  claim identical(self, Pool { ..old self, closed: @closed }) and @closed.size == old @closed.size
+  claim every i, closed in old @closed {
+    is_corrected = succeeds and closed.period() == period
+    @closed[i] == if is_corrected { ClosedPeriod { ..closed, earnings } } else { closed }
+  }
+
+  at = @closed.find_where(closed => closed.period() == period) else fail Refusal.not_closed
+  if earnings != 0 and not @closed[at].has_ship_in_service(@spells) {
+    fail Refusal.no_ship_in_service(period)
+  }
+
+  @closed[at].earnings = earnings
 }
 
 pub fn Pool.last_closed(self) -> Period? { (try @closed.last()).period() }

@@ -38,7 +38,15 @@ pub fn first_unknown_field(text: Str) -> Text? {
 fn full_pool() -> Pool {
   var pool = example_pool()
   pool.benchmark_id = 1
-  pool.close(closing_statement(pool)) catch _ { panic("the example can be closed") }
+  first = pool.period
+  {
+    pool.close(closing_statement(pool))
+    pool.correct_earnings(first, 0)
+    pool.close(closing_statement(pool))
+  } catch _ {
+    panic("the example can be closed and corrected")
+  }
+
   pool
 }
 

@@ -82,8 +82,10 @@ test "a file is refused for an unknown field in any of its objects, though the b
   value: json.Sample,
   place: u8,
   needs_mending: Bool,
+  has_history: Bool,
 ) {
-  file = edited("Little Egret", if needs_mending { "Niger  Star" } else { "Great Egret" })
+  file = json.encode(if has_history { full_pool() } else { example_pool() })
+    .replace("Little Egret", if needs_mending { "Niger  Star" } else { "Great Egret" })
   var pieces = file.split('{').list().map(piece => "{piece}")
   edit object = pieces[1 + Int(place) % (pieces.size - 1)]
   field: Text = match stranger {
