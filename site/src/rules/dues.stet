@@ -1,0 +1,48 @@
+// Totals what statements give each owner. A closed statement keeps the spelling of its time, so
+// names that count as the same are one owner here.
+import ./books { ClosedPeriod, ClosingStatement, Entry }
+import ./pool { name_key }
+import ./service { Period }
+import ./units { Usd }
+
+pub data Adjustment { period: Period, entry: Entry }
+
+// Returns those that aren't zero, oldest period first.
+pub fn adjustments_in(statement: ClosingStatement) -> List<Adjustment> {
+  statement.corrections.flat_map(correction => {
+    correction.entries
+      .filter(entry => entry.amount != 0)
+      .map(entry => Adjustment { period: correction.period, entry })
+  })
+}
+
+pub data Due { owner: Text, share: Usd = 0, adjustments: Usd = 0 }
+
+pub fn Due.total(self) -> Usd { @share + @adjustments }
+
+// Returns each owner's totals under their `name_key`, with the spelling that comes first.
+pub fn dues_in(statements: [ClosingStatement]) -> Map<Text, Due> {
+  var dues = Map<Text, Due>()
+  for entry in statements.flat_map(statement => statement.shares.entries) {
+    dues.get_or_insert(name_key(entry.owner), Due { owner: entry.owner }).share += entry.amount
+  }
+
+  for Adjustment { entry, .. } in statements.flat_map(adjustments_in) {
+    dues.get_or_insert(name_key(entry.owner), Due {
+      owner: entry.owner,
+    }).adjustments += entry.amount
+  }
+
+  dues
+}
+
+// Returns the years in which a closed period ends, newest first.
+pub fn years_of(history: [ClosedPeriod]) -> List<Int> {
+  Set<Int>.of(history.reversed().map(closed => Int(closed.period().last.year))).into_list()
+}
+
+// An owner is spelled as on the year's latest statement.
+pub fn dues_in_year(history: [ClosedPeriod], year: Int) -> Map<Text, Due> {
+  ending = history.filter(closed => closed.period().last.year == year)
+  dues_in(ending.reversed().map(closed => closed.statement))
+}
