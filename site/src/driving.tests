@@ -57,6 +57,25 @@ pub fn open_period(tab: BrowserTab) -> Text {
   tab.texts(css(".stats dd"))[..2].join(" for ")
 }
 
+pub fn adjustments_due(tab: BrowserTab) -> List<Text> {
+  go_to(tab, "Payouts")
+  if tab.is_visible("No adjustment is due.") { [] } else { rows_in(tab, ".adjustments") }
+}
+
+pub type Figure = share | adjustments | total
+
+// Returns one figure for each owner, in the order of their names.
+pub fn owners_due(tab: BrowserTab, figure: Figure) -> Text {
+  go_to(tab, "Payouts")
+  rows_in(tab, ".dues").map(row => "{row.split_text(" | ").list()[1 + Int(figure)]}").join(" ")
+}
+
+pub fn remove_ship(tab: BrowserTab, name: Str) {
+  go_to(tab, "Fleet")
+  tab.click("Edit {name}")
+  tab.click("Remove")
+}
+
 // These two need a ship's form to be open.
 pub fn add_ban(tab: BrowserTab, port: Str) {
   tab.type("Ports that refuse her, whatever her size", port)

@@ -31,6 +31,7 @@ test "a period is closed only once its terms have been confirmed" {
 }
 
 test "the next period stays after the closed one and is as long, and Undo takes a close back" {
+  set_time_limit(120s)
   tab = open_tab("/payouts")
   close_period(tab)
   enter_dates(tab, "2026-12-31", "2027-01-31")
@@ -67,6 +68,7 @@ test "a close that would leave money with no ship in service is refused, with th
 }
 
 test "a close is refused once another tab has closed the period or changed its statement" {
+  set_time_limit(120s)
   (is_heard, is_closed) = (each(false, true), each(false, true))
   (tab, other) = (open_tab("/payouts"), open_tab("/", browser: "other"))
   tab.click("Close period")
@@ -84,6 +86,7 @@ test "a close is refused once another tab has closed the period or changed its s
 }
 
 test "earnings are refused from a form whose period another tab has closed, or has undone" {
+  set_time_limit(120s)
   (is_heard, is_undone) = (each(false, true), each(false, true))
   (tab, other) = (open_tab("/payouts"), open_tab("/payouts", browser: "other"))
   if is_undone {

@@ -4,9 +4,11 @@ import locale
 import ../desk
 import ../frame { Frame }
 import ../parts/basis { BasisNotice }
+import ../parts/totals { Adjustments, OwnerTotals }
 import ../parts/show
 import ../rules/books { ClosingStatement }
 import ../rules/closing { closing_statement }
+import ../rules/dues { adjustments_in, dues_in }
 import ../rules/statement_csv
 import ../rules/units { Id }
 import ./close_dialog { CloseDialog }
@@ -19,6 +21,7 @@ type OpenDialog = period | close(ClosingStatement) | new_spell(id: Id, ship: Id)
 
 view PayoutsScreen() at "/payouts" in Frame {
   var open: OpenDialog? = none
+  live statement = closing_statement(desk.pool)
 
   fn add_spell(ship: Id) { @open = :new_spell(desk.new_id(), ship) }
 
@@ -36,7 +39,7 @@ view PayoutsScreen() at "/payouts" in Frame {
     </hgroup>
     <div class="row">
       <button on.click={download()}><Icon name={icons.download}/>"Download CSV"</button>
-      <button on.click={@open = :close(closing_statement(desk.pool))}><Icon name={icons.lock}/>"Close period"</button>
+      <button on.click={@open = :close(@statement)}><Icon name={icons.lock}/>"Close period"</button>
       <button class="primary" on.click={@open = :period}>
         <Icon name={icons.pencil}/>"Enter earnings"
       </button>
@@ -46,6 +49,23 @@ view PayoutsScreen() at "/payouts" in Frame {
     <Totals/>
     <BasisNotice/>
     <Ledger on.add_spell={add_spell(value)} on.edit_spell={@open = :spell(value)}/>
+  </section>
+  <section class="panel adjustments">
+    <hgroup>
+      <h2>"Adjustments"</h2>
+      <p>
+        "These come from correcting a closed period. They’re due with this one, and close with it."
+      </p>
+    </hgroup>
+    <Adjustments adjustments={adjustments_in(@statement)} empty="No adjustment is due."/>
+  </section>
+  <section class="panel dues">
+    <h2>"Due to each owner"</h2>
+    <OwnerTotals
+      dues={dues_in([@statement]).values()}
+      label="Due to each owner"
+      total_label="Total due"
+    />
   </section>
   <section class="panel spells">
     <header>

@@ -1,0 +1,45 @@
+// The ticket's case 4. The cases that correct earnings are in ../history.
+import test_tabs { css, open_tab }
+import ../driving { adjustments_due, close_period, fill_in, owners_due, remove_ship, rows_in }
+
+with test_tabs
+
+test "with no history, each owner is due just their share" {
+  tab = open_tab("/payouts")
+  expect rows_in(tab, ".dues") == [
+    "Halvorsen Tank | $1,720,672.36 | $0.00 | $1,720,672.36",
+    "Kallis Maritime | $819,778.26 | $0.00 | $819,778.26",
+    "Lim Brothers | $941,447.81 | $0.00 | $941,447.81",
+    "Okafor Lines | $1,380,419.02 | $0.00 | $1,380,419.02",
+  ]
+
+  expect tab.is_visible("No adjustment is due.")
+}
+
+test "a spell in a closed period moves money between its ships, and outlasts its ship" {
+  set_time_limit(120s)
+  tab = open_tab("/payouts")
+  close_period(tab)
+  tab.click("Take Niger Star out of service")
+  fill_in(tab, [("First day out", "2026-12-29"), ("Last day out", "2027-01-02")])
+  tab.click("Save")
+  expect tab.has_text(css(".ledger tr", showing: "Niger Star"), "29 of 31")
+  due = adjustments_due(tab)
+  expect due.size == 8
+    and due[6]
+      == "Niger Star | Okafor Lines | Dec 1, 2026 to Dec 31, 2026 | 149.53 | 28 of 31 | -$77,030.05"
+  owners = "$34,111.24 $16,251.58 $18,663.60 -$69,026.42"
+  expect owners_due(tab, :adjustments) == owners and owners_due(tab, :total) == owners
+
+  remove_ship(tab, "Niger Star")
+  expect adjustments_due(tab) == due and owners_due(tab, :adjustments) == owners
+  tab.click("Undo")
+  tab.click("Edit Repairs of Niger Star")
+  tab.click("Remove")
+  expect adjustments_due(tab) == [] and tab.is_visible("No adjustment is due.")
+
+  tab.click("Edit Dry dock of Aegean Titan")
+  tab.click("Remove")
+  expect adjustments_due(tab)[1]
+    == "Aegean Titan | Kallis Maritime | Dec 1, 2026 to Dec 31, 2026 | 84.38 | 31 of 31 | $190,181.17"
+}
