@@ -1,15 +1,14 @@
-import browser
 import icons { Icon }
 import locale
 import ../desk
 import ../frame { Frame }
 import ../parts/basis { BasisNotice }
 import ../parts/totals { Adjustments, OwnerTotals }
+import ../parts/csv_button { CsvButton }
 import ../parts/show
 import ../rules/books { ClosingStatement }
 import ../rules/closing { closing_statement }
 import ../rules/dues { adjustments_in, dues_in }
-import ../rules/statement_csv
 import ../rules/units { Id }
 import ./close_dialog { CloseDialog }
 import ./ledger { Ledger }
@@ -38,7 +37,7 @@ view PayoutsScreen() at "/payouts" in Frame {
       </p>
     </hgroup>
     <div class="row">
-      <button on.click={download()}><Icon name={icons.download}/>"Download CSV"</button>
+      <CsvButton statement={@statement}/>
       <button on.click={@open = :close(@statement)}><Icon name={icons.lock}/>"Close period"</button>
       <button class="primary" on.click={@open = :period}>
         <Icon name={icons.pencil}/>"Enter earnings"
@@ -88,12 +87,6 @@ view PayoutsScreen() at "/payouts" in Frame {
     some(:new_spell(id, ship)) => <SpellDialog id={id} ship={ship} on.close={@open = none}/>
     some(:spell(id)) => <SpellDialog id={id} ship={none} on.close={@open = none}/>
   }
-}
-
-fn download() {
-  period = desk.pool.period
-  text = statement_csv.write(desk.statement, period)
-  Files.download(File([text], "payouts-{period.first}-to-{period.last}.csv"))
 }
 
 view Totals() {

@@ -2,6 +2,7 @@
 // later change to the pool reaches it.
 import ./rating { Points, Weight }
 import ./service { Period, Spell }
+import ./sharing { Stake }
 import ./units { Amount, Earnings, FuelPrice, Id, Name }
 
 // One ship's part in a settlement. `amount` is her payout, or in a correction her adjustment.
@@ -14,6 +15,10 @@ pub data Settlement { period: Period, earnings: Earnings, entries: List<Entry> }
   where entries.all(
     entry => entry.days <= period.days() and entry.points.units <= 10_000 * entries.size
   )
+
+pub fn Settlement.stakes(self) -> List<Stake> {
+  @entries.map(entry => Stake { points: entry.points, days: entry.days })
+}
 
 pub data VoyageWeight { voyage: Name, weight: Weight }
 

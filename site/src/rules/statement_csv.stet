@@ -1,25 +1,43 @@
 // A statement as a file for a spreadsheet.
 import csv
+import ./books { ClosingStatement, Entry }
+import ./dues { adjustments_in }
 import ./service { Period }
-import ./statement { Statement }
+import ./sharing { do_points_count }
 
 // Without this, Excel misreads names that aren't ASCII.
 const byte_order_mark = "\u{feff}"
 
-pub fn write(statement: Statement, period: Period) -> Text {
+pub fn write(statement: ClosingStatement) -> Text {
   var sheet = csv.Writer.for_people(',', [:general, :general, :words, :words])
-  sheet.write_row(["First day", "Last day", "Owner", "Ship", "Points", "Days in service", "Payout"])
-  for line in statement.lines {
-    sheet.write_row([
-      "{period.first}",
-      "{period.last}",
-      line.ship.owner,
-      line.ship.name,
-      "{line.points}",
-      "{line.days}",
-      "{line.payout}",
-    ])
+  sheet.write_row([
+    "First day", "Last day", "Owner", "Ship", "Points", "Days in service", "Payout", "Basis",
+  ])
+
+  shares = statement.shares
+  by_points = do_points_count(shares.earnings, shares.stakes())
+  for entry in shares.entries {
+    sheet.write_row(
+      row(shares.period, entry, if by_points { "Points and days" } else { "Days alone" })
+    )
+  }
+
+  for adjustment in adjustments_in(statement) {
+    sheet.write_row(row(adjustment.period, adjustment.entry, "Adjustment"))
   }
 
   "{byte_order_mark}{sheet.take_text()}"
+}
+
+fn row(period: Period, entry: Entry, basis: Str) -> List<Text> {
+  [
+    "{period.first}",
+    "{period.last}",
+    entry.owner,
+    entry.name,
+    "{entry.points}",
+    "{entry.days}",
+    "{entry.amount}",
+    basis,
+  ]
 }
