@@ -55,9 +55,11 @@ h2 { font-family: var(--font-heading); font-size: 1.25rem }
 }
 
 /* On a tablet the bar still has the links, and has no room for these words too. */
-@media (40rem < width < 66rem) {
+@media (40rem < width < 72rem) {
   .brand span, .tools span { position: absolute; clip-path: inset(50%); width: 1px; overflow: hidden }
 }
+
+@media (48rem < width < 56rem) { .shell > header nav svg { display: none } }
 
 main.flow { max-width: 84rem; padding-top: 1.25rem }
 main.flow > :not(dialog) { margin-block: 0 1rem }

@@ -1,6 +1,8 @@
 // Shares a tanker pool's earnings among its owners. The arithmetic is in rules/, the pool that's
 // open is in desk.stet, and each screen has a folder.
 import calls { CallError }
+import ./closed/screen as history_screen
+import ./closed/statement_screen
 import ./compare/screen as compare_screen
 import ./fleet/screen as fleet_screen
 import ./frame { Frame }

@@ -1,6 +1,7 @@
 import json
 import test_tabs { css, open_tab, wait }
-import ./crowd { crowded_pool }
+import ./crowd { crowded_pool, with_history }
+import ./rules/example { example_pool }
 import ./rules/units { Usd }
 
 with test_tabs
@@ -15,6 +16,8 @@ const screens: List<Text> = [
   "/", "/compare", "/payouts", "/fleet", "/voyages", "/voyages?voyage=0", "/ports",
 ]
 
+const screens_with_history: List<Text> = ["/payouts", "/history", "/history/2027-01-01"]
+
 test "every screen of a crowded pool fits the window" {
   set_time_limit(120s)
   tab = open_tab("/")
@@ -24,6 +27,30 @@ test "every screen of a crowded pool fits the window" {
     tab.visit(screen)
     expect tab.count(css("h1")) == 1 and not tab.overflows_horizontally(css("html"))
   }
+}
+
+test "a crowded pool's history fits the window, and so do the links to every screen" {
+  set_time_limit(120s)
+  tab = open_tab("/")
+  tab.store(:local, "tanker-pool", json.encode(with_history(crowded_pool(), 2)))
+  width = each(360, 800, 1280)
+  tab.resize(width, 800)
+  for screen in screens_with_history {
+    tab.visit(screen)
+    expect tab.count(css("table")) >= 3 and not tab.overflows_horizontally(css("html"))
+  }
+
+  for link in tab.bounding_boxes(css(".shell > header nav a")) {
+    expect link.x >= 0.0 and link.x + link.width <= F64(width)
+  }
+}
+
+test "no screen panics with a history, whatever is clicked or typed" {
+  set_time_limit(120s)
+  tab = open_tab("/")
+  tab.store(:local, "tanker-pool", json.encode(with_history(example_pool(), 2)))
+  tab.visit(screens_with_history[each(0..screens_with_history.size)])
+  tab.run_random_steps(25)
 }
 
 test "no screen panics, whatever is clicked or typed" {

@@ -1,6 +1,7 @@
 // A pool that's larger than most real ones, with long names, for tests of size.
 import ./rules/example { example_pool }
 import ./rules/pool { Pool }
+import ./rules/samples { close }
 import ./rules/ships { Particulars, Ship }
 import ./rules/units { Tenths }
 import ./rules/voyages { Voyage }
@@ -40,6 +41,19 @@ pub fn crowded_pool() -> Pool {
   for id in 4..=10 {
     pool.set_weight(0, id * 5)
     pool.save_weighting(id, "A proposal for the owners’ meeting, number {id}")
+  }
+
+  pool
+}
+
+// Closes some periods, and corrects each one a period later. The open one earns as the first did.
+pub fn with_history(take pool: Pool, periods: Int) -> Pool {
+  earnings = copy pool.earnings
+  for _ in 0..periods {
+    period = copy pool.period
+    close(edit pool)
+    pool.correct_earnings(period, earnings + 120_000)
+    pool.earnings = earnings
   }
 
   pool

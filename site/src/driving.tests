@@ -70,6 +70,17 @@ pub fn owners_due(tab: BrowserTab, figure: Figure) -> Text {
   rows_in(tab, ".dues").map(row => "{row.split_text(" | ").list()[1 + Int(figure)]}").join(" ")
 }
 
+pub fn closed_periods(tab: BrowserTab) -> List<Text> {
+  go_to(tab, "History")
+  tab.texts(css(".periods a"))
+}
+
+// Leaves the tab on that period's statement.
+pub fn open_statement(tab: BrowserTab, period: Str) {
+  go_to(tab, "History")
+  tab.click(period)
+}
+
 pub fn remove_ship(tab: BrowserTab, name: Str) {
   go_to(tab, "Fleet")
   tab.click("Edit {name}")

@@ -52,6 +52,7 @@ view Sections() {
     <Section href="/"><Icon name={icons.trophy}/>"Points"</Section>
     <Section href="/compare"><Icon name={icons.scale}/>"Compare"</Section>
     <Section href="/payouts"><Icon name={icons.hand_coins}/>"Payouts"</Section>
+    <Section href="/history"><Icon name={icons.archive}/>"History"</Section>
     <Section href="/fleet"><Icon name={icons.ship}/>"Fleet"</Section>
     <Section href="/voyages"><Icon name={icons.route}/>"Voyages"</Section>
     <Section href="/ports"><Icon name={icons.anchor}/>"Ports"</Section>

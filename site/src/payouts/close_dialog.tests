@@ -2,7 +2,8 @@
 import json
 import test_tabs { BrowserTab, css, open_tab }
 import ../driving {
-  close_period, enter_dates, enter_earnings, fill_in, open_period, set_fuel_price,
+  adjustments_due, close_period, closed_periods, enter_dates, enter_earnings, fill_in, open_period,
+  set_fuel_price,
 }
 import ../rules/example { example_pool }
 
@@ -41,6 +42,7 @@ test "the next period stays after the closed one and is as long, and Undo takes 
   tab.click("Cancel")
   tab.click("Undo")
   expect open_period(tab) == december and saved(tab) == json.encode(example_pool())
+  expect closed_periods(tab) == [] and tab.is_visible("No period has been closed yet.")
 
   enter_dates(tab, "2026-10-01", "2026-12-31")
   close_period(tab)
@@ -83,6 +85,7 @@ test "a close is refused once another tab has closed the period or changed its s
 
   tab.click("Cancel")
   expect open_period(tab) == if is_closed { january } else { december }
+  expect closed_periods(tab) == if is_closed { ["Dec 1, 2026 to Dec 31, 2026"] } else { [] }
 }
 
 test "earnings are refused from a form whose period another tab has closed, or has undone" {
@@ -106,4 +109,5 @@ test "earnings are refused from a form whose period another tab has closed, or h
 
   tab.click("Cancel")
   expect open_period(tab) == if is_undone { december } else { january }
+  expect adjustments_due(tab) == []
 }

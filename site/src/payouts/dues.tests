@@ -1,4 +1,4 @@
-// The ticket's case 4. The cases that correct earnings are in ../history.
+// The ticket's case 4. The cases that correct earnings are in ../closed.
 import test_tabs { css, open_tab }
 import ../driving { adjustments_due, close_period, fill_in, owners_due, remove_ship, rows_in }
 

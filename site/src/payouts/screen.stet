@@ -49,6 +49,14 @@ view PayoutsScreen() at "/payouts" in Frame {
     <BasisNotice/>
     <Ledger on.add_spell={add_spell(value)} on.edit_spell={@open = :spell(value)}/>
   </section>
+  <section class="panel dues">
+    <h2>"Due to each owner"</h2>
+    <OwnerTotals
+      dues={dues_in([@statement]).values()}
+      label="Due to each owner"
+      total_label="Total due"
+    />
+  </section>
   <section class="panel adjustments">
     <hgroup>
       <h2>"Adjustments"</h2>
@@ -57,14 +65,6 @@ view PayoutsScreen() at "/payouts" in Frame {
       </p>
     </hgroup>
     <Adjustments adjustments={adjustments_in(@statement)} empty="No adjustment is due."/>
-  </section>
-  <section class="panel dues">
-    <h2>"Due to each owner"</h2>
-    <OwnerTotals
-      dues={dues_in([@statement]).values()}
-      label="Due to each owner"
-      total_label="Total due"
-    />
   </section>
   <section class="panel spells">
     <header>

@@ -42,6 +42,11 @@ pub data ClosedPeriod {
 
 pub fn ClosedPeriod.period(self) -> Period { @statement.shares.period }
 
+// It's none if they're the earnings that the period closed with.
+pub fn ClosedPeriod.corrected_earnings(self) -> Earnings? {
+  if @earnings == @statement.shares.earnings { none } else { @earnings }
+}
+
 pub fn ClosedPeriod.has_ship(self, ship: Id) -> Bool {
   @statement.shares.entries.any(entry => entry.ship == ship)
 }
