@@ -87,6 +87,12 @@ pub fn remove_ship(tab: BrowserTab, name: Str) {
   tab.click("Remove")
 }
 
+pub fn drop_file(tab: BrowserTab, text: Str) {
+  tab.click("Your pool")
+  tab.add_file("pool.json", "application/json", text.bytes)
+  tab.drop_files(css(".drop-zone"), ["pool.json"])
+}
+
 // These two need a ship's form to be open.
 pub fn add_ban(tab: BrowserTab, port: Str) {
   tab.type("Ports that refuse her, whatever her size", port)

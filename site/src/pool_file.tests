@@ -1,5 +1,5 @@
 import test_tabs { BrowserTab, css, open_tab, role }
-import ./driving { fill_in, payout_of, points_shown }
+import ./driving { drop_file, fill_in, payout_of, points_shown }
 
 with test_tabs
 
@@ -7,12 +7,6 @@ fn start_empty(tab: BrowserTab) {
   tab.click("Your pool")
   tab.click("Start empty")
   tab.click("Replace")
-}
-
-fn drop_file(tab: BrowserTab, text: Str) {
-  tab.click("Your pool")
-  tab.add_file("pool.json", "application/json", text.bytes)
-  tab.drop_files(css(".drop-zone"), ["pool.json"])
 }
 
 test "a pool that's saved to a file opens in another browser" {

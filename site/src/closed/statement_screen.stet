@@ -1,5 +1,6 @@
 // One closed period's statement, as it was closed.
 import fields
+import icons { Icon }
 import time { Date }
 import extra/data_table { column }
 import ../desk
@@ -12,8 +13,10 @@ import ../parts/totals { Adjustments, OwnerTotals }
 import ../rules/books { ClosedPeriod, Entry, Settlement }
 import ../rules/dues { adjustments_in, dues_in }
 import ../rules/sharing { do_points_count }
+import ./correction_dialog { CorrectionDialog }
 
 view StatementScreen(first: Date) at "/history/{first}" in Frame {
+  var correcting: ClosedPeriod? = none
   live found = desk.pool.closed.first_where(closed => closed.period().first == first)
 
   <title>"Statement · Tanker Pool Points"</title>
@@ -23,14 +26,27 @@ view StatementScreen(first: Date) at "/history/{first}" in Frame {
         <h1>{show.period(closed.period())}</h1>
         <p>"This statement is as it was closed, and never changes."</p>
       </hgroup>
-      <div class="row"><CsvButton statement={closed.statement}/></div>
+      <div class="row">
+        <CsvButton statement={closed.statement}/>
+        <button class="primary" on.click={@correcting = closed}>
+          <Icon name={icons.pencil}/>"Correct earnings"
+        </button>
+      </div>
     </header>
+    if closed.corrected_earnings() is some(earnings) {
+      <p class="alert" role="status">
+        "The earnings have since been corrected to {show.cents(earnings)}."
+      </p>
+    }
     <Statement closed={closed}/>
   } else {
     <div class="empty">
       <h1>"No closed period starts on that day"</h1>
       <a href="/history">"Back to the history"</a>
     </div>
+  }
+  if @correcting is some(opened) {
+    <CorrectionDialog opened={opened} on.close={@correcting = none}/>
   }
 }
 
@@ -47,7 +63,11 @@ view Statement(closed: ClosedPeriod) {
   </section>
   <section class="panel dues">
     <h2>"What each owner got"</h2>
-    <OwnerTotals dues={dues_in([statement]).values()} label="What each owner got" total_label="Total"/>
+    <OwnerTotals
+      dues={dues_in([statement]).values()}
+      label="What each owner got"
+      total_label="Total"
+    />
   </section>
 }
 

@@ -40,7 +40,8 @@ fn explain(refusal: Refusal) -> Text {
     :period_dates_clash => "Another tab has changed the dates too. A period ends on or after its first day, and lasts a year at most."
     :not_after_closed(last) =>
       "The period has to start after the last one that was closed, {show.period(last)}."
-    :period_not_open => "This form’s period is no longer open, so nothing was saved. Another tab may have closed it."
+    :period_not_open =>
+      "This form’s period is no longer open, so nothing was saved. Another tab may have closed it."
     :not_closed => "This period is no longer closed, so nothing was saved."
     :statement_changed => "The statement has changed since it was shown here, so nothing was closed. Cancel, and check it again."
     :no_ship_in_service(period) =>

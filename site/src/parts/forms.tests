@@ -1,6 +1,7 @@
 // In every form, a message goes just under its own field, which is marked as invalid.
 import json
 import test_tabs { BrowserTab, css, open_tab, wait }
+import ../driving { close_period }
 import ../rules/example { example_pool }
 
 with test_tabs
@@ -75,4 +76,13 @@ test "so has a choice that another tab has taken away" {
   tab.store(:local, "tanker-pool", theirs, is_heard: each(false, true))
   expect_messages(tab, 1)
   expect tab.attribute(field, "aria-invalid") == "true"
+}
+
+test "so have the corrected earnings" {
+  tab = open_tab("/payouts")
+  close_period(tab)
+  tab.visit("/history/2026-12-01")
+  tab.click("Correct earnings")
+  tab.type("The pool’s net earnings", "lots")
+  expect_messages(tab, 1)
 }

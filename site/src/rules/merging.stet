@@ -41,6 +41,12 @@ pub fn save_takings(edit pool: Pool, follows: Period?, was: Takings, now: Taking
   pool.earnings = merge(was.earnings, now.earnings, pool.earnings)
 }
 
+pub fn save_correction(edit pool: Pool, period: Period, was: Earnings, now: Earnings) {
+  claim if now == was { succeeds and identical(pool, old pool) }
+
+  if now != was { pool.correct_earnings(period, now) }
+}
+
 fn to_save<T: Copy + Owned>(
   was: T?,
   now: T,
