@@ -1,7 +1,9 @@
 import editing { Draft }
+import time { Date }
 import widgets/dialog
 import ../desk
 import ../parts/forms { Field, FormButtons }
+import ../parts/show
 import ../rules/merging { save_spell }
 import ../rules/service { Spell }
 import ../rules/units { Id }
@@ -47,7 +49,27 @@ pub view SpellDialog(id: Id, ship: Id?, on.close) {
         <Field label="First day out"><input type="date" value={edit @draft.first}/></Field>
         <Field label="Last day out"><input type="date" value={edit @draft.last}/></Field>
       </div>
+      <ClosedNotice first={@draft.first.value()} last={@draft.last.value()} saved={@saved}/>
       <FormButtons can_remove={@saved is not none} on.remove={remove()} on.cancel={on.close()}/>
     </form>
   </dialog.AlertDialog>
+}
+
+// Moving a spell out of a closed period corrects it too, so the saved dates count as well.
+view ClosedNotice(first: Date?, last: Date?, saved: Spell?) {
+  live touched = desk.pool.closed.map(closed => closed.period()).filter(period => {
+    (first is some(from) and last is some(to) and period.touches(from, to))
+      or (saved is some(spell) and period.touches(spell.first, spell.last))
+  })
+
+  if @touched.is_empty() { return }
+
+  <p class="alert warning" role="status">
+    if @touched is [period] {
+      "This touches a closed period, {show.period(period)}. "
+    } else {
+      "This touches {@touched.size} closed periods. "
+    }
+    "A change to the days of a ship that was in the pool then gives adjustments, which are due with the open period."
+  </p>
 }

@@ -23,6 +23,11 @@ pub fn Period.is_before(self, other: Period) -> Bool {
   @last.day_number() < other.first.day_number()
 }
 
+// The days from `first` to `last` include one of this period's.
+pub fn Period.touches(self, first: Date, last: Date) -> Bool {
+  max(first.day_number(), @first.day_number()) <= min(last.day_number(), @last.day_number())
+}
+
 // Returns the period that opens when this one is closed, or none if the calendar ends too soon.
 pub fn Period.next(self) -> Period? {
   claim if result is some(next) { next.first.day_number() == @last.day_number() + 1 }
