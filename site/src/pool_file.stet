@@ -8,9 +8,10 @@ import uploads
 import widgets/dialog
 import widgets/toasts
 import ./desk
+import ./parts/show
 import ./rules/example { example_pool }
 import ./rules/pool { Pool }
-import ./rules/reading { first_clash, first_unknown_field, read_file }
+import ./rules/reading { first_clash, first_history_fault, first_unknown_field, read_file }
 import ./rules/service { Period }
 
 var is_open = false
@@ -68,7 +69,12 @@ fn fault_of(text: Str) -> Text {
   match first_clash(text) {
     some(:same_name(kind, name)) => "has two {kind} named “{name}”"
     some(:two_spellings(first, second)) => "spells an owner both “{first}” and “{second}”"
-    none => "isn’t a pool that this page saved"
+    none => match first_history_fault(text) {
+      some(:overlap(earlier, later)) => "has periods that overlap or are out of order, {show.period(earlier)} and {show.period(later)}"
+      some(:does_not_add_up(period)) =>
+        "has a statement that doesn’t add up, for {show.period(period)}"
+      none => "isn’t a pool that this page saved"
+    }
   }
 }
 

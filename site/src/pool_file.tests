@@ -1,4 +1,5 @@
 import test_tabs { BrowserTab, css, open_tab, role }
+import ./crowd { with_history }
 import ./driving { drop_file, fill_in, payout_of, points_shown }
 
 with test_tabs
@@ -58,6 +59,26 @@ test "a file with a misspelled field changes nothing, and the page names the fie
     "That file has a field that this page doesn’t know, “{to}”, so nothing has changed."
   )
   expect not tab.is_visible(role(:button, "Replace")) and tab.stored(:local, "tanker-pool") is none
+}
+
+test "a file whose periods overlap or whose statements don't add up changes nothing" {
+  (from, to, fault) = each(
+    (
+      "2027-01-01",
+      "2026-12-31",
+      "has periods that overlap or are out of order, Dec 1, 2026 to Dec 31, 2026 and Dec 31, 2026 to Jan 31, 2027",
+    ),
+    (
+      "976691.85",
+      "976691.86",
+      "has a statement that doesn’t add up, for Dec 1, 2026 to Dec 31, 2026",
+    ),
+  )
+
+  tab = open_tab("/")
+  drop_file(tab, json.encode(with_history(example_pool(), 1)).replace(from, to))
+  expect tab.is_visible("That file {fault}, so nothing has changed.")
+  expect tab.is_disabled("Undo")
 }
 
 test "a file may leave out a ship's bans" {

@@ -2,8 +2,8 @@
 // later change to the pool reaches it.
 import ./rating { Points, Weight }
 import ./service { Period, Spell }
-import ./sharing { Stake }
-import ./units { Amount, Earnings, FuelPrice, Id, Name }
+import ./sharing { Stake, share_out }
+import ./units { Amount, Earnings, FuelPrice, Id, Name, Usd }
 
 // One ship's part in a settlement. `amount` is her payout, or in a correction her adjustment.
 pub data Entry { ship: Id, name: Name, owner: Name, points: Points, days: Size, amount: Amount }
@@ -18,6 +18,11 @@ pub data Settlement { period: Period, earnings: Earnings, entries: List<Entry> }
 
 pub fn Settlement.stakes(self) -> List<Stake> {
   @entries.map(entry => Stake { points: entry.points, days: entry.days })
+}
+
+// Returns each ship's whole share, which is nothing if no ship was in service.
+pub fn Settlement.shares(self) -> List<Usd> {
+  share_out(@earnings, @stakes()) else List<Usd>.filled(@entries.size, 0)
 }
 
 pub data VoyageWeight { voyage: Name, weight: Weight }

@@ -1,9 +1,13 @@
-// Reads a pool that may have been edited by hand, and so have unknown fields or names that clash.
+// Reads a pool that may have been edited by hand, and so have unknown fields, names that clash or a
+// history that's wrong.
 import json { Json }
 import unicode
+import ./audit { first_that_does_not_add_up }
+import ./books { ClosedPeriod }
 import ./closing { closing_statement }
 import ./example { example_pool }
 import ./pool { Pool, name_key }
+import ./service { Period }
 import ./units { Id, Name }
 
 pub type Clash = same_name(kind: Text, name: Text) | two_spellings(first: Text, second: Text)
@@ -74,9 +78,31 @@ pub fn first_clash(text: Str) -> Clash? {
   names.mend(unicode.name_key).first()
 }
 
-// Earlier versions opened such files and kept them in the browser, where they can't be corrected by
-// hand. So that pool is mended, since refusing it would lose it.
+pub type HistoryFault = overlap(earlier: Period, later: Period) | does_not_add_up(Period)
+
+data Periods is Json { period: Period, closed: List<ClosedPeriod> = [] }
+
+// Says why a file was refused, if its history is the reason. Periods that are out of order count as
+// an overlap.
+pub fn first_history_fault(text: Str) -> HistoryFault? {
+  Periods { period, closed } = try json.try_decode<Periods>(text)
+  periods = closed.map(one => one.period()) + [period]
+  for i in 1..periods.size {
+    if not periods[i - 1].is_before(periods[i]) { return :overlap(periods[i - 1], periods[i]) }
+  }
+
+  :does_not_add_up(try first_that_does_not_add_up(closed))
+}
+
+// Reads a file's pool or the browser's. Pool's own claims refuse periods that overlap.
 pub fn read_mended(text: Str) -> Pool? {
+  pool = try decode_mended(text)
+  if first_that_does_not_add_up(pool.closed) is none { pool } else { none }
+}
+
+// Earlier versions opened files whose names clash and kept them in the browser, where they can't be
+// corrected by hand. So that pool is mended, since refusing it would lose it.
+fn decode_mended(text: Str) -> Pool? {
   if json.try_decode<Pool>(text) is some(pool) { return pool }
   var names = try json.try_decode<Names>(text)
   _ = names.mend(name_key)

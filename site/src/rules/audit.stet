@@ -1,0 +1,46 @@
+// Checks a history that was read, and so may have been edited by hand.
+import ./books { ClosedPeriod, Entry, Settlement }
+import ./service { Period }
+import ./units { Id, Usd }
+
+// Returns the first period whose statement doesn't add up. In one that does, each payout and each
+// adjustment is just what the statement's own earnings, points and days give.
+pub fn first_that_does_not_add_up(history: [ClosedPeriod]) -> Period? {
+  // How each period was last shared.
+  var latest = Map<Period, Settlement>()
+  for closed in history {
+    (shares, corrections) = (closed.statement.shares, closed.statement.corrections)
+    for i, correction in corrections {
+      is_in_order = i == 0 or corrections[i - 1].period.is_before(correction.period)
+      before = latest.get(correction.period) else return closed.period()
+      if not (is_in_order and is_correction_of(correction, before)) { return closed.period() }
+      latest[correction.period] = correction
+    }
+
+    has_each_ship_once =
+      Set<Id>.of(shares.entries.map(entry => entry.ship)).size == shares.entries.size
+    if not (has_each_ship_once and is_paid(shares, List<Usd>.filled(shares.entries.size, 0))) {
+      return closed.period()
+    }
+
+    latest[shares.period] = shares
+  }
+
+  none
+}
+
+fn is_correction_of(correction: Settlement, before: Settlement) -> Bool {
+  correction.entries.map(fixed_part) == before.entries.map(fixed_part)
+    and is_paid(correction, before.shares())
+}
+
+// No correction changes these.
+fn fixed_part(entry: Entry) -> Entry { Entry { ..entry, days: 0, amount: 0 } }
+
+// Each entry's amount is her share less what she already had, and the shares equal the earnings.
+fn is_paid(settlement: Settlement, already: [Usd]) -> Bool {
+  shares = settlement.shares()
+  shares.sum() == settlement.earnings
+    and settlement.entries.map(entry => Usd(entry.amount))
+      == List.filled_by(shares.size, i => shares[i] - already[i])
+}

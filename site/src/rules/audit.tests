@@ -1,0 +1,86 @@
+import json { Json }
+import ./pool { Pool }
+import ./reading { HistoryFault, first_history_fault, read_file, read_mended }
+import ./samples { close, january, small_pool }
+
+// February and March each close with a correction of January, and March with one of February too.
+fn three_months() -> Pool {
+  var pool = small_pool()
+  close(edit pool)
+  february = pool.period
+  pool.earnings = 500
+  pool.correct_earnings(january, 2_000_000)
+  close(edit pool)
+  pool.correct_earnings(january, -3)
+  pool.correct_earnings(february, 900)
+  close(edit pool)
+  pool
+}
+
+data Books is Json { closed: List<ClosedPeriod> }
+
+// The history is the last field in a pool's file.
+fn with_books(pool: Pool, history: List<ClosedPeriod>) -> Text {
+  written = json.encode(Books { closed: pool.closed })
+  json.encode(pool).replace(written[1..], json.encode(Books { closed: history })[1..])
+}
+
+fn move_a_cent(edit settlement: Settlement) {
+  settlement.entries[0].amount += 0.01
+  settlement.entries[1].amount -= 0.01
+}
+
+test "a statement that's been tampered with is refused, in a file as in the browser" {
+  pool = three_months()
+  expect read_file(with_books(pool, pool.closed)) == pool
+
+  var history = copy pool.closed
+  edit march = history[2].statement
+  match each(0..14) {
+    0 => march.shares.earnings += 0.01
+    1 => march.shares.entries[2].amount += 0.01
+    2 => move_a_cent(edit march.shares)
+    3 => march.shares.entries[1].ship = 1
+    4 => march.corrections[0].earnings += 0.01
+    5 => move_a_cent(edit march.corrections[1])
+    6 => march.corrections[0].entries[0].days = 1
+    7 => march.corrections[0].entries[0].owner = "Cy"
+    8 => march.corrections[0].entries[0].points = 1
+    9 => _ = march.corrections[0].entries.pop()
+    10 => march.corrections.reverse()
+    11 => march.corrections[1] = Settlement { ..march.shares }
+    12 => history[1].statement.corrections.clear()
+    else => march.shares = Settlement { ..march.shares, earnings: 1, entries: [] }
+  }
+
+  text = with_books(pool, history)
+  expect read_file(text) is none and read_mended(text) is none
+  expect first_history_fault(text) == HistoryFault.does_not_add_up(pool.closed[2].period())
+}
+
+test "periods that share a day, or are out of order, are refused" {
+  pool = three_months()
+  (first, second, third) = (pool.closed[0], pool.closed[1], pool.closed[2])
+  text = each(
+    json.encode(pool).replace("2027-04-01", "2027-03-31"),
+    json.encode(pool).replace("2027-03-01", "2027-02-28"),
+    with_books(pool, [first, first, second, third]),
+    with_books(pool, [second, first, third]),
+  )
+
+  expect read_file(text) is none and read_mended(text) is none
+  expect first_history_fault(text) is some(:overlap(_, _))
+}
+
+test "a file is refused if a closed period's money or one of its ships' days are left nowhere" {
+  var pool = three_months()
+  for id in 1..=3 { pool.remove_ship(id) }
+  var history = copy pool.closed
+  history[0].kept_days = match each(0..3) {
+    0 => Map.of([1, 2, 3], id => (id, 0))
+    1 => Map.of([1, 2], id => (id, 31))
+    else => Map()
+  }
+
+  expect read_file(json.encode(pool)) == pool and read_file(with_books(pool, history)) is none
+}
