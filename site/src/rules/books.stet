@@ -56,16 +56,41 @@ pub fn ClosedPeriod.has_ship(self, ship: Id) -> Bool {
   @statement.shares.entries.any(entry => entry.ship == ship)
 }
 
-// Returns a ship's corrected days in service, given all of the pool's spells.
-pub fn ClosedPeriod.days_of(self, ship: Id, spells: Map<Id, Spell>) -> Size {
-  if @kept_days.get(ship) is some(days) { return days }
-  @period().days_in_service(spells.values().filter(spell => spell.ship == ship))
+pub spec fn days_worked(period: Period, ship: Id, spells: [Spell]) -> Int {
+  days = range_list(period.first.day_number(), period.last.day_number() + 1)
+  days.count(day => every spell in spells {
+    spell.ship != ship or day < spell.first.day_number() or spell.last.day_number() < day
+  })
 }
 
-pub fn ClosedPeriod.has_ship_in_service(self, spells: Map<Id, Spell>) -> Bool {
+pub proof fn only_her_own_spells_cost_her_days(
+  period: Period,
+  ship: Id,
+  spells: [Spell],
+  more: [Spell],
+) {
+  require every spell in spells { spell.ship != ship or more.has(spell) }
+  claim days_worked(period, ship, more) <= days_worked(period, ship, spells)
+}
+
+// Returns a ship's corrected days in service, given all of the pool's spells.
+pub fn ClosedPeriod.days_of(self, ship: Id, spells: [Spell]) -> Size {
+  claim result == (@kept_days.get(ship) else days_worked(@period(), ship, spells))
+
+  if @kept_days.get(ship) is some(days) { return days }
+  @period().days_in_service(spells.filter(spell => spell.ship == ship))
+}
+
+pub fn ClosedPeriod.keeping_days_of(self, ship: Id, spells: [Spell]) -> ClosedPeriod {
+  var kept = copy self
+  if @has_ship(ship) { kept.kept_days[ship] = @days_of(ship, spells) }
+  kept
+}
+
+pub fn ClosedPeriod.has_ship_in_service(self, spells: [Spell]) -> Bool {
   @statement.shares.entries.any(entry => @days_of(entry.ship, spells) > 0)
 }
 
-pub fn ClosedPeriod.can_be_shared(self, spells: Map<Id, Spell>) -> Bool {
+pub fn ClosedPeriod.can_be_shared(self, spells: [Spell]) -> Bool {
   @earnings == 0 or @has_ship_in_service(spells)
 }

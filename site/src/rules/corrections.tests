@@ -3,6 +3,7 @@ import ./pool { Pool, Refusal }
 import ./reading { read_file }
 import ./samples { close, handy, january, small_pool, spell }
 import ./ships { Ship }
+import ./units { Id }
 
 // With these weights Ann's two ships have 150 points each, and Bo's none.
 fn closed_january() -> Pool {
@@ -15,7 +16,7 @@ fn closed_january() -> Pool {
 
 // Returns each ship's days and adjustment.
 fn due(pool: Pool) -> Text {
-  entries = corrections_due(pool.closed, pool.spells).flat_map(one => one.entries)
+  entries = corrections_due(pool.closed, pool.spells.values()).flat_map(one => one.entries)
   entries.map(entry => "{entry.days}: {entry.amount}").join(", ")
 }
 

@@ -9,6 +9,13 @@ pub data Adjustment { period: Period, entry: Entry }
 
 // Returns those that aren't zero, oldest period first.
 pub fn adjustments_in(statement: ClosingStatement) -> List<Adjustment> {
+  claim every one: Adjustment {
+    result.has(one)
+      == (one.entry.amount != 0 and any correction in statement.corrections {
+        correction.period == one.period and correction.entries.has(one.entry)
+      })
+  }
+
   statement.corrections.flat_map(correction => {
     correction.entries
       .filter(entry => entry.amount != 0)
@@ -20,14 +27,37 @@ pub data Due { owner: Text, share: Usd = 0, adjustments: Usd = 0 }
 
 pub fn Due.total(self) -> Usd { @share + @adjustments }
 
+pub spec fn cents_for(key: Str, entries: [Entry]) -> Int {
+  entries.filter(entry => name_key(entry.owner) == key).sum(entry => entry.amount.units)
+}
+
 // Returns each owner's totals under their `name_key`, with the spelling that comes first.
 pub fn dues_in(statements: [ClosingStatement]) -> Map<Text, Due> {
+  spec paid = statements.flat_map(statement => statement.shares.entries)
+  spec adjusted = statements.flat_map(adjustments_in).map(one => one.entry)
+  claim every key: Text {
+    (result.get(key)?.share.units else 0) == cents_for(key, paid)
+      and (result.get(key)?.adjustments.units else 0) == cents_for(key, adjusted)
+  }
+
+  claim every key, due in result { name_key(due.owner) == key }
+
   var dues = Map<Text, Due>()
-  for entry in statements.flat_map(statement => statement.shares.entries) {
+  for at, entry in statements.flat_map(statement => statement.shares.entries) {
+    invariant every key: Text {
+      (dues.get(key)?.share.units else 0) == cents_for(key, paid[..at])
+        and (dues.get(key)?.adjustments.units else 0) == 0
+    }
+
     dues.get_or_insert(name_key(entry.owner), Due { owner: entry.owner }).share += entry.amount
   }
 
-  for Adjustment { entry, .. } in statements.flat_map(adjustments_in) {
+  for at, entry in statements.flat_map(adjustments_in).map(one => one.entry) {
+    invariant every key: Text {
+      (dues.get(key)?.share.units else 0) == cents_for(key, paid)
+        and (dues.get(key)?.adjustments.units else 0) == cents_for(key, adjusted[..at])
+    }
+
     dues.get_or_insert(name_key(entry.owner), Due {
       owner: entry.owner,
     }).adjustments += entry.amount

@@ -1,10 +1,10 @@
 // All that the desk has entered about one pool, and the changes that can be made to it.
 import json { Json }
 import unicode
-import ./books { ClosedPeriod, ClosingStatement }
+import ./books { ClosedPeriod, ClosingStatement, days_worked, only_her_own_spells_cost_her_days }
 import ./closing { closing_statement }
 import ./rating { Weight, Weighted }
-import ./service { Period, Spell }
+import ./service { Period, Spell, working_days }
 import ./ships { Port, Ship }
 import ./units { Earnings, FuelPrice, Id, Name }
 import ./voyages { Route, Voyage }
@@ -92,7 +92,7 @@ pub type Pool {
     every earlier in 0..later { @closed[earlier].period().is_before(@closed[later].period()) }
   }
   // No closed period has money that no ship can share.
-  claim every closed in @closed { closed.can_be_shared(@spells) }
+  claim every closed in @closed { closed.can_be_shared(@spells.values()) }
   // Each ship of a closed period has her spells still, or else the days that she last had.
   claim every closed in @closed {
     every entry in closed.statement.shares.entries {
@@ -103,7 +103,8 @@ pub type Pool {
   claim every method except [put_spell, remove_spell, correct_earnings] {
     @closed.size >= old @closed.size and every i, closed in old @closed {
       @closed[i].earnings == closed.earnings and every entry in closed.statement.shares.entries {
-        @closed[i].days_of(entry.ship, @spells) == closed.days_of(entry.ship, old @spells)
+        @closed[i].days_of(entry.ship, @spells.values())
+          == closed.days_of(entry.ship, (old @spells).values())
       }
     }
   }
@@ -187,11 +188,30 @@ pub fn Pool.remove_ship(edit self, id: Id) {
   claim identical(self, Pool { ..old self, ships: @ships, spells: @spells, closed: @closed })
   claim @closed.size == old @closed.size
 
-  for edit closed in @closed {
-    if closed.has_ship(id) { closed.kept_days[id] = closed.days_of(id, @spells) }
+  @closed = @closed.map(closed => closed.keeping_days_of(id, @spells.values()))
+  @spells.retain((_, spell) => spell.ship != id)
+  prove every closed in @closed {
+    every entry in closed.statement.shares.entries {
+      if entry.ship != id {
+        days_worked(closed.period(), entry.ship, @spells.values())
+          == days_worked(closed.period(), entry.ship, (old @spells).values())
+      }
+    }
+  } by {
+    only_her_own_spells_cost_her_days(
+      closed.period(),
+      entry.ship,
+      @spells.values(),
+      (old @spells).values(),
+    )
+    only_her_own_spells_cost_her_days(
+      closed.period(),
+      entry.ship,
+      (old @spells).values(),
+      @spells.values(),
+    )
   }
 
-  @spells.retain((_, spell) => spell.ship != id)
   @ships.retain((other, _) => other != id)
 }
 
@@ -262,7 +282,7 @@ pub fn Pool.remove_voyage(edit self, id: Id) {
 
 pub fn Pool.put_spell(edit self, spell: Spell) {
   spec can_be_shared = every closed in old @closed {
-    closed.can_be_shared(with_spell(old @spells, spell))
+    closed.can_be_shared(with_spell(old @spells, spell).values())
   }
 
   claim succeeds == (old @ships.has(spell.ship) and can_be_shared)
@@ -277,7 +297,9 @@ pub fn Pool.put_spell(edit self, spell: Spell) {
   if not @ships.has(spell.ship) { fail Refusal.no_such_ship }
   spells = with_spell(@spells, spell)
   for closed in @closed {
-    if not closed.can_be_shared(spells) { fail Refusal.no_ship_in_service(closed.period()) }
+    if not closed.can_be_shared(spells.values()) {
+      fail Refusal.no_ship_in_service(closed.period())
+    }
   }
 
   @spells = spells
@@ -293,6 +315,12 @@ pub fn Pool.remove_spell(edit self, id: Id) {
   claim identical(self, Pool { ..old self, spells: @spells })
 
   @spells.retain((other, _) => other != id)
+  prove every closed in @closed {
+    every entry in closed.statement.shares.entries {
+      days_worked(closed.period(), entry.ship, @spells.values())
+        >= days_worked(closed.period(), entry.ship, (old @spells).values())
+    }
+  }
 }
 
 pub fn Pool.set_period(edit self, period: Period) {
@@ -330,7 +358,8 @@ pub fn Pool.close(edit self, shown: ClosingStatement) {
 
 pub fn Pool.correct_earnings(edit self, period: Period, earnings: Earnings) {
   claim succeeds == any closed in old @closed {
-    closed.period() == period and (earnings == 0 or closed.has_ship_in_service(old @spells))
+    closed.period() == period
+      and (earnings == 0 or closed.has_ship_in_service((old @spells).values()))
   }
 
   claim if fails { identical(self, old self) }
@@ -341,7 +370,7 @@ pub fn Pool.correct_earnings(edit self, period: Period, earnings: Earnings) {
   }
 
   at = @closed.find_where(closed => closed.period() == period) else fail Refusal.not_closed
-  if earnings != 0 and not @closed[at].has_ship_in_service(@spells) {
+  if earnings != 0 and not @closed[at].has_ship_in_service(@spells.values()) {
     fail Refusal.no_ship_in_service(period)
   }
 
@@ -420,6 +449,7 @@ pub fn Pool.owners(self) -> List<Text> {
 pub fn Pool.spells_of(self, ship: Id) -> List<Spell> {
   claim every _, spell in @spells { result.has(spell) == (spell.ship == ship) }
   claim every spell in result { @spells.get(spell.id) == spell }
+  claim working_days(@period, result) == days_worked(@period, ship, @spells.values())
 
   @spells.values().filter(spell => spell.ship == ship)
 }
