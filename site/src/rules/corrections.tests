@@ -1,4 +1,6 @@
 import json
+import ./audit { first_that_does_not_add_up }
+import ./books { ClosingStatement }
 import ./pool { Pool, Refusal }
 import ./reading { read_file }
 import ./samples { close, handy, january, small_pool, spell }
@@ -79,4 +81,32 @@ test "the greatest loss can be corrected to the greatest gain, and back" {
   close(edit pool)
   pool.correct_earnings(january, -1_000_000_000_000)
   expect due(pool) == "31: -2000000000000.00"
+}
+
+test "the most that can be entered is corrected among a thousand ships without overflow" {
+  set_time_limit(120s)
+  entries = List.filled_by(1000, i => {
+    Entry {
+      ship: i,
+      name: "No. {i}",
+      owner: "Ann",
+      points: if i == 0 { 100_000 } else { 0 },
+      days: 31,
+      amount: -1_000_000_000,
+    }
+  })
+
+  shares = Settlement { period: january, earnings: -1_000_000_000_000, entries }
+  statement = ClosingStatement {
+    weighting: none,
+    weights: [],
+    fuel_price: 500,
+    shares,
+    corrections: [],
+  }
+
+  history = [ClosedPeriod { statement, earnings: 1_000_000_000_000 }]
+  expect first_that_does_not_add_up(history) is none
+  expect corrections_due(history, [])[0].entries.map(entry => Usd(entry.amount))
+    == [Usd(1_001_000_000_000)] + List<Usd>.filled(999, 1_000_000_000)
 }
