@@ -75,7 +75,9 @@ test "adjustments close with the open period, and a second correction counts the
   tab = corrected_december()
   enter_earnings(tab, "5,000,000")
   due = adjustments_due(tab)
-  close_period(tab)
+  tab.click("Close period")
+  expect tab.is_visible("8 adjustments close with it.")
+  tab.click("Close the period")
   expect open_period(tab) == "$0.00 for Feb 1, 2027 to Feb 28, 2027" and adjustments_due(tab) == []
   open_statement(tab, january)
   expect rows_in(tab, ".adjustments") == due

@@ -34,7 +34,7 @@ view StatementScreen(first: Date) at "/history/{first}" in Frame {
       </div>
     </header>
     if closed.corrected_earnings() is some(earnings) {
-      <p class="alert" role="status">
+      <p class="alert warning" role="status">
         "The earnings have since been corrected to {show.cents(earnings)}."
       </p>
     }

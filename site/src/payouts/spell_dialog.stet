@@ -70,6 +70,6 @@ view ClosedNotice(first: Date?, last: Date?, saved: Spell?) {
     } else {
       "This touches {@touched.size} closed periods. "
     }
-    "A change to the days of a ship that was in the pool then gives adjustments, which are due with the open period."
+    "If it changes anyone’s share there, the adjustments are due with the open period."
   </p>
 }
