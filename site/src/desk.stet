@@ -24,7 +24,7 @@ live store = storage.slot(
 )
 
 // No step is ever dropped, since an old one may be the only copy of a pool that was replaced. A
-// step takes about 5 KB for 64 ships.
+// step takes about 5 KB for 64 ships, and shares the closed statements with the other steps.
 var history = undo.History<Pool>.new(max_steps: 1 << 50)
 
 // The slider whose drag is the latest step in the history.
