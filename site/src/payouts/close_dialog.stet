@@ -18,7 +18,9 @@ pub view CloseDialog(shown: ClosingStatement, on.close) {
     <form on.submit={await confirm()}>
       <h2>"Close this period?"</h2>
       <Terms statement={shown}/>
-      if @adjustments > 0 { <p>"{@adjustments.with_noun("adjustment closes", "adjustments close")} with it."</p> }
+      if @adjustments > 0 {
+        <p>"{@adjustments.with_noun("adjustment closes", "adjustments close")} with it."</p>
+      }
       <p class="muted">
         "That fixes its statement, and opens the next period. You can undo it until you reload or close the page, or change the pool in another tab. After that it’s final."
       </p>
