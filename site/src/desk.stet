@@ -33,6 +33,7 @@ var dragged: Slider? = none
 pub live pool = @store.value
 pub live is_unreadable = @store.is_unreadable
 pub live is_loss = @pool.earnings < 0
+pub live has_money_to_share = @pool.earnings != 0
 pub live owners = @pool.owners()
 pub live basket = @pool.basket(@pool.weights)
 pub live statement = settle(@pool, @pool.weights)

@@ -5,7 +5,7 @@ import extra/data_table { actions_column, column }
 import ../desk
 import ../parts/basis { BasisNotice, DaysAloneNotice }
 import ../parts/forms
-import ../parts/gain { BenchmarkPicker, Gain }
+import ../parts/gain { BenchmarkPicker, Gain, NoEarningsNotice }
 import ../parts/listing { Listing }
 import ../parts/show
 import ../rules/duel { duel }
@@ -28,7 +28,11 @@ pub view Weightings(pair: (Ship, Ship)?) {
   <section class="panel weightings">
     <header><h2>"Who gains by each saved weighting"</h2><BenchmarkPicker/></header>
     if desk.is_loss { <BasisNotice/> }
-    <DaysAloneNotice names={@rows.filter(row => row.is_by_days_alone).map(row => row.name)}/>
+    if desk.has_money_to_share {
+      <DaysAloneNotice names={@rows.filter(row => row.is_by_days_alone).map(row => row.name)}/>
+    } else {
+      <NoEarningsNotice/>
+    }
     <Listing
       rows={@table}
       label="Saved weightings"
@@ -69,8 +73,10 @@ fn row_for(weighting: Weighting) -> WeightingRow {
 
 fn columns(pair: (Ship, Ship)?) -> List<data_table.Column> {
   var all: List<data_table.Column> = [column("name", "Weighting")]
-  for owner in desk.owners {
-    all.push(column("{owner_prefix}{owner}", owner, numeric: true, has_data: false))
+  if desk.has_money_to_share {
+    for owner in desk.owners {
+      all.push(column("{owner_prefix}{owner}", owner, numeric: true, has_data: false))
+    }
   }
 
   if pair is some((chaser, _)) {

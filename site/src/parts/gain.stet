@@ -13,6 +13,16 @@ pub view Gain(amount: Usd) {
   }
 }
 
+// Stands in for the gains, which would all be zero whatever the weights.
+pub view NoEarningsNotice() {
+  <p class="alert" role="status">
+    <span>
+      "There are no earnings to share yet. " <a href="/payouts">"Enter them on Payouts"</a>
+      " to see who gains."
+    </span>
+  </p>
+}
+
 pub view BenchmarkPicker() {
   fn choose(id: Id) { desk.change(pool => pool.benchmark_id = id) }
 

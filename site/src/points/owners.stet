@@ -1,6 +1,6 @@
 import ../desk
 import ../parts/basis { BasisNotice, DaysAloneNotice }
-import ../parts/gain { BenchmarkPicker, Gain }
+import ../parts/gain { BenchmarkPicker, Gain, NoEarningsNotice }
 import ../parts/show
 
 // What each owner is paid with the weights in use.
@@ -13,7 +13,9 @@ pub view Owners() {
     <BenchmarkPicker/>
   </header>
   <BasisNotice/>
-  if desk.benchmark is some(benchmark) and desk.benchmark_statement.basis is :days_alone {
+  if not desk.has_money_to_share {
+    <NoEarningsNotice/>
+  } else if desk.benchmark is some(benchmark) and desk.benchmark_statement.basis is :days_alone {
     <DaysAloneNotice names={[benchmark.name]}/>
   }
   <dl>
@@ -21,7 +23,7 @@ pub view Owners() {
       <div class="owner-{show.owner_colour(owner)}">
         <dt>{owner}</dt>
         <dd class="paid">{show.cents(paid)}</dd>
-        if desk.benchmark is not none { <dd><Gain amount={@gains.get(owner) else 0}/></dd> }
+        if desk.has_money_to_share and desk.benchmark is not none { <dd><Gain amount={@gains.get(owner) else 0}/></dd> }
       </div>
     }
   </dl>
