@@ -19,6 +19,8 @@ pub fn submit(make_change: pure fn(edit Pool) fails Refusal) {
 
 table field_at_fault(refusal: Refusal) -> Str? {
   :name_taken          => "name"
+  :name_of_owner       => "name"
+  :name_of_past_owner  => "name"
   :no_load_port        => "load_port"
   :no_discharge_port   => "discharge_port"
   :no_such_ship        => "ship"
@@ -47,6 +49,10 @@ fn explain(refusal: Refusal) -> Text {
     :no_ship_in_service(period) =>
       "That would leave money with no ship in service to share it, from {show.period(period)}."
     :no_next_period => "The next period would end after the year 9999, so this one can’t be closed."
+    :owner_has_no_ship => "This owner no longer has a ship in the pool, so nothing was saved."
+    :name_of_owner => "Another owner has that name."
+    :name_of_past_owner =>
+      "Another owner has that name. They have left the pool, but still have a total in History."
   }
 }
 

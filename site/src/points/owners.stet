@@ -23,7 +23,9 @@ pub view Owners() {
       <div class="owner-{show.owner_colour(owner)}">
         <dt>{owner}</dt>
         <dd class="paid">{show.cents(paid)}</dd>
-        if desk.has_money_to_share and desk.benchmark is not none { <dd><Gain amount={@gains.get(owner) else 0}/></dd> }
+        if desk.has_money_to_share and desk.benchmark is not none {
+          <dd><Gain amount={@gains.get(owner) else 0}/></dd>
+        }
       </div>
     }
   </dl>

@@ -1,5 +1,5 @@
 // Checks a history that was read, and so may have been edited by hand.
-import ./books { ClosedPeriod, Entry, Settlement }
+import ./books { ClosedPeriod, ClosingStatement, Entry, Settlement }
 import ./service { Period }
 import ./units { Id, Usd }
 
@@ -9,7 +9,8 @@ pub fn first_that_does_not_add_up(history: [ClosedPeriod]) -> Period? {
   // How each period was last shared.
   var latest = Map<Period, Settlement>()
   for closed in history {
-    (shares, corrections) = (closed.statement.shares, closed.statement.corrections)
+    // An owner may have been renamed between a period and its correction.
+    ClosingStatement { shares, corrections, .. } = closed.statement_now()
     for i, correction in corrections {
       is_in_order = i == 0 or corrections[i - 1].period.is_before(correction.period)
       before = latest.get(correction.period) else return closed.period()

@@ -1,6 +1,7 @@
 // What's kept of a period once it's closed. It has its own copy of every name and figure, so no
 // later change to the pool reaches it.
 import ./rating { Points, Weight }
+import ./renaming { Rename }
 import ./service { Period, Spell }
 import ./sharing { Stake, share_out }
 import ./units { Amount, Earnings, FuelPrice, Id, Name, Usd }
@@ -37,12 +38,21 @@ pub data ClosingStatement {
   corrections: List<Settlement>,
 }
 
+// Returns each spelling once, among its shares and its corrections.
+pub fn ClosingStatement.owners(self) -> List<Name> {
+  entries = @shares.entries + @corrections.flat_map(correction => correction.entries)
+  Set<Name>.of(entries.map(entry => entry.owner)).into_list()
+}
+
 pub data ClosedPeriod {
   statement: ClosingStatement,
   // As they were last corrected.
   earnings: Earnings,
   // A ship's spells go with her, so this has the days that each removed ship last had.
   kept_days: Map<Id, Size> = Map(),
+  // Each owner who has since been renamed, from the statement's spelling to their latest name. Each
+  // period has its own list, since a name that's freed can be someone else's in a later one.
+  renamed: List<Rename> = [],
 } where kept_days.all((_, days) => days <= statement.shares.period.days())
 
 pub fn ClosedPeriod.period(self) -> Period { @statement.shares.period }
@@ -54,6 +64,33 @@ pub fn ClosedPeriod.corrected_earnings(self) -> Earnings? {
 
 pub fn ClosedPeriod.has_ship(self, ship: Id) -> Bool {
   @statement.shares.entries.any(entry => entry.ship == ship)
+}
+
+// Returns the present name of an owner in this statement.
+pub fn ClosedPeriod.owner_now(self, then: Name) -> Name {
+  @renamed.first_where(rename => rename.from == then)?.to else then
+}
+
+// Returns the statement as it would read with its owners' present names.
+pub fn ClosedPeriod.statement_now(self) -> ClosingStatement {
+  ClosingStatement {
+    ..@statement,
+    shares: @with_owners_now(@statement.shares),
+    corrections: @statement.corrections.map(correction => @with_owners_now(correction)),
+  }
+}
+
+fn ClosedPeriod.with_owners_now(self, settlement: Settlement) -> Settlement {
+  Settlement {
+    ..settlement,
+    entries: settlement.entries.map(entry => Entry { ..entry, owner: @owner_now(entry.owner) }),
+  }
+}
+
+pub fn ClosedPeriod.after(self, rename: Rename) -> ClosedPeriod {
+  names =
+    @statement.owners().map(then => Rename { from: then, to: rename.applied_to(@owner_now(then)) })
+  ClosedPeriod { ..self, renamed: names.filter(one => one.to != one.from) }
 }
 
 pub spec fn days_worked(period: Period, ship: Id, spells: [Spell]) -> Int {

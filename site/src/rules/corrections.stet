@@ -22,7 +22,8 @@ pub spec fn cents_paid(closed: ClosedPeriod, made: [Settlement], i: Int) -> Int 
       .sum(one => one.entries.get(i)?.amount.units else 0)
 }
 
-// Each ship keeps her place, name, owner and points, and is due just what she's still owed.
+// Each ship keeps her place, name, owner and points, and is due just what she's still owed. Her
+// owner goes by their present name.
 pub spec fn makes_up(
   due: Settlement,
   closed: ClosedPeriod,
@@ -36,7 +37,7 @@ pub spec fn makes_up(
     and every i, entry in due.entries {
       entry.ship == entries[i].ship
         and entry.name == entries[i].name
-        and entry.owner == entries[i].owner
+        and entry.owner == closed.owner_now(entries[i].owner)
         and entry.points == entries[i].points
         and entry.days == closed.days_of(entry.ship, spells)
         and cents_paid(closed, made, i) + entry.amount.units == cents_owed(closed, spells, i)
@@ -114,6 +115,7 @@ fn correction(closed: ClosedPeriod, spells: [Spell], made: [Settlement]) -> Sett
       adjusted = earlier.sum(one => one.entries[i].amount.units)
       Entry {
         ..entries[i],
+        owner: closed.owner_now(entries[i].owner),
         days: stakes[i].days,
         amount: Usd.units(shares[i].units - entries[i].amount.units - adjusted),
       }

@@ -71,8 +71,8 @@ pub fn years_of(history: [ClosedPeriod]) -> List<Int> {
   Set<Int>.of(history.reversed().map(closed => Int(closed.period().last.year))).into_list()
 }
 
-// An owner is spelled as on the year's latest statement.
+// An owner is spelled as on the year's latest statement, unless they've been renamed since.
 pub fn dues_in_year(history: [ClosedPeriod], year: Int) -> Map<Text, Due> {
   ending = history.filter(closed => closed.period().last.year == year)
-  dues_in(ending.reversed().map(closed => closed.statement))
+  dues_in(ending.reversed().map(closed => closed.statement_now()))
 }

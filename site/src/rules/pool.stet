@@ -4,6 +4,7 @@ import unicode
 import ./books { ClosedPeriod, ClosingStatement, days_worked, only_her_own_spells_cost_her_days }
 import ./closing { closing_statement }
 import ./rating { Weight, Weighted }
+import ./renaming { Rename }
 import ./service { Period, Spell, working_days }
 import ./ships { Port, Ship }
 import ./units { Earnings, FuelPrice, Id, Name }
@@ -31,6 +32,9 @@ pub type Refusal =
   | no_ship_in_service(Period)
   | no_next_period
   | not_closed
+  | owner_has_no_ship
+  | name_of_owner
+  | name_of_past_owner
 
 pub type Pool {
   pub readonly ships: Map<Id, Ship>,
@@ -176,6 +180,28 @@ pub fn Pool.put_ship(edit self, ship: Ship) {
     name: ship.name.trim(),
     owner: fleetmate?.owner else ship.owner.trim(),
   }
+}
+
+// Their ships take the new name, and each closed period notes it beside its statement.
+pub fn Pool.rename_owner(edit self, rename: Rename) {
+  is_respelling = is_same_name(rename.from, rename.to)
+  if not @has_owner(rename.from) { fail Refusal.owner_has_no_ship }
+  if not is_respelling and @has_owner(rename.to) { fail Refusal.name_of_owner }
+  if not is_respelling and @had_owner(rename.to) { fail Refusal.name_of_past_owner }
+
+  for _, edit ship in @ships { ship.owner = rename.applied_to(ship.owner) }
+  @closed = @closed.map(closed => closed.after(rename))
+}
+
+fn Pool.has_owner(self, name: Str) -> Bool {
+  @ships.any((_, ship) => is_same_name(ship.owner, name))
+}
+
+// Every owner in a closed statement has a total in History, under their present name.
+fn Pool.had_owner(self, name: Str) -> Bool {
+  @closed.any(closed => {
+    closed.statement.owners().any(then => is_same_name(closed.owner_now(then), name))
+  })
 }
 
 // Her spells go with her, and no other ship's do. Each closed period keeps the days that she had.

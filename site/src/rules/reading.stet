@@ -7,6 +7,7 @@ import ./books { ClosedPeriod }
 import ./closing { closing_statement }
 import ./example { example_pool }
 import ./pool { Pool, name_key }
+import ./renaming { Rename }
 import ./service { Period }
 import ./units { Id, Name }
 
@@ -47,8 +48,9 @@ fn full_pool() -> Pool {
     pool.close(closing_statement(pool))
     pool.correct_earnings(first, 0)
     pool.close(closing_statement(pool))
+    pool.rename_owner(Rename { from: pool.owners()[0], to: "Another name" })
   } catch _ {
-    panic("the example can be closed and corrected")
+    panic("the example can be closed, corrected and renamed")
   }
 
   pool
