@@ -1,18 +1,29 @@
-// Runs any series of closes, corrections and other changes beside a slow, plain model, which was
-// written from the ticket's words and shares no arithmetic with the program.
+// Runs any series of closes, corrections, renames and other changes beside a slow, plain model,
+// which was written from the tickets' words and shares no arithmetic with the program.
 import json
 import ./books { ClosingStatement }
 import ./closing { closing_statement }
+import ./dues { dues_in_year, years_of }
 import ./pool { Pool }
 import ./reading { read_file }
+import ./renaming { Rename }
 import ./samples { close, handy, january, small_pool }
 import ./service { Period, Spell }
 import ./ships { Ship }
 import ./statement { settle }
-import ./units { Earnings, Id }
+import ./units { Earnings, Id, Name }
 
 type Few = Int where 0 <= it <= 3
 type Day = Int where 0 <= it <= 12
+
+// There are few names, so that they often clash, and are often freed and used again.
+table Company | title: Name {
+  ann         | "Ann"
+  loud_ann    | "ANN"
+  bo          | "Bo"
+  cy          | "Cy"
+  di          | "Di"
+}
 
 type Step =
   | close_with(Earnings)
@@ -23,11 +34,21 @@ type Step =
   | remove_ship(Few)
   | add_ship
   | sell_ship(Few)
+  | give_ship(ship: Few, owner: Company)
+  | rename(ship: Few, to: Company)
   | weigh(crossing: Few, long_haul: Few)
 
 // `cents` is all that she has had for the period.
-data Member { ship: Id, label: Text, points: Int, days: Int, cents: Int }
+data Member { ship: Id, name: Text, owner: Int, spelling: Text, points: Int, days: Int, cents: Int }
 data Account { period: Period, cents: Int, members: List<Member> }
+
+// The model knows an owner by a number, and this has the number for each name, in lower case.
+data Register { numbers: Map<Text, Int> = Map(), count: Int = 0 }
+
+fn Register.number_of(edit self, name: Str) -> Int {
+  @count += 1
+  @numbers.get_or_insert(name.lower_ascii(), @count)
+}
 
 fn shares_of(account: Account) -> List<Int> {
   by_points = account.cents >= 0 and account.members.any(one => one.points * one.days > 0)
@@ -66,7 +87,8 @@ fn due_by_model(books: [Account]) -> List<Text> {
     for i, share in shares_of(account) {
       one = account.members[i]
       if share == one.cents { continue }
-      due.push("{account.period.first} {one.label} {one.points} {one.days} {share - one.cents}")
+      label = "{one.name} of {one.spelling}"
+      due.push("{account.period.first} {label} {one.points} {one.days} {share - one.cents}")
     }
   }
 
@@ -97,10 +119,12 @@ fn correct(edit pool: Pool, edit books: List<Account>, place: Int, earnings: Ear
   }
 }
 
-fn close_both(edit pool: Pool, edit books: List<Account>) {
+fn close_both(edit pool: Pool, edit books: List<Account>, edit register: Register) {
   members = settle(pool, pool.weights).lines.map(line => Member {
     ship: line.ship.id,
-    label: "{line.ship.name} of {line.ship.owner}",
+    name: line.ship.name,
+    owner: register.number_of(line.ship.owner),
+    spelling: line.ship.owner,
     points: line.points.units,
     days: days_worked(pool.period, line.ship.id, pool.spells),
     cents: 0,
@@ -130,11 +154,63 @@ fn put_spell(edit pool: Pool, edit books: List<Account>, spell: Spell) {
   }
 }
 
-fn run(edit pool: Pool, edit books: List<Account>, step: Step, number: Size) {
+fn rename_both(
+  edit pool: Pool,
+  edit books: List<Account>,
+  edit register: Register,
+  rename: Rename,
+) {
+  (owner, other) = (register.number_of(rename.from), register.number_of(rename.to))
+  fleet = pool.ships.values()
+  numbers = fleet.map(ship => register.number_of(ship.owner))
+  has_total = books.any(account => account.members.any(one => one.owner == other))
+  if other != owner and (numbers.has(other) or has_total) {
+    expect pool.rename_owner(rename) fails :name_of_owner | :name_of_past_owner
+    return
+  }
+
+  pool.rename_owner(rename)
+  _ = register.numbers.swap_remove(rename.from.lower_ascii())
+  register.numbers[rename.to.lower_ascii()] = owner
+  for i, ship in fleet {
+    expect pool.ships[ship.id]
+      == if numbers[i] == owner { Ship { ..ship, owner: rename.to } } else { ship }
+  }
+
+  for edit account in books {
+    for edit one in account.members {
+      if one.owner == owner { one.spelling = rename.to }
+    }
+  }
+}
+
+// Each owner has one total, of all that their ships have had.
+fn expect_totals(pool: Pool, books: [Account], register: Register) {
+  var by_model = Map<Int, Int>(), by_program = Map<Int, Int>()
+  for one in books.flat_map(account => account.members) {
+    by_model.get_or_insert(one.owner, 0) += one.cents
+  }
+
+  for year in years_of(pool.closed) {
+    for _, due in dues_in_year(pool.closed, year) {
+      by_program.get_or_insert(register.numbers[due.owner.lower_ascii()], 0) += due.total().units
+    }
+  }
+
+  expect by_program == by_model
+}
+
+fn run(
+  edit pool: Pool,
+  edit books: List<Account>,
+  edit register: Register,
+  step: Step,
+  number: Size,
+) {
   match step {
     :close_with(earnings) => {
       pool.earnings = earnings
-      close_both(edit pool, edit books)
+      close_both(edit pool, edit books, edit register)
     }
     :correct(place, earnings) => correct(edit pool, edit books, place, earnings)
     :correct_to_zero(place) => correct(edit pool, edit books, place, 0)
@@ -152,6 +228,12 @@ fn run(edit pool: Pool, edit books: List<Account>, step: Step, number: Size) {
       ship = ship_at(pool, place) else return
       pool.put_ship(Ship { ..ship, name: "No. {number}", owner: "Buyer {number}" })
     }
+    :give_ship(place, owner) =>
+      pool.put_ship(Ship { ..(ship_at(pool, place) else return), owner: owner.title })
+    :rename(place, to) => {
+      rename = Rename { from: (ship_at(pool, place) else return).owner, to: to.title }
+      rename_both(edit pool, edit books, edit register, rename)
+    }
     :weigh(crossing, long_haul) => {
       pool.set_weight(1, crossing)
       pool.set_weight(2, long_haul)
@@ -166,12 +248,14 @@ test "what's due and what's refused match the model, and no closed statement cha
   steps: List<Step>,
 ) {
   var pool = small_pool(), books = List<Account>(), statements = List<ClosingStatement>()
+  var register = Register {}
   pool.set_period(Period { ..january, last: january.first.plus_days(2) else panic("it's a date") })
   for number, step in [Step.close_with(1000)] + steps {
-    run(edit pool, edit books, step, number)
+    run(edit pool, edit books, edit register, step, number)
     if books.size > statements.size { statements.push(pool.closed[statements.size].statement) }
     expect due_by_program(pool) == due_by_model(books)
     expect pool.closed.map(closed => closed.statement) == statements
+    expect_totals(pool, books, register)
   }
 
   // All that the statements have paid for a period is what the model has paid.
