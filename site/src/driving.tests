@@ -87,6 +87,39 @@ pub fn remove_ship(tab: BrowserTab, name: Str) {
   tab.click("Remove")
 }
 
+pub fn rename_owner(tab: BrowserTab, from: Str, to: Str) {
+  go_to(tab, "Fleet")
+  tab.click("Rename {from}")
+  tab.type("Name", to)
+  tab.click("Save")
+}
+
+pub fn give_ship(tab: BrowserTab, ship: Str, owner: Str) {
+  go_to(tab, "Fleet")
+  tab.click("Edit {ship}")
+  tab.type("Owner", owner)
+  tab.click("Save")
+}
+
+// Returns each ship's owner, in the fleet's order.
+pub fn ships_owners(tab: BrowserTab) -> List<Text> {
+  go_to(tab, "Fleet")
+  tab.texts(css(".ships tbody tr > :nth-child(2)"))
+}
+
+// Returns each owner's name and total due, in the order of their names.
+pub fn totals_due(tab: BrowserTab) -> List<Text> {
+  go_to(tab, "Payouts")
+  rows_in(tab, ".dues").map(row => "{row.cut('|').0}{row.cut_last(' ').1 else ""}")
+}
+
+pub fn correct(tab: BrowserTab, period: Str, dollars: Str) {
+  open_statement(tab, period)
+  tab.click("Correct earnings")
+  tab.type("The pool’s net earnings", dollars)
+  tab.click("Save")
+}
+
 pub fn drop_file(tab: BrowserTab, text: Str) {
   tab.click("Your pool")
   tab.add_file("pool.json", "application/json", text.bytes)

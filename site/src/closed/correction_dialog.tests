@@ -3,7 +3,7 @@ import csv
 import json
 import test_tabs { BrowserTab, css, open_tab }
 import ../driving {
-  adjustments_due, close_period, closed_periods, drop_file, enter_dates, enter_earnings, fill_in,
+  adjustments_due, close_period, closed_periods, correct, drop_file, enter_dates, enter_earnings, fill_in,
   go_to, open_period, open_statement, owners_due, remove_ship, rows_in,
 }
 import ../rules/example { example_pool }
@@ -14,13 +14,6 @@ with test_tabs
 const december = "Dec 1, 2026 to Dec 31, 2026"
 const january = "Jan 1, 2027 to Jan 31, 2027"
 const first_adjustments = "$42,465.49 $20,231.79 $23,234.55 $34,068.17"
-
-fn correct(tab: BrowserTab, period: Str, dollars: Str) {
-  open_statement(tab, period)
-  tab.click("Correct earnings")
-  tab.type("The pool’s net earnings", dollars)
-  tab.click("Save")
-}
 
 fn corrected_december() -> BrowserTab {
   tab = open_tab("/payouts")

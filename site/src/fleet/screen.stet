@@ -9,6 +9,7 @@ import ../parts/owner { OwnerTag }
 import ../parts/tanker { Tanker }
 import ../rules/ships { Particulars, Ship }
 import ../rules/units { Id }
+import ./owners { Owners }
 import ./ship_dialog { ShipDialog }
 
 // What the dialog is open for. A new sister starts with another ship's particulars.
@@ -67,6 +68,7 @@ view FleetScreen() at "/fleet" in Frame {
       }
     </Listing>
   </section>
+  <Owners/>
   if @editing is some(editing) {
     <ShipDialog id={editing.id} sister_of={editing.sister_of} on.close={@editing = none}/>
   }

@@ -78,6 +78,13 @@ test "so has a choice that another tab has taken away" {
   expect tab.attribute(field, "aria-invalid") == "true"
 }
 
+test "so has an owner's new name" {
+  tab = open_tab("/fleet")
+  tab.click("Rename Okafor Lines")
+  tab.type("Name", each("", "Lim Brothers"))
+  expect_messages(tab, 1)
+}
+
 test "so have the corrected earnings" {
   tab = open_tab("/payouts")
   close_period(tab)

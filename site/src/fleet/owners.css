@@ -1,0 +1,1 @@
+.owners { max-width: 40rem }
