@@ -1,17 +1,23 @@
 import editing { Draft }
 import widgets/dialog
+import ../desk
 import ../parts/forms { FormButtons, NameField }
+import ../rules/merging { save_rename }
 import ../rules/renaming { Rename }
 import ../rules/units { Name }
 
 data NewName { name: Name }
 
 pub view RenameDialog(owner: Name, on.close) {
+  var renames_at_first = desk.pool.renames_of(owner)
+
+  // allow(unchecked-edit): The save is refused if another tab has renamed this owner.
   var draft = Draft.of(NewName { name: owner })
 
   fn save(typed: NewName) {
+    seen = copy @renames_at_first
     rename = Rename { from: owner, to: typed.name.trim() }
-    await forms.submit(pool => pool.rename_owner(rename))
+    await forms.submit(pool => save_rename(edit pool, seen, rename))
     await on.close()
   }
 

@@ -49,6 +49,7 @@ fn explain(refusal: Refusal) -> Text {
     :no_ship_in_service(period) =>
       "That would leave money with no ship in service to share it, from {show.period(period)}."
     :no_next_period => "The next period would end after the year 9999, so this one can’t be closed."
+    :owner_was_renamed => "This owner has been renamed in another tab, so nothing was saved."
     :owner_has_no_ship => "This owner no longer has a ship in the pool, so nothing was saved."
     :name_of_owner => "Another owner has that name."
     :name_of_past_owner =>

@@ -2,6 +2,7 @@
 // `was` is the value that the form was editing, `now` is what's in the form, and `saved` is what
 // the pool has. If `was` is none, the form is adding a record.
 import ./pool { Pool, Refusal }
+import ./renaming { Rename }
 import ./service { Period, Spell, max_period_days }
 import ./ships { Particulars, Port, Ship }
 import ./units { Earnings, Id }
@@ -45,6 +46,13 @@ pub fn save_correction(edit pool: Pool, period: Period, was: Earnings, now: Earn
   claim if now == was { succeeds and identical(pool, old pool) }
 
   if now != was { pool.correct_earnings(period, now) }
+}
+
+// A name can pass to another owner, so the form knows its owner by the name's renames when it
+// opened, which are `seen`.
+pub fn save_rename(edit pool: Pool, seen: [Rename], rename: Rename) {
+  if pool.renames_of(rename.from) != seen { fail Refusal.owner_was_renamed }
+  pool.rename_owner(rename)
 }
 
 fn to_save<T: Copy + Owned>(

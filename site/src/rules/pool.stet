@@ -32,6 +32,7 @@ pub type Refusal =
   | no_ship_in_service(Period)
   | no_next_period
   | not_closed
+  | owner_was_renamed
   | owner_has_no_ship
   | name_of_owner
   | name_of_past_owner
@@ -50,6 +51,8 @@ pub type Pool {
   // The period that's open, and its earnings.
   pub readonly period: Period,
   pub earnings: Earnings,
+  // Every rename so far, by which a form tells whether a name still means the same owner.
+  pub readonly renames: List<Rename> = [],
   // The oldest is first.
   pub readonly closed: List<ClosedPeriod> = [],
 }
@@ -191,6 +194,12 @@ pub fn Pool.rename_owner(edit self, rename: Rename) {
 
   for _, edit ship in @ships { ship.owner = rename.applied_to(ship.owner) }
   @closed = @closed.map(closed => closed.after(rename))
+  if rename.to != rename.from { @renames.push(rename) }
+}
+
+// Returns the renames that have freed this name, taken it or respelled it.
+pub fn Pool.renames_of(self, name: Str) -> List<Rename> {
+  @renames.filter(rename => is_same_name(rename.from, name) or is_same_name(rename.to, name))
 }
 
 fn Pool.has_owner(self, name: Str) -> Bool {

@@ -93,6 +93,6 @@ test "a file that sends an adjustment to another owner by its renames is refused
 test "a history that was saved before owners could be renamed still opens" {
   var pool = corrected_pool()
   close(edit pool)
-  text = json.encode(pool).replace(`,"renamed":[]`, "")
+  text = json.encode(pool).replace(`,"renamed":[]`, "").replace(`,"renames":[]`, "")
   expect not text.contains("rename") and read_file(text) == pool
 }
