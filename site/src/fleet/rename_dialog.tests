@@ -138,6 +138,30 @@ test "a ship whose form was open during the rename stays with her owner" {
   expect totals_due(tab).size == 4
 }
 
+test "a new sister follows the rename, unless another owner was typed for her" {
+  (typed, expected) = each(("", "Okafor Tankers"), ("Lim Brothers", "Lim Brothers"))
+  tab = open_tab("/fleet")
+  tab.click("Add a sister to Niger Star")
+  if typed != "" { tab.type("Owner", typed) }
+  var pool = example_pool()
+  rename(edit pool, "Okafor Lines", "Okafor Tankers")
+  save_in_another_tab(tab, pool)
+  tab.click("Save")
+  expect ships_owners(tab)[8] == expected and totals_due(tab).size == 4
+}
+
+test "a new sister doesn't follow a sale, even of a ship whose owner was once renamed" {
+  tab = open_tab("/fleet")
+  var pool = example_pool()
+  rename(edit pool, "Okafor Lines", "Okafor Tankers")
+  tab.store(:local, "tanker-pool", json.encode(pool))
+  tab.click("Add a sister to Niger Star")
+  give(edit pool, 6, "Lim Brothers")
+  save_in_another_tab(tab, pool)
+  tab.click("Save")
+  expect ships_owners(tab)[6..] == ["Lim Brothers", "Okafor Tankers", "Okafor Tankers"]
+}
+
 test "a close is refused if another tab has renamed an owner on the statement that was shown" {
   tab = open_tab("/payouts")
   tab.click("Close period")

@@ -70,7 +70,12 @@ view FleetScreen() at "/fleet" in Frame {
   </section>
   <Owners/>
   if @editing is some(editing) {
-    <ShipDialog id={editing.id} sister_of={editing.sister_of} on.close={@editing = none}/>
+    <ShipDialog
+      key={editing.id}
+      id={editing.id}
+      sister_of={editing.sister_of}
+      on.close={@editing = none}
+    />
   }
 }
 

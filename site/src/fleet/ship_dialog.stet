@@ -4,7 +4,7 @@ import widgets/combobox { Combobox, MultiSelect, Option }
 import widgets/dialog
 import ../desk
 import ../parts/forms { Field, FormButtons, NameField, NumberField }
-import ../rules/merging { merge_bans, save_ship }
+import ../rules/merging { merge_bans, save_ship, sisters_owner }
 import ../rules/ships { Particulars, Ship }
 import ../rules/units { Id, Name }
 
@@ -23,6 +23,8 @@ pub view ShipDialog(id: Id, sister_of: Ship?, on.close) {
     new.id.set(id)
   })
 
+  var renames_at_first = sister_of.map(ship => desk.pool.renames_of(ship.owner)) else []
+
   // A draft takes a list as one field, and once that's edited it stops following other tabs. So the
   // draft's bans are left alone, and what's picked here is laid over them.
   var picks = Picks {}
@@ -31,9 +33,13 @@ pub view ShipDialog(id: Id, sister_of: Ship?, on.close) {
   live title = if @saved is none { "Add a ship" } else { "Edit ship" }
 
   fn save(ship: Ship) {
-    was = copy @saved
+    (was, original, seen) = (copy @saved, copy sister_of, copy @renames_at_first)
     now = Ship { ..ship, particulars: Particulars { ..ship.particulars, banned_from: @bans } }
-    await forms.submit(pool => save_ship(edit pool, was, now))
+    await forms.submit(pool => {
+      owner = original.map(sister => sisters_owner(pool, sister, seen, now.owner)) else now.owner
+      save_ship(edit pool, was, Ship { ..now, owner })
+    })
+
     await on.close()
   }
 

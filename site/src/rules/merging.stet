@@ -5,13 +5,20 @@ import ./pool { Pool, Refusal }
 import ./renaming { Rename }
 import ./service { Period, Spell, max_period_days }
 import ./ships { Particulars, Port, Ship }
-import ./units { Earnings, Id }
+import ./units { Earnings, Id, Name }
 import ./voyages { Voyage }
 
 pub data Takings { period: Period, earnings: Earnings }
 
 pub fn save_ship(edit pool: Pool, was: Ship?, now: Ship) {
   pool.put_ship(to_save(was, now, pool.ships.get(now.id), merge_ship))
+}
+
+// A new sister's form starts with the owner of `original`, whose renames were then `seen`. If that
+// was left alone and has been renamed, saving it would start a second owner under the old name.
+pub fn sisters_owner(pool: Pool, original: Ship, seen: [Rename], typed: Name) -> Name {
+  is_stale = typed == original.owner and pool.renames_of(original.owner) != seen
+  if is_stale { pool.ships.get(original.id)?.owner else typed } else { typed }
 }
 
 pub fn save_port(edit pool: Pool, was: Port?, now: Port) {
