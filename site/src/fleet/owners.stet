@@ -25,10 +25,10 @@ pub view Owners() {
   if not @rows.is_empty() {
     <section class="panel owners">
       <h2>"Owners"</h2>
-      <Listing rows={@table} label="Owners" empty="" cards={false}>
+      <Listing rows={@table} label="Owners" empty="">
         view cell(row, field) {
           match field {
-            "owner" => <OwnerTag owner={row.owner}/>
+            "owner" => <span class="name"><OwnerTag owner={row.owner}/></span>
             "actions" => <button
               class="small"
               aria-label="Rename {row.owner}"

@@ -134,3 +134,16 @@ test "History and adjustments use the new name, whether the rename or the close 
   expect rows_in(tab, ".dues")[3].starts_with("{as_closed} |")
   expect paid_in_csv(tab, as_closed) == ["976691.85", "403727.17"]
 }
+
+test "the longest name leaves its button in sight on a phone, and fits its form" {
+  name = "W".repeat(80)
+  tab = open_tab("/fleet")
+  tab.resize(360, 800)
+  rename_owner(tab, "Okafor Lines", name)
+  for button in tab.bounding_boxes(css(".owners td button")) {
+    expect button.x + button.width < 360.0
+  }
+
+  tab.click("Rename {name}")
+  expect not tab.overflows_horizontally(css("dialog"))
+}
