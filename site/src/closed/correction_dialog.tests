@@ -3,8 +3,8 @@ import csv
 import json
 import test_tabs { BrowserTab, css, open_tab }
 import ../driving {
-  adjustments_due, close_period, closed_periods, correct, drop_file, enter_dates, enter_earnings, fill_in,
-  go_to, open_period, open_statement, owners_due, remove_ship, rows_in,
+  adjustments_due, close_period, closed_periods, correct, drop_file, enter_dates, enter_earnings,
+  fill_in, go_to, open_period, open_statement, owners_due, remove_ship, rows_in,
 }
 import ../rules/example { example_pool }
 import ../rules/units { Usd }

@@ -40,6 +40,12 @@ pub data ClosingStatement {
 
 // Returns each spelling once, among its shares and its corrections.
 pub fn ClosingStatement.owners(self) -> List<Name> {
+  claim every owner: Name {
+    result.has(owner)
+      == (@shares.entries.any(entry => entry.owner == owner)
+        or @corrections.any(one => one.entries.any(entry => entry.owner == owner)))
+  }
+
   entries = @shares.entries + @corrections.flat_map(correction => correction.entries)
   Set<Name>.of(entries.map(entry => entry.owner)).into_list()
 }
@@ -88,6 +94,11 @@ fn ClosedPeriod.with_owners_now(self, settlement: Settlement) -> Settlement {
 }
 
 pub fn ClosedPeriod.after(self, rename: Rename) -> ClosedPeriod {
+  claim identical(result, ClosedPeriod { ..self, renamed: result.renamed })
+  claim every then in @statement.owners() {
+    result.owner_now(then) == rename.applied_to(@owner_now(then))
+  }
+
   names =
     @statement.owners().map(then => Rename { from: then, to: rename.applied_to(@owner_now(then)) })
   ClosedPeriod { ..self, renamed: names.filter(one => one.to != one.from) }

@@ -4,7 +4,7 @@ import unicode
 import ./books { ClosedPeriod, ClosingStatement, days_worked, only_her_own_spells_cost_her_days }
 import ./closing { closing_statement }
 import ./rating { Weight, Weighted }
-import ./renaming { Rename }
+import ./renaming { Rename, can_rename, is_renamed }
 import ./service { Period, Spell, working_days }
 import ./ships { Port, Ship }
 import ./units { Earnings, FuelPrice, Id, Name }
@@ -115,6 +115,11 @@ pub type Pool {
       }
     }
   }
+  // Only a rename changes who a closed period's owners now are.
+  claim every method except [rename_owner] {
+    @closed.size >= old @closed.size
+      and every i, closed in old @closed { @closed[i].renamed == closed.renamed }
+  }
   // A closed statement never changes, whatever change is added later.
   claim every method {
     @closed.size >= old @closed.size
@@ -187,12 +192,36 @@ pub fn Pool.put_ship(edit self, ship: Ship) {
 
 // Their ships take the new name, and each closed period notes it beside its statement.
 pub fn Pool.rename_owner(edit self, rename: Rename) {
-  is_respelling = is_same_name(rename.from, rename.to)
-  if not @has_owner(rename.from) { fail Refusal.owner_has_no_ship }
-  if not is_respelling and @has_owner(rename.to) { fail Refusal.name_of_owner }
-  if not is_respelling and @had_owner(rename.to) { fail Refusal.name_of_past_owner }
+  claim succeeds == can_rename(old self, rename)
+  claim if fails { identical(self, old self) } else { is_renamed(old self, self, rename) }
+  claim identical(self, Pool { ..old self, ships: @ships, closed: @closed, renames: @renames })
+  claim if succeeds and rename.to != rename.from { @renames == old @renames + [rename] }
 
-  for _, edit ship in @ships { ship.owner = rename.applied_to(ship.owner) }
+  if not @ships.any((_, ship) => is_same_name(ship.owner, rename.from)) {
+    fail Refusal.owner_has_no_ship
+  }
+
+  if @ships.any((_, ship) => rename.clashes_with(ship.owner)) { fail Refusal.name_of_owner }
+
+  // Every owner in a closed statement has a total in History, under their present name.
+  for closed in @closed {
+    if closed.statement.owners().any(then => rename.clashes_with(closed.owner_now(then))) {
+      fail Refusal.name_of_past_owner
+    }
+  }
+
+  @ships = rename.fleet_after(@ships)
+  prove every id, ship in @ships {
+    (old @ships).get(id) is some(was)
+      and ship.id == was.id
+      and ship.name == was.name
+      and ship.owner == rename.applied_to(was.owner)
+  }
+
+  prove every _, ship in @ships {
+    ship.owner == rename.to or not is_same_name(ship.owner, rename.to)
+  }
+
   @closed = @closed.map(closed => closed.after(rename))
   if rename.to != rename.from { @renames.push(rename) }
 }
@@ -200,17 +229,6 @@ pub fn Pool.rename_owner(edit self, rename: Rename) {
 // Returns the renames that have freed this name, taken it or respelled it.
 pub fn Pool.renames_of(self, name: Str) -> List<Rename> {
   @renames.filter(rename => is_same_name(rename.from, name) or is_same_name(rename.to, name))
-}
-
-fn Pool.has_owner(self, name: Str) -> Bool {
-  @ships.any((_, ship) => is_same_name(ship.owner, name))
-}
-
-// Every owner in a closed statement has a total in History, under their present name.
-fn Pool.had_owner(self, name: Str) -> Bool {
-  @closed.any(closed => {
-    closed.statement.owners().any(then => is_same_name(closed.owner_now(then), name))
-  })
 }
 
 // Her spells go with her, and no other ship's do. Each closed period keeps the days that she had.
