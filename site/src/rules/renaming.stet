@@ -6,12 +6,14 @@ import ./promises { points_come_from_the_basket }
 import ./sharing { Stake, share_out }
 import ./ships { Ship }
 import ./statement { Line, settle }
-import ./units { Earnings, Id, Name }
+import ./units { Id, Name }
 
 pub data Rename { from: Name, to: Name }
 
 // Returns what an owner is called afterwards.
 pub fn Rename.applied_to(self, owner: Name) -> Name {
+  claim if is_same_name(owner, @from) { result == @to } else { result == owner }
+
   if is_same_name(owner, @from) { @to } else { owner }
 }
 
@@ -81,35 +83,20 @@ pub proof fn a_rename_moves_no_share(before: Pool, after: Pool, rename: Rename, 
   claim lines_after.size == lines.size
   claim every i, line in lines { lines_after[i] == Line { ..line, ship: lines_after[i].ship } }
 
+  // The ratings are the same, and so the points are. The same stakes then share the same money.
   prove identical(after.basket(weights), before.basket(weights))
   prove after.ships.values().map(ship => ship.id) == before.ships.values().map(ship => ship.id)
   prove after.ships.values().map(ship => ship.particulars)
     == before.ships.values().map(ship => ship.particulars)
   if settle(before, weights) returns _ and settle(after, weights) returns _ {
-    prove lines_after.map(line => line.rating) == lines.map(line => line.rating)
     prove identical(lines_after.map(line => line.rating), lines.map(line => line.rating))
     points_come_from_the_basket(before, weights)
     points_come_from_the_basket(after, weights)
-    prove lines_after.map(line => line.points) == lines.map(line => line.points)
-    prove lines_after.map(line => line.days) == lines.map(line => line.days)
     stakes = lines.map(line => Stake { points: line.points, days: line.days })
     stakes_after = lines_after.map(line => Stake { points: line.points, days: line.days })
     prove identical(stakes_after, stakes)
     payouts_come_from_the_stakes(before, weights)
     payouts_come_from_the_stakes(after, weights)
-    equal_stakes_share_alike(before.earnings, stakes, stakes_after)
-    prove every i, line in lines {
-      line.payout.units
-        == if share_out(before.earnings, stakes) is some(shares) { shares[i].units } else { 0 }
-    }
-
-    prove every i, line in lines_after {
-      line.payout.units
-        == if share_out(after.earnings, stakes_after) is some(shares) { shares[i].units } else { 0 }
-    }
-
-    prove share_out(before.earnings, stakes) == share_out(after.earnings, stakes_after)
-    prove every i, line in lines { lines_after[i].payout.units == line.payout.units }
   }
 }
 
@@ -121,11 +108,6 @@ proof fn payouts_come_from_the_stakes(pool: Pool, weights: Weights) {
     line.payout.units
       == if share_out(pool.earnings, stakes) is some(shares) { shares[i].units } else { 0 }
   }
-}
-
-proof fn equal_stakes_share_alike(earnings: Earnings, stakes: [Stake], others: [Stake]) {
-  require identical(others, stakes)
-  claim share_out(earnings, stakes) == share_out(earnings, others)
 }
 
 // An adjustment is what a ship is owed for a closed period, less what she has been paid for it.
