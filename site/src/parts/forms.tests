@@ -93,3 +93,46 @@ test "so have the corrected earnings" {
   tab.type("The pool’s net earnings", "lots")
   expect_messages(tab, 1)
 }
+
+// Finds the open form's text fields as a person would, so that one that's added later is found too.
+fn text_fields(tab: BrowserTab) -> List<Text> {
+  field = "dialog input:not([type=date], [type=checkbox])"
+  var names = Set<Text>()
+  while names.size < tab.count(css(field)) {
+    if tab.count(css("{field}:focus")) == 1 { _ = names.add(tab.name_of(css("{field}:focus"))) }
+    tab.press("tab")
+  }
+
+  names.into_list()
+}
+
+test "whatever is typed in any field is saved, or else is refused under that field" {
+  set_time_limit(120s)
+  (address, button) = each(
+    ("/", "Save these weights"),
+    ("/payouts", "Enter earnings"),
+    ("/payouts", "Edit Dry dock of Aegean Titan"),
+    ("/history/2026-12-01", "Correct earnings"),
+    ("/fleet", "Edit Niger Star"),
+    ("/fleet", "Rename Okafor Lines"),
+    ("/voyages?voyage=0", "Edit this voyage"),
+    ("/ports", "Edit Dublin"),
+  )
+
+  tab = open_tab("/payouts")
+  close_period(tab)
+  before = tab.stored(:local, "tanker-pool")
+  tab.visit(address)
+  tab.click(button)
+  for field in text_fields(tab) {
+    for text in ["17", "Lagos"] {
+      tab.type(field, text)
+      tab.click("Save")
+      is_refused = tab.count(css("dialog")) == 1
+      expect (tab.stored(:local, "tanker-pool") == before) == is_refused
+      if is_refused { expect tab.attribute(field, "aria-invalid") == "true" }
+      tab.click(if is_refused { "Cancel" } else { "Undo" })
+      tab.click(button)
+    }
+  }
+}
