@@ -131,8 +131,8 @@ main > header button:not(.primary) { border: 1px solid var(--border); background
 .form-field { display: grid; grid-template-columns: minmax(0, 1fr); gap: 0.3rem }
 .form-field .field-error { margin: 0 }
 
-/* The look marks a bare field, but not the box around a number and its unit. */
-.input:has(> [aria-invalid="true"]) { border-color: var(--destructive); outline-color: var(--destructive) }
+/* The look marks a bare field, but not the box around a number and its unit, or around a ship's bans. */
+:is(.input, .multi-select):has(> [aria-invalid="true"]) { border-color: var(--destructive); outline-color: var(--destructive) }
 
 .buttons { display: inline-flex; gap: 0.3rem; align-items: center }
 

@@ -8,6 +8,8 @@ import ../rules/merging { merge_bans, save_ship, sisters_owner }
 import ../rules/ships { Particulars, Ship }
 import ../rules/units { Id, Name }
 
+const bans_label = "Ports that refuse her, whatever her size"
+
 // The bans as they stood without the form's changes, and with them, when one was last picked.
 data Picks { was: List<Id> = [], now: List<Id> = [] }
 
@@ -28,16 +30,18 @@ pub view ShipDialog(id: Id, sister_of: Ship?, on.close) {
   // A draft takes a list as one field, and once that's edited it stops following other tabs. So the
   // draft's bans are left alone, and what's picked here is laid over them.
   var picks = Picks {}
+  var typed_ban = ""
   live unpicked_bans = @draft.particulars.banned_from.value() else []
   live bans = merge_bans(@picks.was, @picks.now, @unpicked_bans)
   live title = if @saved is none { "Add a ship" } else { "Edit ship" }
 
   fn save(ship: Ship) {
     (was, original, seen) = (copy @saved, copy sister_of, copy @renames_at_first)
+    ban = copy @typed_ban
     now = Ship { ..ship, particulars: Particulars { ..ship.particulars, banned_from: @bans } }
     await forms.submit(pool => {
       owner = original.map(sister => sisters_owner(pool, sister, seen, now.owner)) else now.owner
-      save_ship(edit pool, was, Ship { ..now, owner })
+      save_ship(edit pool, was, Ship { ..now, owner }, ban)
     })
 
     await on.close()
@@ -58,6 +62,8 @@ pub view ShipDialog(id: Id, sister_of: Ship?, on.close) {
       <ParticularsFields draft={edit @draft.particulars}/>
       <BansField
         banned_from={@bans}
+        typed={edit @typed_ban}
+        part={edit @draft.particulars.banned_from}
         on.change={@picks = Picks { was: @unpicked_bans, now: value }}
       />
       <FormButtons can_remove={@saved is not none} on.remove={remove()} on.cancel={on.close()}/>
@@ -95,21 +101,31 @@ view ParticularsFields(edit draft: Draft<Particulars>) {
   </label>
 }
 
-view BansField(banned_from: List<Id>, on.change: List<Id>) {
-  var search = ""
-
+// `part` only tells the form which field a refusal is about.
+view BansField(
+  banned_from: List<Id>,
+  edit typed: Text,
+  edit part: Draft<List<Id>>,
+  on.change: List<Id>,
+) {
   // These aren't shown, but count again if another tab undoes the removal.
   live by_removed_ports = banned_from.filter(id => not desk.pool.ports.has(id))
 
-  <div class="stack bans">
-    <label for="bans">"Ports that refuse her, whatever her size"</label>
-    <MultiSelect
-      id="bans"
-      chosen={port_options(id => banned_from.has(id))}
-      options={port_options(_ => true).filter(port => text_search.contains(port.label, @search))}
-      on.search={@search = value}
-      on.change={on.change(ports_among(value) + @by_removed_ports)}
-    />
+  // A message is put after the label, and so under the whole box. Without `for` and `aria-label`,
+  // that label would belong to the first chosen port's button, and have her bans in its words.
+  <div class="form-field bans">
+    <label for="bans">
+      {bans_label}
+      <MultiSelect
+        id="bans"
+        aria-label={bans_label}
+        form-part={edit @part}
+        chosen={port_options(id => banned_from.has(id))}
+        options={port_options(_ => true).filter(port => text_search.contains(port.label, @typed))}
+        on.search={@typed = value}
+        on.change={on.change(ports_among(value) + @by_removed_ports)}
+      />
+    </label>
   </div>
 }
 

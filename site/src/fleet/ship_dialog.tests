@@ -1,6 +1,8 @@
 // What becomes of text that's left among the ports that refuse a ship.
+import json
 import test_tabs { BrowserTab, css, open_tab }
-import ../driving { go_to, payout_of, totals_due }
+import ../driving { add_ban, go_to, lift_ban, payout_of, totals_due }
+import ../rules/example { example_pool }
 
 with test_tabs
 
@@ -48,4 +50,28 @@ test "a port that already refuses her does so once" {
   expect tab.count(css("dialog")) == 0 and tab.is_disabled("Undo")
   expect tab.texts(css(".ship small"))[5] == "Refused by New York"
   expect payout_of(tab, "Coral Orchid") == "$289,318.38"
+}
+
+test "the text counts beside the bans that were picked or lifted" {
+  tab = open_with_text("Coral Orchid", "Sant")
+  tab.click("Save")
+  add_ban(tab, "Santos")
+  tab.type(bans, "Lagos")
+  lift_ban(tab, "New York")
+  expect tab.value(bans) == "Lagos"
+  tab.click("Save")
+  expect tab.texts(css(".ship small"))[5] == "Refused by Santos, Refused by Lagos"
+}
+
+test "the text is read against what another tab has saved, whether or not this one has heard" {
+  tab = open_with_text("Coral Orchid", "Lagos")
+  theirs = json.encode(example_pool())
+    .replace(`"Lagos"`, `"Apapa"`)
+    .replace(`"banned_from":[5]`, `"banned_from":[3]`)
+  tab.store(:local, "tanker-pool", theirs, is_heard: each(false, true))
+  tab.click("Save")
+  expect tab.has_text(css("dialog .bans"), "No port has that name.")
+  tab.type(bans, "New York")
+  tab.click("Save")
+  expect tab.texts(css(".ship small"))[5] == "Refused by Santos, Refused by New York"
 }

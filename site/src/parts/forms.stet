@@ -23,6 +23,7 @@ table field_at_fault(refusal: Refusal) -> Str? {
   :name_of_past_owner  => "name"
   :no_load_port        => "load_port"
   :no_discharge_port   => "discharge_port"
+  :no_port_to_ban      => "particulars.banned_from"
   :no_such_ship        => "ship"
   :spell_dates_clash   => "last"
   :period_dates_clash  => "period.last"
@@ -34,6 +35,7 @@ fn explain(refusal: Refusal) -> Text {
   match refusal {
     :name_taken => "That name is already in use."
     :no_load_port | :no_discharge_port => "That port has been removed."
+    :no_port_to_ban => "No port has that name. Pick one from the list, or clear this field."
     :no_such_ship => "That ship has left the pool."
     :port_in_use(voyage) => "“{voyage}” calls there. Change or remove that voyage first."
     :removed => "This has been removed in another tab, so nothing was saved."

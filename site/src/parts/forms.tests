@@ -6,8 +6,11 @@ import ../rules/example { example_pool }
 
 with test_tabs
 
-// A number's border is that of the box around it and its unit.
-const marked = "dialog :is(.input:has(> [aria-invalid=true]), :not(.input) > [aria-invalid=true])"
+// A number's border is that of the box around it and its unit, and a ship's bans have a box too.
+const boxes = ".input, .multi-select"
+
+const marked =
+  "dialog :is(:is({boxes}):has(> [aria-invalid=true]), :not({boxes}) > [aria-invalid=true])"
 
 fn lefts(tab: BrowserTab) -> List<F64> {
   tab.bounding_boxes(css("dialog label")).map(box => box.x.round())
@@ -82,6 +85,14 @@ test "so has an owner's new name" {
   tab = open_tab("/fleet")
   tab.click("Rename Okafor Lines")
   tab.type("Name", each("", "Lim Brothers"))
+  expect_messages(tab, 1)
+}
+
+test "so has a ban that's no port's name" {
+  tab = open_tab("/fleet")
+  tab.resize(each(390, 1280), 1200)
+  tab.click("Edit Coral Orchid")
+  tab.type("Ports that refuse her, whatever her size", "Lagoss")
   expect_messages(tab, 1)
 }
 

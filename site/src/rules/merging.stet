@@ -1,7 +1,7 @@
 // Saves just what was changed in a form, since another tab may have changed the rest. Throughout,
 // `was` is the value that the form was editing, `now` is what's in the form, and `saved` is what
 // the pool has. If `was` is none, the form is adding a record.
-import ./pool { Pool, Refusal }
+import ./pool { Pool, Refusal, is_same_name, name_key }
 import ./renaming { Rename, can_rename, is_renamed }
 import ./service { Period, Spell, max_period_days }
 import ./ships { Particulars, Port, Ship }
@@ -10,8 +10,24 @@ import ./voyages { Voyage }
 
 pub data Takings { period: Period, earnings: Earnings }
 
-pub fn save_ship(edit pool: Pool, was: Ship?, now: Ship) {
-  pool.put_ship(to_save(was, now, pool.ships.get(now.id), merge_ship))
+// `typed_ban` is the text that was left in the field for her bans.
+pub fn save_ship(edit pool: Pool, was: Ship?, now: Ship, typed_ban: Str) {
+  claim if fails { identical(pool, old pool) }
+  claim if succeeds and name_key(typed_ban) != "" {
+    pool.ships.get(now.id) is some(saved) and any id, port in pool.ports {
+      is_same_name(port.name, typed_ban) and saved.particulars.banned_from.has(id)
+    }
+  }
+
+  var ship = to_save(was, now, pool.ships.get(now.id), merge_ship)
+  if name_key(typed_ban) != "" {
+    port = pool.ports.values().first_where(port => is_same_name(port.name, typed_ban))
+      else fail Refusal.no_port_to_ban
+    bans = ship.particulars.banned_from
+    if not bans.has(port.id) { ship.particulars.banned_from = (bans + [port.id]).sorted() }
+  }
+
+  pool.put_ship(ship)
 }
 
 // A new sister's form starts with the owner of `original`, whose renames were then `seen`. If that

@@ -21,6 +21,7 @@ pub type Refusal =
   | name_taken
   | no_load_port
   | no_discharge_port
+  | no_port_to_ban
   | no_such_ship
   | port_in_use(voyage: Text)
   | removed

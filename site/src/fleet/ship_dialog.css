@@ -1,1 +1,0 @@
-.bans { --gap: 0.35rem }
