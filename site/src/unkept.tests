@@ -1,6 +1,11 @@
 // While the browser hasn't got the whole pool, every screen says so.
+import json
 import test_tabs { BrowserTab, css, open_tab }
-import ./driving { close_period, drop_file, enter_earnings, go_to, open_period, rows_in }
+import ./driving {
+  close_period, drop_file, enter_earnings, go_to, open_period, rows_in, set_fuel_price,
+}
+import ./rules/example { example_pool }
+import ./rules/pool { Pool }
 
 with test_tabs
 
@@ -38,4 +43,41 @@ test "a full browser goes on warning, and offers the pool as a file, until it ha
   go_to(tab, "History")
   expect rows_in(tab, ".periods")
     == ["Dec 1, 2026 to Dec 31, 2026 | Hard winter | $620 | $5,000,000.00"]
+}
+
+type Price = Int where 619 <= it <= 622
+type Event = enter(Price) | enter_elsewhere(Price) | fill | make_room | undo | redo | reload
+
+// Returns the fuel price that a reload would give.
+fn price_kept(tab: BrowserTab) -> Int {
+  text = tab.stored(:local, "tanker-pool") else return example_pool().fuel_price
+  json.decode<Pool>(text).fuel_price
+}
+
+// The example's price is among the few, so the pool often comes back to what the browser has.
+fn expect_true_warnings(events: [Event]) {
+  (tab, other) = (open_tab("/"), open_tab("/"))
+  tab.set_storage_full(true)
+  for event in events {
+    match event {
+      :enter(price) => set_fuel_price(tab, "{price}")
+      :enter_elsewhere(price) => set_fuel_price(other, "{price}")
+      :fill | :make_room => tab.set_storage_full(event is :fill)
+      :undo => if tab.is_enabled("Undo") { tab.click("Undo") }
+      :redo => if tab.is_enabled("Redo") { tab.click("Redo") }
+      :reload => tab.reload()
+    }
+
+    for one in [tab, other] {
+      dismiss_all(one)
+      expect is_warning(one) == (one.value("Slide the fuel price") != "{price_kept(one)}")
+    }
+  }
+}
+
+test "whatever happens, a tab warns just while a reload would change its pool" (
+  events: [Event; 6],
+) {
+  set_time_limit(120s)
+  expect_true_warnings(events)
 }
