@@ -20,6 +20,7 @@ live store = storage.slot(
   pool_key,
   example_pool(),
   from_text: read_mended,
+  shows_notice: false,
   on.outside_change: forget_history(),
 )
 
@@ -41,6 +42,10 @@ pub live benchmark = @pool.benchmark()
 pub live benchmark_statement = settle(@pool, @benchmark?.weights else @pool.weights)
 pub live can_undo = @history.can_undo()
 pub live can_redo = @history.can_redo()
+
+// After a save has failed, Undo or another tab can still bring the two back together.
+pub live is_kept = not @store.has_failed or is_same_pool(@pool, @pool_after_reload)
+live pool_after_reload = read_mended(unread.in_slot else "") else example_pool()
 
 // Ids are random, so that two tabs never choose the same one.
 pub fn new_id() -> Id { Random.below(1 << 50) }
@@ -79,6 +84,8 @@ fn save<E>(make_change: pure fn(edit Pool) fails E) -> Pool? fails E {
     if is_same_pool(saved, before) { none } else { some(before) }
   })
 
+  // After a failed save, the slot won't write over any change to its key, even a removal.
+  if @store.has_failed and Storage.get(:local, pool_key) is none { @store.set(@pool) }
   unread.look_again()
   replaced
 }

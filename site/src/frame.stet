@@ -6,7 +6,7 @@ import widgets/shortcuts
 import widgets/toasts
 import widgets/tooltips
 import ./desk
-import ./pool_file { PoolFileDialog }
+import ./pool_file { PoolFileDialog, UnkeptNotice }
 import ./unread { UnreadTexts }
 
 type Shortcut = undo | redo
@@ -38,6 +38,7 @@ pub view Frame(children: view()) {
     </header>
     <main class="flow">
       <UnreadTexts/>
+      <UnkeptNotice/>
       children()
     </main>
     <PoolFileDialog/>

@@ -81,3 +81,37 @@ test "whatever happens, a tab warns just while a reload would change its pool" (
   set_time_limit(120s)
   expect_true_warnings(events)
 }
+
+test "the warning goes if the browser has the same pool again, and not if it has another tab's" {
+  set_time_limit(120s)
+  expect_true_warnings(match each(0..4) {
+    0 => [:enter(621), :undo, :redo]
+    1 => [:make_room, :enter(619), :fill, :enter(621), :undo, :make_room, :enter_elsewhere(622)]
+    2 => [:enter(621), :make_room, :enter_elsewhere(621), :enter(622), :undo]
+    else => [:enter(621), :make_room, :enter_elsewhere(622), :enter(619), :reload]
+  })
+}
+
+test "the warning stays in sight, below the bar, far down a screen" {
+  tab = open_tab("/payouts")
+  tab.resize(each(360, 1280), 600)
+  tab.set_storage_full(true)
+  tab.click("Edit Dry dock of Aegean Titan")
+  tab.click("Remove")
+  tab.scroll_by(css("h2", text: "Out of service"), 0.0, 5000.0)
+  (notice, bar) = (tab.bounding_box(css(".unkept")), tab.bounding_box(css(".shell > header")))
+  expect bar.y + bar.height <= notice.y < 100.0 and not tab.overflows_horizontally(css("html"))
+}
+
+test "discarding an unreadable text to make room loses no change" {
+  tab = open_tab("/")
+  tab.store(:local, "tanker-pool", "damaged")
+  tab.set_storage_full(true)
+  set_fuel_price(tab, "700")
+  tab.click("Discard the text")
+  tab.click("Discard")
+  expect is_warning(tab)
+  tab.set_storage_full(false)
+  tab.type("Weight of Gulf diesel", "60")
+  expect not is_warning(tab) and price_kept(tab) == 700
+}

@@ -9,7 +9,7 @@ import ./desk { pool_key }
 // first moved to a key of its own, which starts with this.
 const aside_key = "{pool_key}.unread"
 
-var in_slot = Storage.get(:local, pool_key)
+pub var in_slot = Storage.get(:local, pool_key)
 var set_aside = read_set_aside()
 
 live other_tabs = storage.watch(pool_key, on.outside_change: look_again())
