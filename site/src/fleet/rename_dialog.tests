@@ -162,6 +162,44 @@ test "a new sister doesn't follow a sale, even of a ship whose owner was once re
   expect ships_owners(tab)[6..] == ["Lim Brothers", "Okafor Tankers", "Okafor Tankers"]
 }
 
+fn open_sisters_form(tab: BrowserTab) {
+  tab.click("Add a sister to Niger Star")
+  tab.type("Name", "Niger Moon")
+}
+
+test "a new sister follows her owner's rename, and not the first ship's sale" {
+  name: Name = each("Okafor Tankers", "OKAFOR Lines")
+  tab = open_tab("/fleet")
+  open_sisters_form(tab)
+  var pool = example_pool()
+  rename(edit pool, "Okafor Lines", name)
+  give(edit pool, 6, "Lim Brothers")
+  save_in_another_tab(tab, pool)
+  tab.click("Save")
+  expect ships_owners(tab)[8] == name
+  expect totals_due(tab)[2..] == ["Lim Brothers $1,597,253.44", "{name} $1,149,527.86"]
+}
+
+test "she follows it even if the first ship has been removed" {
+  tab = open_tab("/fleet")
+  open_sisters_form(tab)
+  var pool = example_pool()
+  rename(edit pool, "Okafor Lines", "Okafor Tankers")
+  pool.remove_ship(6)
+  save_in_another_tab(tab, pool)
+  tab.click("Save")
+  expect totals_due(tab)[3..] == ["Okafor Tankers $1,380,419.02"]
+}
+
+test "she's refused if her owner has left, and another has taken their name" {
+  tab = open_tab("/fleet")
+  open_sisters_form(tab)
+  var pool = example_pool()
+  for ship in okafor_ships { pool.remove_ship(ship) }
+  rename(edit pool, "Lim Brothers", "Okafor Lines")
+  expect_refusal(tab, pool, "the page can’t tell who this owner now is")
+}
+
 test "a close is refused if another tab has renamed an owner on the statement that was shown" {
   tab = open_tab("/payouts")
   tab.click("Close period")
