@@ -1,6 +1,6 @@
 // The renaming ticket's cases 6 and 7, and what else another tab can do while a form is open.
 import json
-import test_tabs { BrowserTab, css, open_tab }
+import test_tabs { BrowserTab, css, open_tab, role }
 import ../driving { rows_in, ships_owners, totals_due }
 import ../rules/example { example_pool }
 import ../rules/pool { Pool }
@@ -198,6 +198,25 @@ test "she's refused if her owner has left, and another has taken their name" {
   for ship in okafor_ships { pool.remove_ship(ship) }
   rename(edit pool, "Lim Brothers", "Okafor Lines")
   expect_refusal(tab, pool, "the page can’t tell who this owner now is")
+  expect tab.attribute("Owner", "aria-invalid") == "true"
+
+  // The owner who now has the name can still be picked.
+  tab.type("Owner", "")
+  tab.click(role(:option, "Okafor Lines"))
+  tab.click("Save")
+  expect ships_owners(tab)[4..] == ["Okafor Lines", "Okafor Lines", "Okafor Lines"]
+}
+
+test "she follows an Undo of the rename, but is refused if the pool has been replaced" {
+  tab = open_tab("/fleet")
+  var pool = example_pool()
+  rename(edit pool, "Okafor Lines", "Okafor Tankers")
+  tab.store(:local, "tanker-pool", json.encode(pool))
+  open_sisters_form(tab)
+  expect_refusal(tab, Pool(pool.period), "the page can’t tell who this owner now is")
+  save_in_another_tab(tab, example_pool())
+  tab.click("Save")
+  expect ships_owners(tab)[6..] == ["Okafor Lines", "Okafor Lines", "Okafor Lines"]
 }
 
 test "a close is refused if another tab has renamed an owner on the statement that was shown" {

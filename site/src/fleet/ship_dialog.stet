@@ -4,7 +4,7 @@ import widgets/combobox { Combobox, MultiSelect, Option }
 import widgets/dialog
 import ../desk
 import ../parts/forms { Field, FormButtons, NameField, NumberField }
-import ../rules/merging { merge_bans, save_ship, sisters_owner }
+import ../rules/merging { merge_bans, present_owner, save_ship }
 import ../rules/ships { Particulars, Ship }
 import ../rules/units { Id, Name }
 
@@ -25,7 +25,9 @@ pub view ShipDialog(id: Id, sister_of: Ship?, on.close) {
     new.id.set(id)
   })
 
-  var renames_at_first = sister_of.map(ship => desk.pool.renames_of(ship.owner)) else []
+  // A sister's form starts with an owner's name, which means whoever had it after these renames.
+  live named_owner = sister_of?.owner
+  var renames_seen = desk.pool.renames
 
   // A draft takes a list as one field, and once that's edited it stops following other tabs. So the
   // draft's bans are left alone, and what's picked here is laid over them.
@@ -36,15 +38,21 @@ pub view ShipDialog(id: Id, sister_of: Ship?, on.close) {
   live title = if @saved is none { "Add a ship" } else { "Edit ship" }
 
   fn save(ship: Ship) {
-    (was, original, seen) = (copy @saved, copy sister_of, copy @renames_at_first)
-    ban = copy @typed_ban
+    (was, seen, ban) = (copy @saved, copy @renames_seen, copy @typed_ban)
+    is_owner_left_alone = ship.owner == @named_owner
     now = Ship { ..ship, particulars: Particulars { ..ship.particulars, banned_from: @bans } }
     await forms.submit(pool => {
-      owner = original.map(sister => sisters_owner(pool, sister, seen, now.owner)) else now.owner
+      owner = if is_owner_left_alone { present_owner(pool, now.owner, seen) } else { now.owner }
       save_ship(edit pool, was, Ship { ..now, owner }, ban)
     })
 
     await on.close()
+  }
+
+  // The list has the owners as they are now, and the name may have passed to another of them.
+  fn pick_owner(owner: Text) {
+    editing.enter(edit @draft.owner, owner)
+    if owner == @named_owner { @renames_seen = desk.pool.renames }
   }
 
   fn remove() {
@@ -57,7 +65,7 @@ pub view ShipDialog(id: Id, sister_of: Ship?, on.close) {
       <h2>{@title}</h2>
       <div class="fields">
         <NameField value={edit @draft.name}/>
-        <OwnerField owner={edit @draft.owner}/>
+        <OwnerField owner={edit @draft.owner} on.pick={pick_owner(value)}/>
       </div>
       <ParticularsFields draft={edit @draft.particulars}/>
       <BansField
@@ -71,7 +79,7 @@ pub view ShipDialog(id: Id, sister_of: Ship?, on.close) {
   </dialog.AlertDialog>
 }
 
-view OwnerField(edit owner: Draft<Name>) {
+view OwnerField(edit owner: Draft<Name>, on.pick: Text) {
   <Field label="Owner">
     <Combobox
       form-part={edit @owner}
@@ -79,7 +87,7 @@ view OwnerField(edit owner: Draft<Name>) {
       options={desk.owners.filter(known => text_search.contains(known, @owner.text()))}
       no_options=""
       on.input={editing.enter(edit @owner, value)}
-      on.pick={editing.enter(edit @owner, value)}
+      on.pick={on.pick(value)}
     >
       view row(known) { {known} }
     </Combobox>

@@ -21,6 +21,7 @@ table field_at_fault(refusal: Refusal) -> Str? {
   :name_taken          => "name"
   :name_of_owner       => "name"
   :name_of_past_owner  => "name"
+  :owner_unknown       => "owner"
   :no_load_port        => "load_port"
   :no_discharge_port   => "discharge_port"
   :no_port_to_ban      => "particulars.banned_from"
@@ -53,6 +54,7 @@ fn explain(refusal: Refusal) -> Text {
     :no_next_period => "The next period would end after the year 9999, so this one can’t be closed."
     :owner_was_renamed => "This owner has been renamed in another tab, so nothing was saved."
     :owner_has_no_ship => "This owner no longer has a ship in the pool, so nothing was saved."
+    :owner_unknown => "Another tab has changed the owners, and the page can’t tell who this owner now is. Clear this field, and pick one."
     :name_of_owner => "Another owner has that name."
     :name_of_past_owner =>
       "Another owner has that name. They have left the pool, but still have a total in History."

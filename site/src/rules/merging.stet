@@ -30,11 +30,24 @@ pub fn save_ship(edit pool: Pool, was: Ship?, now: Ship, typed_ban: Str) {
   pool.put_ship(ship)
 }
 
-// A new sister's form starts with the owner of `original`, whose renames were then `seen`. If that
-// was left alone and has been renamed, saving it would start a second owner under the old name.
-pub fn sisters_owner(pool: Pool, original: Ship, seen: [Rename], typed: Name) -> Name {
-  is_stale = typed == original.owner and pool.renames_of(original.owner) != seen
-  if is_stale { pool.ships.get(original.id)?.owner else typed } else { typed }
+// Returns the present name of the owner that a form `named` when the pool's renames were `seen`.
+// Any of those that the pool no longer has were undone, and so are followed backward.
+pub fn present_owner(pool: Pool, named: Name, seen: [Rename]) -> Name {
+  var shared = 0
+  while shared < seen.size and pool.renames.get(shared) == seen[shared] { shared += 1 }
+  undone = seen[shared..].reversed().map(rename => Rename { from: rename.to, to: rename.from })
+
+  var owner = named
+  for rename in undone + pool.renames[shared..] {
+    // The name has passed to someone else, and this owner has no other.
+    if rename.clashes_with(owner) { fail Refusal.owner_unknown }
+    owner = rename.applied_to(owner)
+  }
+
+  // Renames also go when the whole pool is replaced, and then they say nothing of its owners.
+  has_ship = pool.ships.any((_, ship) => is_same_name(ship.owner, owner))
+  if not (undone.is_empty() or has_ship) { fail Refusal.owner_unknown }
+  owner
 }
 
 pub fn save_port(edit pool: Pool, was: Port?, now: Port) {

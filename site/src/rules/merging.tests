@@ -55,8 +55,7 @@ fn expect_named_owner(earlier: [Step], place: Place, meanwhile: [Step]) {
   for step in meanwhile { take_step(edit worlds, step) }
 
   now = worlds[worlds.size - 1]
-  seen = then.pool.renames_of(first_ship.owner)
-  found: Name? = sisters_owner(now.pool, first_ship, seen, first_ship.owner)
+  found: Name? = present_owner(now.pool, first_ship.owner, then.pool.renames) catch _ { none }
   if found is some(owner) {
     expect now.identities[owner.lower_ascii()] == named
   } else {
@@ -74,4 +73,24 @@ test "a sister goes to the owner that her form named, and is refused only if the
   meanwhile: List<Step>,
 ) {
   expect_named_owner(earlier, place, meanwhile)
+}
+
+test "that holds for every short series too" {
+  steps: List<Step> = [
+    :rename(0, :cy), :rename(0, :loud_ann), :rename(1, :ann), :rename(1, :cy), :give(0, :bo),
+    :give(1, :ann), :give(2, :cy), :remove(0), :undo,
+  ]
+
+  earlier: List<Step> = match each(0..3) {
+    0 => []
+    1 => [:remove(2), :rename(0, :cy)]
+    else => [:rename(0, :cy), :give(0, :ann)]
+  }
+
+  place: Place = each(0, 1)
+  for a in steps {
+    for b in steps {
+      for c in steps { expect_named_owner(earlier, place, [a, b, c]) }
+    }
+  }
 }

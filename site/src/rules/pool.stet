@@ -35,6 +35,7 @@ pub type Refusal =
   | not_closed
   | owner_was_renamed
   | owner_has_no_ship
+  | owner_unknown
   | name_of_owner
   | name_of_past_owner
 
@@ -52,7 +53,7 @@ pub type Pool {
   // The period that's open, and its earnings.
   pub readonly period: Period,
   pub earnings: Earnings,
-  // Every rename so far, by which a form tells whether a name still means the same owner.
+  // Every rename so far, by which a form tells what has become of the owner that it named.
   pub readonly renames: List<Rename> = [],
   // The oldest is first.
   pub readonly closed: List<ClosedPeriod> = [],
