@@ -1,6 +1,6 @@
 // The ticket's case 1.
 import csv
-import test_tabs { BrowserTab, css, open_tab, role }
+import test_tabs { BrowserTab, css, open_blank_tab, open_tab, role }
 import ../driving {
   adjustments_due, close_period, closed_periods, enter_earnings, fill_in, go_to, lift_ban,
   open_statement, remove_ship, rows_in, set_fuel_price,
@@ -93,4 +93,17 @@ test "the newest period is first, and a loss says how it was shared" {
   tab.click("Undo")
   tab.click("Back to the history")
   expect closed_periods(tab) == [december]
+}
+
+test "on a phone, each owner's total is on one line" {
+  tab = open_blank_tab()
+  tab.set_language(each("en-US", "en-GB"))
+  tab.resize(360, 800)
+  tab.visit("/payouts")
+  close_period(tab)
+  for address in ["/history", "/history/2026-12-01"] {
+    tab.visit(address)
+    expect tab.texts(css(":is(.year, .dues) strong"))[0].ends_with("$1,720,672.36")
+    for total in tab.bounding_boxes(css(":is(.year, .dues) strong")) { expect total.height < 25.0 }
+  }
 }
