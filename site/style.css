@@ -103,7 +103,7 @@ main.flow > :not(dialog) { margin-block: 0 1rem }
   background: var(--voyage);
 }
 
-.panel .stats { grid-template-columns: repeat(auto-fit, minmax(min(100%, 14rem), 1fr)) }
+.panel .stats { grid-template-columns: repeat(auto-fit, minmax(min(100%, 17rem), 1fr)) }
 .panel .stats > div { padding-top: 0; border-top: 0 }
 main > header button:not(.primary) { border: 1px solid var(--border); background: var(--background) }
 [role="tab"] .swatch { margin: 0 }

@@ -1,7 +1,7 @@
 // Runs in the page, and returns how many amounts it shows and what's wrong with any of them.
 () => {
   const money = /[-−+]?(US)?\$\d+(,\d{3})*(\.\d\d)?/g
-  const slack = 1, widestWithCards = 768
+  const slack = 1
   const root = document.querySelector("dialog[open]") ?? document.querySelector("main")
 
   const boxesOf = (node, from, to) => {
@@ -16,12 +16,13 @@
     Math.min(a.right, b.right) - Math.max(a.left, b.left) > slack &&
     Math.min(a.bottom, b.bottom) - Math.max(a.top, b.top) > 4
 
-  // All that it's in has to be wide enough, as far out as a table that scrolls or a chart's label.
+  // All that it's in has to be wide enough, even a table that could be scrolled. But one with a
+  // column for each owner or voyage can be of any width, once the window is too wide for cards.
   const spills = (box, element) => {
     for (; element; element = element.parentElement) {
       const style = getComputedStyle(element)
       if (["inline", "contents"].includes(style.display)) continue
-      if (element !== root && style.overflowX === "auto" && innerWidth > widestWithCards) return false
+      if (style.display === "table" && element.closest(".pin-first")) return false
       const room = element.getBoundingClientRect()
       const [left, right] = [room.left + parseFloat(style.paddingLeft), room.right - parseFloat(style.paddingRight)]
       if (box.left < left - slack || box.right > right + slack) return true

@@ -6,7 +6,7 @@ finds an amount in the middle of a sentence, or one that's added later.
 """
 import http.server, json, os, pathlib, shutil, subprocess, sys, tempfile, threading, time
 
-WIDTHS = [360, 375, 390, 412, 480, 570, 641, 769, 830, 961, 1280]
+WIDTHS = [360, 375, 390, 412, 480, 570, 641, 769, 830, 920, 1024, 1280]
 SCREENS = ["/", "/compare", "/payouts", "/history", "/history/2026-12-01"]
 MEASURE = pathlib.Path(__file__).with_name("amounts.js").read_text()
 
@@ -109,6 +109,7 @@ def check_screens(tab, language, dollar):
         pool.earnings = -999999999.99
         for (const [id, ship] of pool.ships) if (id > 0) ship.owner = "Okafor International Tanker Holdings"
         for (const [, ship] of pool.ships) ship.particulars.capacity = 600000
+        pool.ships[0][1].name += " of the Seven Seas"
         for (const [, voyage] of pool.voyages) Object.assign(voyage, { parcel: 600000, freight_rate: 500, dues: 1e7 })
     """)
     for address in ["/", "/payouts", "/voyages", "/voyages?voyage=5"]:

@@ -2,6 +2,7 @@ import editing { Draft }
 import widgets/dialog
 import ../desk
 import ../parts/forms { FormButtons, NumberField }
+import ../parts/money { Money }
 import ../parts/show
 import ../rules/books { ClosedPeriod }
 import ../rules/merging { save_correction }
@@ -37,7 +38,9 @@ pub view CorrectionDialog(opened: ClosedPeriod, on.close) {
         value={edit @draft.earnings}
       />
       <p class="muted">
-        "{show.period(opened.period())} closed with {show.cents(opened.statement.shares.earnings)}. Its statement stays as it is, and each ship’s adjustment is due with the open period."
+        "{show.period(opened.period())} closed with "
+        <Money amount={opened.statement.shares.earnings}/>
+        ". Its statement stays as it is, and each ship’s adjustment is due with the open period."
       </p>
       <FormButtons on.cancel={on.close()}/>
     </form>

@@ -28,7 +28,7 @@ PeriodRow is fields.Fields
 
 const columns: List<data_table.Column> = [
   column("period.first", "Period"),
-  column("weighting", "Weights"),
+  column("weighting", "Weights", cell_class: "wrap"),
   column("fuel_price", "Fuel"),
   column("earnings", "Earnings as closed"),
   column("corrected", "Since corrected to"),
@@ -39,7 +39,12 @@ view Periods() {
   live table =
     data_table.table(@rows, row => "{row.period.first}", columns, default_sort: "-period.first")
 
-  <Listing rows={@table} label="Closed periods" empty="No period has been closed yet.">
+  <Listing
+    rows={@table}
+    label="Closed periods"
+    has_amounts={true}
+    empty="No period has been closed yet."
+  >
     view cell(row, field) {
       match field {
         "period.first" => <a class="row-link" href="/history/{row.period.first}">

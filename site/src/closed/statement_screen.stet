@@ -7,6 +7,7 @@ import ../desk
 import ../frame { Frame }
 import ../parts/csv_button { CsvButton }
 import ../parts/listing { Listing }
+import ../parts/money { Money }
 import ../parts/show
 import ../parts/terms { Terms }
 import ../parts/totals { Adjustments, OwnerTotals }
@@ -35,7 +36,7 @@ view StatementScreen(first: Date) at "/history/{first}" in Frame {
     </header>
     if closed.corrected_earnings() is some(earnings) {
       <p class="alert warning" role="status">
-        "The earnings have since been corrected to {show.cents(earnings)}."
+        <span>"The earnings have since been corrected to " <Money amount={earnings}/> "."</span>
       </p>
     }
     <Statement closed={closed}/>
@@ -75,8 +76,8 @@ data ShareRow { entry: Entry }
 ShareRow is fields.Fields
 
 const columns: List<data_table.Column> = [
-  column("entry.name", "Ship"),
-  column("entry.owner", "Owner"),
+  column("entry.name", "Ship", cell_class: "wrap"),
+  column("entry.owner", "Owner", cell_class: "wrap"),
   column("entry.days", "Days"),
   column("entry.points", "Points"),
   column("entry.amount", "Payout"),
@@ -95,7 +96,7 @@ view Shares(shares: Settlement) {
       }
     </p>
   }
-  <Listing rows={@table} label="Payouts" empty="The pool had no ships.">
+  <Listing rows={@table} label="Payouts" has_amounts={true} empty="The pool had no ships.">
     view cell(row, field) {
       match field {
         "entry.days" => "{row.entry.days} of {shares.period.days()}"

@@ -63,5 +63,4 @@ polyline {
   color: var(--background);
   font-size: 0.85rem;
   font-weight: 700;
-  translate: -50%;
 }

@@ -11,6 +11,11 @@ const price_step = 20
 const sampled_prices = prices_from(min_fuel_price, price_step)
 const labelled_prices = prices_from(400, 400)
 
+// In hundredths of the plot.
+const label_height = 10.0
+const label_width = 14.0
+const label_width_on_a_phone = 36.0
+
 fn prices_from(first: Int, step: Int) -> List<FuelPrice> {
   var prices = List<FuelPrice>()
   for price in first..=max_fuel_price by step { prices.push(price) }
@@ -34,6 +39,9 @@ pub view Chart(chaser: Size, leader: Size, passes: List<Pass>) {
   live top = (@highest / 100 / @grid_step + 1) * @grid_step
   live price = @pointed_at else desk.pool.fuel_price
   live reading = points_at(@ships, desk.basket, [@price])[0]
+  live marks = passes.map(pass => {
+    (across(pass.price), down(points_at(@ships, desk.basket, [pass.price])[0][chaser], @top))
+  })
 
   <figure>
     <figcaption>
@@ -65,10 +73,15 @@ pub view Chart(chaser: Size, leader: Size, passes: List<Pass>) {
       <div class="cursor" style.left="{across(@price)}%">
         if @pointed_at is none { <span>"Today"</span> }
       </div>
-      for pass in passes key pass.price {
-        points = points_at(@ships, desk.basket, [pass.price])[0][chaser]
-        <div class="pass" style.left="{across(pass.price)}%" style.top="{down(points, @top)}%">
-          <span>{show.fuel_price(pass.price)}</span>
+      for i, (x, y) in @marks key passes[i].price {
+        // A label that would cover an earlier one is left out, as the words above have every price.
+        room = x - (@marks[..i].last_where(mark => (mark.1 - y).abs() < label_height)?.0 else -100.0)
+        <div class="pass" style.left="{x}%" style.top="{y}%">
+          if room > label_width {
+            <span class.wide-only={room < label_width_on_a_phone} style.translate="{-x}%">
+              {show.fuel_price(passes[i].price)}
+            </span>
+          }
         </div>
       }
     </div>
@@ -101,8 +114,13 @@ view Axes(top: Int, step: Int) {
       <span>{points}</span>
     </div>
   }
-  for price in labelled_prices {
-    <span class="tick" aria-hidden="true" style.left="{across(price)}%">
+  for i, price in labelled_prices key price {
+    <span
+      class="tick"
+      class.wide-only={i % 2 == 1}
+      aria-hidden="true"
+      style.left="{across(price)}%"
+    >
       {show.fuel_price(price)}
     </span>
   }

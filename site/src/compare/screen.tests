@@ -134,6 +134,10 @@ test "a lead that changes hands three times is told in order" {
     "That’s $124 below today’s price, with the weights in use. Brute goes ahead at $706. Auk goes ahead at $1,501.",
   ]
   expect tab.texts(css(".pass")) == ["$376", "$706", "$1,501"]
+
+  // A phone has no room for the second price beside the first.
+  tab.resize(360, 800)
+  expect tab.texts(css(".pass span")) == ["$376", "$1,501"] and tab.count(css(".pass")) == 3
 }
 
 test "a weighting whose voyages have all been removed is said to pay by days alone" {

@@ -37,6 +37,7 @@ pub view Weightings(pair: (Ship, Ship)?) {
       rows={@table}
       label="Saved weightings"
       pins_first={true}
+      has_amounts={true}
       empty="Save some weights on the Points screen, and they’ll be compared here."
     >
       view cell(row, field) {
@@ -72,7 +73,7 @@ fn row_for(weighting: Weighting) -> WeightingRow {
 }
 
 fn columns(pair: (Ship, Ship)?) -> List<data_table.Column> {
-  var all: List<data_table.Column> = [column("name", "Weighting")]
+  var all: List<data_table.Column> = [column("name", "Weighting", cell_class: "wrap")]
   if desk.has_money_to_share {
     for owner in desk.owners {
       all.push(column("{owner_prefix}{owner}", owner, numeric: true, has_data: false))

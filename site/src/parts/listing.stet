@@ -3,7 +3,8 @@ import extra/data_table { table }
 
 const usual_page_size = 25
 
-// A sortable table, with buttons for its pages only once it needs them.
+// A sortable table, with buttons for its pages only once it needs them. One that `has_amounts`
+// turns to cards sooner, since scrolling it would cut them short.
 pub view Listing<T: fields.Fields + Owned + Copy>(
   rows: table<T>,
   label: Str,
@@ -11,12 +12,14 @@ pub view Listing<T: fields.Fields + Owned + Copy>(
   cell: view(T, Text),
   cards: Bool = true,
   pins_first: Bool = false,
+  has_amounts: Bool = false,
 ) {
   <data_table.Table
     table={rows}
     label={label}
     empty={empty}
-    class={if pins_first { "pin-first" } else { "" }}
+    class.pin-first={pins_first}
+    class.in-pane={has_amounts}
     cards={cards}
     cell={cell}
   />

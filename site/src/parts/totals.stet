@@ -12,7 +12,7 @@ DueRow is fields.Fields
 
 pub view OwnerTotals(dues: List<Due>, label: Str, total_label: Str) {
   live columns: List<data_table.Column> = [
-    column("owner", "Owner"),
+    column("owner", "Owner", cell_class: "wrap"),
     column("share", "Share"),
     column("adjustments", "Adjustments"),
     column("total", total_label),
@@ -24,25 +24,32 @@ pub view OwnerTotals(dues: List<Due>, label: Str, total_label: Str) {
 
   live table = data_table.table(@rows, row => row.owner, @columns, default_sort: "owner")
 
-  <Listing rows={@table} label={label} empty="No owner has a share or an adjustment.">
-    view cell(row, field) {
-      match field {
-        "share" => "{show.cents(row.share)}"
-        "adjustments" => "{show.cents(row.adjustments)}"
-        "total" => <strong>{show.cents(row.total)}</strong>
-        else => "{@table.cell_text(row, field)}"
+  <div class="totals">
+    <Listing
+      rows={@table}
+      label={label}
+      has_amounts={true}
+      empty="No owner has a share or an adjustment."
+    >
+      view cell(row, field) {
+        match field {
+          "share" => "{show.cents(row.share)}"
+          "adjustments" => "{show.cents(row.adjustments)}"
+          "total" => <strong>{show.cents(row.total)}</strong>
+          else => "{@table.cell_text(row, field)}"
+        }
       }
-    }
-  </Listing>
+    </Listing>
+  </div>
 }
 
 data AdjustmentRow { item: Adjustment }
 AdjustmentRow is fields.Fields
 
 const adjustment_columns: List<data_table.Column> = [
-  column("item.entry.name", "Ship"),
-  column("item.entry.owner", "Owner then"),
-  column("item.period.first", "Period"),
+  column("item.entry.name", "Ship", cell_class: "wrap"),
+  column("item.entry.owner", "Owner then", cell_class: "wrap"),
+  column("item.period.first", "Period", cell_class: "wrap"),
   column("item.entry.points", "Points"),
   column("item.entry.days", "Corrected days"),
   column("item.entry.amount", "Adjustment"),
@@ -59,7 +66,7 @@ pub view Adjustments(adjustments: List<Adjustment>, empty: Str) {
   if adjustments.is_empty() {
     <p class="muted">{empty}</p>
   } else {
-    <Listing rows={@table} label="Adjustments" empty={empty}>
+    <Listing rows={@table} label="Adjustments" has_amounts={true} empty={empty}>
       view cell(row, field) {
         match field {
           "item.period.first" => "{show.period(row.item.period)}"

@@ -19,7 +19,7 @@ const columns: List<data_table.Column> = [
   column("line.days", "Days", width: 110),
   column("line.points", "Points", width: 85),
   column("point_days", "Point-days", width: 110),
-  column("line.payout", "Payout", width: 150),
+  column("line.payout", "Payout", width: 180),
   column("timeline", "Service", has_data: false),
   actions_column("Actions"),
 ]
@@ -33,6 +33,7 @@ pub view Ledger(on.add_spell: Id, on.edit_spell: Id) {
     table={@table}
     label="Payouts"
     group_by="line.ship.owner"
+    class="in-pane"
     empty="No ship has joined the pool yet."
   >
     view cell(row, field) {

@@ -1,7 +1,8 @@
+/* A column is wide enough for the longest amount. */
 dl {
   margin: 0;
   display: grid;
-  grid-template-columns: repeat(auto-fit, minmax(9rem, 1fr));
+  grid-template-columns: repeat(auto-fit, minmax(min(100%, max(9rem, var(--longest) * 0.7rem + 1rem)), 1fr));
   gap: 1rem;
 }
 

@@ -1,15 +1,17 @@
 import ../desk
 import ../parts/basis { BasisNotice, DaysAloneNotice }
 import ../parts/gain { BenchmarkPicker, Gain, NoEarningsNotice }
+import ../parts/money { Money }
 import ../parts/show
 
 // What each owner is paid with the weights in use.
 pub view Owners() {
   live payouts = desk.statement.by_owner()
   live gains = desk.statement.gains_over(desk.benchmark_statement)
+  live longest = @payouts.values().map(paid => show.cents(paid).char_count()).max() else 0
 
   <header>
-    <h2>"Each owner’s share of {show.cents(desk.pool.earnings)}"</h2>
+    <h2>"Each owner’s share of " <Money amount={desk.pool.earnings}/></h2>
     <BenchmarkPicker/>
   </header>
   <BasisNotice/>
@@ -18,7 +20,7 @@ pub view Owners() {
   } else if desk.benchmark is some(benchmark) and desk.benchmark_statement.basis is :days_alone {
     <DaysAloneNotice names={[benchmark.name]}/>
   }
-  <dl>
+  <dl style.--longest={@longest}>
     for owner, paid in @payouts {
       <div class="owner-{show.owner_colour(owner)}">
         <dt>{owner}</dt>

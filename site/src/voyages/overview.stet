@@ -24,6 +24,7 @@ pub view Overview() {
       rows={@table}
       label="Daily profits"
       pins_first={true}
+      has_amounts={true}
       empty="No ship has joined the pool yet."
     >
       view cell(row, field) {
@@ -48,7 +49,7 @@ fn columns() -> List<data_table.Column> {
     column("{item.route.voyage.id}", heading, numeric: true, has_data: false)
   })
 
-  [column("ship.name", "Ship")] + voyages + [column("rating", "Rating")]
+  [column("ship.name", "Ship", cell_class: "wrap")] + voyages + [column("rating", "Rating")]
 }
 
 fn profits_on(route: Route) -> List<Daily> {

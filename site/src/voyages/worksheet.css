@@ -7,3 +7,9 @@
   border-radius: 2px;
   background: linear-gradient(to right, var(--voyage) calc(var(--part) * 100%), var(--sea) 0);
 }
+
+/* The profits need the room more than their bars do. */
+@media (max-width: 72rem) {
+  .bar { display: none }
+  .worksheet :global(td:first-child) { min-width: 6rem }
+}

@@ -25,7 +25,7 @@ data SheetRow { ship: Ship, sums: Sums?, barrier: Text? }
 SheetRow is fields.Fields
 
 const columns: List<data_table.Column> = [
-  column("ship.name", "Ship"),
+  column("ship.name", "Ship", cell_class: "wrap"),
   column("sums.cargo", "Cargo, t"),
   column("sums.days", "Days"),
   column("sums.fuel", "Fuel, t"),
@@ -42,7 +42,12 @@ pub view Worksheet(route: Route) {
   live best = @rows.filter_map(row => row.sums?.daily_profit).max() else 0
 
   <div class="worksheet">
-    <Listing rows={@table} label="Worksheet" empty="No ship has joined the pool yet.">
+    <Listing
+      rows={@table}
+      label="Worksheet"
+      has_amounts={true}
+      empty="No ship has joined the pool yet."
+    >
       view cell(row, field) {
         if field == "ship.name" {
           <OwnerTag owner={row.ship.owner} name={row.ship.name}/>
