@@ -106,8 +106,7 @@ test "each gain stays under its own owner, however the owners are ordered or nam
 test "a weighting can put the thrifty ship ahead from the start, or never" {
   tab = open_tab("/compare")
   tab.type("Thirsty ship", "Jade Orchid")
-  expect rows_in(tab, ".weightings").map(row => "{row.split('|').list()[5].trim()}")
-    == ["at $1,372", "Never", "Starts ahead"]
+  expect overtaking_column(tab) == ["at $1,372", "Never", "Starts ahead"]
 }
 
 test "when the benchmark is removed, the next weighting takes its place" {
@@ -155,4 +154,24 @@ test "a weighting whose voyages have all been removed is said to pay by days alo
   tab.click("Points")
   expect tab.texts(css(".gain"))[0] == "−$1,061,641.37"
   expect tab.texts(css(".alert")) == [warning]
+}
+
+fn overtaking_column(tab: BrowserTab) -> List<Text> {
+  rows_in(tab, ".weightings").map(row => "{row.split('|').list()[5].trim()}")
+}
+
+test "a ship that starts ahead still has the price at which she overtakes, or is overtaken" {
+  tab = open_tab("/")
+  tab.click("Pool agreement")
+  tab.type("Weight of Gulf diesel", "50")
+  tab.click("Save these weights")
+  tab.type("Name", "Trial")
+  tab.click("Save")
+  tab.click("Compare")
+  tab.type("Thrifty ship", "Niger Star")
+  tab.type("Thirsty ship", "Aegean Atlas")
+  expect overtaking_column(tab) == ["Starts ahead", "Never", "Starts ahead", "at $1,627"]
+  tab.type("Thirsty ship", "Arctic Tern")
+  expect overtaking_column(tab)[0] == "Starts ahead, overtaken at $774"
+  expect overtaking_column(tab)[2] == "Starts ahead, overtaken at $738"
 }
