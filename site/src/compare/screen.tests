@@ -3,7 +3,10 @@ import json
 import test_tabs { BrowserTab, css, open_tab }
 import ../driving { rows_in, set_fuel_price }
 import ../rules/example { example_pool }
+import ../rules/pool { Pool }
+import ../rules/rating { Weight, rating }
 import ../rules/samples { seesaw_pool }
+import ../rules/ships { Ship }
 
 with test_tabs
 
@@ -174,4 +177,45 @@ test "a ship that starts ahead still has the price at which she overtakes, or is
   tab.type("Thirsty ship", "Arctic Tern")
   expect overtaking_column(tab)[0] == "Starts ahead, overtaken at $774"
   expect overtaking_column(tab)[2] == "Starts ahead, overtaken at $738"
+}
+
+// Works out a row's words by rating both ships at every price.
+fn expected_row(pool: Pool, thrifty: Ship, thirsty: Ship) -> Text {
+  basket = pool.basket(pool.weights)
+  var was_ahead = false, starts_ahead = false, overtaken_at: Int? = none
+  for price in 100..=2000 {
+    gap = rating(thrifty.particulars, basket, price) - rating(thirsty.particulars, basket, price)
+    if price == 100 {
+      starts_ahead = gap > 0
+    } else if gap > 0 and not was_ahead {
+      return "at ${price.with_commas()}"
+    }
+
+    if gap < 0 and overtaken_at is none { overtaken_at = price }
+    was_ahead = gap > 0
+  }
+
+  if not starts_ahead { return "Never" }
+  "Starts ahead{overtaken_at.map(price => ", overtaken at ${price.with_commas()}") else ""}"
+}
+
+type Hull = Int where 0 <= it <= 7
+
+test "whatever the weights, a row agrees with the two ships' ratings at every price" (
+  weights: [Weight; 6],
+  thrifty: Hull,
+  thirsty: Hull,
+) {
+  set_time_limit(120s)
+  var pool = example_pool()
+  for voyage, weight in weights { pool.set_weight(voyage, weight) }
+  pool.save_weighting(1, "Pool agreement")
+  tab = open_tab("/compare")
+  tab.store(:local, "tanker-pool", json.encode(pool))
+  for (a, b) in [(thrifty, thirsty), (thirsty, thrifty), (6, 0), (0, 6)] {
+    if a == b { continue }
+    tab.type("Thrifty ship", pool.ships[a].name)
+    tab.type("Thirsty ship", pool.ships[b].name)
+    expect overtaking_column(tab)[0] == expected_row(pool, pool.ships[a], pool.ships[b])
+  }
 }
