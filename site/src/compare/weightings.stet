@@ -103,12 +103,14 @@ view Title(weighting: Weighting) {
 view Overtakes(chaser: Ship, leader: Ship, basket: List<Weighted>) {
   live outcome = duel(chaser.particulars, leader.particulars, basket)
 
-  if @outcome.first_ahead is some(:chaser) {
-    <span class="muted">"Starts ahead"</span>
-  } else if @outcome.passes.first_where(pass => pass.by is :chaser) is some(pass) {
+  if @outcome.passes.first_where(pass => pass.by is :chaser) is some(pass) {
     "at " <strong>{show.fuel_price(pass.price)}</strong>
-  } else {
+  } else if @outcome.first_ahead is not some(:chaser) {
     <span class="muted">"Never"</span>
+  } else if @outcome.passes.first() is some(pass) {
+    <span class="muted overtaken">"Starts ahead, overtaken at {show.fuel_price(pass.price)}"</span>
+  } else {
+    <span class="muted">"Starts ahead"</span>
   }
 }
 
