@@ -1,6 +1,9 @@
 import test_tabs { BrowserTab, css, open_tab, role }
 import ./crowd { with_history }
-import ./driving { drop_file, fill_in, payout_of, points_shown }
+import ./driving {
+  adjustments_due, close_period, drop_file, fill_in, go_to, payout_of, points_shown, remove_ship,
+  rename_owner, rows_in,
+}
 
 with test_tabs
 
@@ -79,6 +82,82 @@ test "a file whose periods overlap or whose statements don't add up changes noth
   drop_file(tab, json.encode(with_history(example_pool(), 1)).replace(from, to))
   expect tab.is_visible("That file {fault}, so nothing has changed.")
   expect tab.is_disabled("Undo")
+}
+
+fn save_to_file(tab: BrowserTab) -> Text {
+  tab.click("Your pool")
+  tab.click("Save to a file")
+  tab.click("Close")
+  tab.downloads()[0].text()
+}
+
+test "days that are kept for a ship in the fleet, or renames that join owners, are refused" {
+  (field, value, fault) = each(
+    ("kept_days", "[[1,31]]", "keeps days for “Aegean Titan”, who is still in the fleet"),
+    (
+      "renamed",
+      `[{"from":"Okafor Lines","to":"Lim Brothers"}]`,
+      "has renames that make “Lim Brothers” and “Okafor Lines” into one owner",
+    ),
+    (
+      "renamed",
+      `[{"from":"Okafor Lines","to":"lim  brothers"}]`,
+      "has renames that make “Lim Brothers” and “Okafor Lines” into one owner",
+    ),
+  )
+
+  tab = open_tab("/")
+  close_period(tab)
+  saved = save_to_file(tab)
+  edited = saved.replace("\"{field}\":[]", "\"{field}\":{value}")
+  drop_file(tab, edited)
+  expect tab.is_visible("That file {fault}, so nothing has changed.")
+  expect tab.stored(:local, "tanker-pool") == saved
+
+  tab.store(:local, "tanker-pool", edited)
+  tab.reload()
+  expect tab.has_text(css(".unread"), "can’t be read, so this is the example")
+  tab.click("Download the text")
+  expect tab.downloads()[1].text() == edited
+}
+
+fn reopen_from_file(tab: BrowserTab) {
+  saved = save_to_file(tab)
+  start_empty(tab)
+  drop_file(tab, saved)
+  tab.click("Replace")
+}
+
+test "a file opens if a ship has left, and two owners have swapped names" {
+  tab = open_tab("/")
+  close_period(tab)
+  remove_ship(tab, "Aegean Titan")
+  rename_owner(tab, "Okafor Lines", "Spare")
+  rename_owner(tab, "Lim Brothers", "Okafor Lines")
+  rename_owner(tab, "Spare", "Lim Brothers")
+  reopen_from_file(tab)
+  expect adjustments_due(tab).is_empty()
+  go_to(tab, "History")
+  expect rows_in(tab, ".year")[1..] == [
+    "Kallis Maritime | $819,778.26 | $0.00 | $819,778.26",
+    "Lim Brothers | $1,380,419.02 | $0.00 | $1,380,419.02",
+    "Okafor Lines | $941,447.81 | $0.00 | $941,447.81",
+  ]
+}
+
+test "a file opens if a ship was entered again, in a form that was open when she was removed" {
+  (tab, other) = (open_tab("/fleet"), open_tab("/"))
+  tab.click("Edit Aegean Titan")
+  close_period(other)
+  remove_ship(other, "Aegean Titan")
+  fill_in(tab, [
+    ("Name", "Aegean Titan"), ("Owner", "Kallis Maritime"), ("Cargo capacity", "68,000"),
+    ("Speed", "14.5"), ("Fuel at sea", "47"), ("Fuel in port", "7"), ("Laden draught", "12.9"),
+    ("Length", "228"),
+  ])
+  tab.click("Save")
+  reopen_from_file(tab)
+  expect rows_in(tab, ".ships").size == 8 and adjustments_due(tab).is_empty()
 }
 
 test "a file may leave out a ship's bans" {
