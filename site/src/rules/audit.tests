@@ -1,7 +1,10 @@
 import json { Json }
+import ./dues { dues_in }
 import ./pool { Pool }
 import ./reading { HistoryFault, first_history_fault, read_file, read_mended }
+import ./renaming { Rename }
 import ./samples { close, january, small_pool }
+import ./units { Name }
 
 // February and March each close with a correction of January, and March with one of February too.
 fn three_months() -> Pool {
@@ -83,4 +86,42 @@ test "a file is refused if a closed period's money or one of its ships' days are
   }
 
   expect read_file(json.encode(pool)) == pool and read_file(with_books(pool, history)) is none
+}
+
+type Few = Int where 0 <= it <= 3
+type Days = Int where 0 <= it <= 28
+type Edit = keep_days(ship: Few, days: Days) | rename(from: Few, to: Few)
+
+const owners: List<Name> = ["Ann", "Bo", " bO", "Cy"]
+
+test "however its kept days and renames are edited, a pool that opens pays the right owners" (
+  has_lost_a_ship: Bool,
+  period: Few,
+  edits: [Edit; 2],
+) {
+  var saved = three_months()
+  if has_lost_a_ship { saved.remove_ship(1) }
+  var history = copy saved.closed
+  edit edited = history[min(period, 2)]
+  for one in edits {
+    match one {
+      :keep_days(ship, days) => edited.kept_days[ship] = days
+      :rename(from, to) => edited.renamed.push(Rename { from: owners[from], to: owners[to] })
+    }
+  }
+
+  text = with_books(saved, history)
+  expect read_file(text) == read_mended(text)
+  pool = read_file(text) else {
+    expect first_history_fault(text) is not none
+    return
+  }
+
+  for closed in pool.closed {
+    expect dues_in([closed.statement_now()]).size == dues_in([closed.statement]).size
+    for ship in pool.ships.keys() {
+      expect closed.days_of(ship, pool.spells.values())
+        == closed.period().days_in_service(pool.spells_of(ship))
+    }
+  }
 }

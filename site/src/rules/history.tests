@@ -33,13 +33,24 @@ type Step =
   | remove_spell(Few)
   | remove_ship(Few)
   | add_ship
+  | enter_again(Few)
   | sell_ship(Few)
   | give_ship(ship: Few, owner: Company)
   | rename(ship: Few, to: Company)
   | weigh(crossing: Few, long_haul: Few)
 
-// `cents` is all that she has had for the period.
-data Member { ship: Id, name: Text, owner: Int, spelling: Text, points: Int, days: Int, cents: Int }
+// `cents` is all that she has had for the period. Once she `has_left`, her days stay as they were.
+data Member {
+  ship: Id,
+  name: Text,
+  owner: Int,
+  spelling: Text,
+  points: Int,
+  days: Int,
+  cents: Int,
+  has_left: Bool = false,
+}
+
 data Account { period: Period, cents: Int, members: List<Member> }
 
 // The model knows an owner by a number, and this has the number for each name, in lower case.
@@ -76,7 +87,8 @@ fn is_stranded(account: Account) -> Bool {
 fn count_days(edit books: List<Account>, fleet: [Id], spells: Map<Id, Spell>) {
   for edit account in books {
     for edit one in account.members {
-      if fleet.has(one.ship) { one.days = days_worked(account.period, one.ship, spells) }
+      if not fleet.has(one.ship) { one.has_left = true }
+      if not one.has_left { one.days = days_worked(account.period, one.ship, spells) }
     }
   }
 }
@@ -224,6 +236,13 @@ fn run(
     :remove_ship(place) => pool.remove_ship((ship_at(pool, place) else return).id)
     :add_ship =>
       pool.put_ship(Ship { id: 10 + number, name: "No. {number}", owner: "Cy", particulars: handy })
+    // A form that's open when its ship is removed adds her again, with the id that she had.
+    :enter_again(place) => {
+      ship = ship_at(pool, place) else return
+      pool.remove_ship(ship.id)
+      count_days(edit books, pool.ships.keys(), pool.spells)
+      pool.put_ship(ship)
+    }
     :sell_ship(place) => {
       ship = ship_at(pool, place) else return
       pool.put_ship(Ship { ..ship, name: "No. {number}", owner: "Buyer {number}" })
