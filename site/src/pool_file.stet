@@ -84,6 +84,9 @@ fn fault_of(text: Str) -> Text {
       some(:overlap(earlier, later)) => "has periods that overlap or are out of order, {show.period(earlier)} and {show.period(later)}"
       some(:does_not_add_up(period)) =>
         "has a statement that doesn’t add up, for {show.period(period)}"
+      some(:keeps_days_of(ship)) => "keeps days for “{ship}”, who is still in the fleet"
+      some(:joins_owners(first, second)) =>
+        "has renames that make “{first}” and “{second}” into one owner"
       none => "isn’t a pool that this page saved"
     }
   }

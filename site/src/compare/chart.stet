@@ -75,7 +75,8 @@ pub view Chart(chaser: Size, leader: Size, passes: List<Pass>) {
       </div>
       for i, (x, y) in @marks key passes[i].price {
         // A label that would cover an earlier one is left out, as the words above have every price.
-        room = x - (@marks[..i].last_where(mark => (mark.1 - y).abs() < label_height)?.0 else -100.0)
+        room =
+          x - (@marks[..i].last_where(mark => (mark.1 - y).abs() < label_height)?.0 else -100.0)
         <div class="pass" style.left="{x}%" style.top="{y}%">
           if room > label_width {
             <span class.wide-only={room < label_width_on_a_phone} style.translate="{-x}%">

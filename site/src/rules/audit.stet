@@ -1,7 +1,8 @@
 // Checks a history that was read, and so may have been edited by hand.
 import ./books { ClosedPeriod, ClosingStatement, Entry, Settlement }
+import ./pool { is_same_name, name_key }
 import ./service { Period }
-import ./units { Id, Usd }
+import ./units { Id, Name, Usd }
 
 // Returns the first period whose statement doesn't add up. In one that does, each payout and each
 // adjustment is just what the statement's own earnings, points and days give.
@@ -28,6 +29,48 @@ pub fn first_that_does_not_add_up(history: [ClosedPeriod]) -> Period? {
   }
 
   none
+}
+
+// Returns two different owners in a statement who now have the same name.
+pub fn first_joined(closed: ClosedPeriod) -> (Name, Name)? {
+  claim if result is none {
+    every a in closed.statement.owners() {
+      every b in closed.statement.owners() {
+        is_same_name(a, b) or not is_same_name(closed.owner_now(a), closed.owner_now(b))
+      }
+    }
+  }
+
+  if closed.renamed.is_empty() { return none }
+  owners = closed.statement.owners()
+  var by_name_now = Map<Text, Name>()
+  for at, then in owners {
+    invariant every earlier in owners[..at] {
+      by_name_now.get(name_key(closed.owner_now(earlier))) is some(one)
+        and is_same_name(one, earlier)
+    }
+
+    first = by_name_now.get_or_insert(name_key(closed.owner_now(then)), then)
+    if not is_same_name(first, then) { return (first, then) }
+  }
+
+  none
+}
+
+// Returns the ships whose days can have been kept because they left the fleet and came back. Such a
+// ship was entered after all those that closed with her and have never left.
+pub fn could_have_returned(fleet: [Id], history: [ClosedPeriod]) -> List<Id> {
+  var found = List<Id>()
+  for place, ship in fleet {
+    is_in_order = history.all(closed => {
+      not closed.kept_days.has(ship)
+        or fleet[place..].all(later => closed.kept_days.has(later) == closed.has_ship(later))
+    })
+
+    if is_in_order and history.any(closed => closed.kept_days.has(ship)) { found.push(ship) }
+  }
+
+  found
 }
 
 fn is_correction_of(correction: Settlement, before: Settlement) -> Bool {

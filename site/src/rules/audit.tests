@@ -125,3 +125,19 @@ test "however its kept days and renames are edited, a pool that opens pays the r
     }
   }
 }
+
+test "in an earlier version's file, days can only be kept for a ship that may have returned" {
+  pool = three_months()
+  var history = copy pool.closed
+  ship: Id = each(1, 2, 3)
+  history[0].kept_days[ship] = 5
+  text = with_books(pool, history)
+  expect read_file(text) is none
+
+  // Only the last ship can have been entered since the others.
+  earlier = text.replace(`,"returned":[]`, "")
+  expect (read_file(earlier) is none) == (ship != 3)
+  if ship != 3 {
+    expect first_history_fault(earlier) == HistoryFault.keeps_days_of(pool.ships[ship].name)
+  }
+}

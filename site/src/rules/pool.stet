@@ -55,6 +55,8 @@ pub type Pool {
   pub earnings: Earnings,
   // Every rename so far, by which a form tells what has become of the owner that it named.
   pub readonly renames: List<Rename> = [],
+  // The ships that were removed after a close, and entered again in a form that was still open.
+  pub readonly returned: List<Id> = [],
   // The oldest is first.
   pub readonly closed: List<ClosedPeriod> = [],
 }
@@ -107,6 +109,11 @@ pub type Pool {
     every entry in closed.statement.shares.entries {
       @ships.has(entry.ship) or closed.kept_days.has(entry.ship)
     }
+  }
+  // A ship that has never left the fleet has the days that her spells give, in every closed period.
+  // allow(slow-guard): It looks once at each ship whose days are kept.
+  claim every closed in @closed {
+    every id, _ in closed.kept_days { not @ships.has(id) or @returned.has(id) }
   }
   // Only a correction changes what a closed period is shared by.
   claim every method except [put_spell, remove_spell, correct_earnings] {
@@ -171,7 +178,9 @@ pub fn Pool.put_ship(edit self, ship: Ship) {
     == any id, other in old @ships { id != ship.id and is_same_name(other.name, ship.name.trim()) }
 
   claim if fails { identical(self, old self) }
-  claim identical(self, Pool { ..old self, ships: @ships })
+  claim identical(self, Pool { ..old self, ships: @ships, returned: @returned })
+  claim @returned == old @returned
+    or (not old @ships.has(ship.id) and @returned == old @returned + [ship.id])
   claim if succeeds {
     @ships.get(ship.id) is some(entered)
       and is_put(old @ships, @ships, ship.id, entered)
@@ -182,6 +191,10 @@ pub fn Pool.put_ship(edit self, ship: Ship) {
 
   others = @ships.values().filter(other => other.id != ship.id)
   if others.any(other => is_same_name(other.name, ship.name.trim())) { fail Refusal.name_taken }
+
+  if @closed.any(closed => closed.kept_days.has(ship.id)) and not @returned.has(ship.id) {
+    @returned.push(ship.id)
+  }
 
   // An owner whose name is typed in another case is still the same owner.
   fleetmate: read Ship? = others.first_where(other => is_same_name(other.owner, ship.owner.trim()))

@@ -2,7 +2,7 @@
 // history that's wrong.
 import json { Json }
 import unicode
-import ./audit { first_that_does_not_add_up }
+import ./audit { could_have_returned, first_joined, first_that_does_not_add_up }
 import ./books { ClosedPeriod }
 import ./closing { closing_statement }
 import ./example { example_pool }
@@ -13,12 +13,13 @@ import ./units { Id, Name }
 
 pub type Clash = same_name(kind: Text, name: Text) | two_spellings(first: Text, second: Text)
 
-// Just the names in a pool's JSON. All the rest is passed on as it came.
+// Just the parts of a pool's JSON that may need mending. All the rest is passed on as it came.
 data Names is Json {
   ships: Map<Id, Named>,
   ports: Map<Id, Named>,
   voyages: Map<Id, Named>,
   weightings: Map<Id, Named>,
+  returned: List<Id>? = none,
   rest: json.Unknown,
 }
 
@@ -80,26 +81,51 @@ pub fn first_clash(text: Str) -> Clash? {
   names.mend(unicode.name_key).first()
 }
 
-pub type HistoryFault = overlap(earlier: Period, later: Period) | does_not_add_up(Period)
+pub type HistoryFault =
+  | overlap(earlier: Period, later: Period)
+  | does_not_add_up(Period)
+  | keeps_days_of(ship: Text)
+  | joins_owners(first: Text, second: Text)
 
-data Periods is Json { period: Period, closed: List<ClosedPeriod> = [] }
+data History is Json {
+  ships: Map<Id, Named>,
+  period: Period,
+  returned: List<Id>? = none,
+  closed: List<ClosedPeriod> = [],
+}
+
+// Earlier versions didn't note that a ship had returned, so there the fleet's order has to tell.
+fn History.returned_ships(self) -> List<Id> {
+  @returned else could_have_returned(@ships.keys(), @closed)
+}
 
 // Says why a file was refused, if its history is the reason. Periods that are out of order count as
 // an overlap.
 pub fn first_history_fault(text: Str) -> HistoryFault? {
-  Periods { period, closed } = try json.try_decode<Periods>(text)
+  history = try json.try_decode<History>(text)
+  History { ships, period, closed, .. } = history
   periods = closed.map(one => one.period()) + [period]
   for i in 1..periods.size {
     if not periods[i - 1].is_before(periods[i]) { return :overlap(periods[i - 1], periods[i]) }
   }
 
+  returned = history.returned_ships()
+  for one in closed {
+    if first_joined(one) is some((first, second)) { return :joins_owners(first, second) }
+    for id, ship in ships {
+      if one.kept_days.has(id) and not returned.has(id) { return :keeps_days_of(ship.name) }
+    }
+  }
+
   :does_not_add_up(try first_that_does_not_add_up(closed))
 }
 
-// Reads a file's pool or the browser's. Pool's own claims refuse periods that overlap.
+// Reads a file's pool or the browser's. Pool's own claims refuse periods that overlap, and days
+// that are kept for a ship in the fleet.
 pub fn read_mended(text: Str) -> Pool? {
   pool = try decode_mended(text)
-  if first_that_does_not_add_up(pool.closed) is none { pool } else { none }
+  keeps_owners_apart = pool.closed.all(closed => first_joined(closed) is none)
+  if keeps_owners_apart and first_that_does_not_add_up(pool.closed) is none { pool } else { none }
 }
 
 // Earlier versions opened files whose names clash and kept them in the browser, where they can't be
@@ -108,6 +134,7 @@ fn decode_mended(text: Str) -> Pool? {
   if json.try_decode<Pool>(text) is some(pool) { return pool }
   var names = try json.try_decode<Names>(text)
   _ = names.mend(name_key)
+  names.returned = (try json.try_decode<History>(text)).returned_ships()
   json.try_decode<Pool>(json.encode(names))
 }
 
