@@ -1,4 +1,6 @@
+import json
 import test_tabs { BrowserTab, css, open_tab }
+import ../rules/example { example_pool }
 
 with test_tabs
 
@@ -54,4 +56,18 @@ test "with no weight on any voyage, the page says that days alone decide" {
 
   // Kallis has 50 of the fleet's 229 days.
   expect tab.texts(css(".paid"))[0] == "$1,061,641.37"
+}
+
+test "a weighting gets the weights that this tab shows, and another tab's slider stays" {
+  is_heard = each(false, true)
+  tab = open_tab("/")
+  tab.click("Save these weights")
+  tab.type("Name", "Mine")
+  var theirs = example_pool()
+  theirs.set_weight(0, 90)
+  tab.store(:local, "tanker-pool", json.encode(theirs), is_heard: is_heard)
+  tab.click("Save")
+  expect tab.value("Weight of Gulf diesel") == "90"
+  tab.click("Mine")
+  expect tab.value("Weight of Gulf diesel") == if is_heard { "90" } else { "15" }
 }
