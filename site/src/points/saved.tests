@@ -1,6 +1,8 @@
 import json
 import test_tabs { BrowserTab, css, open_tab }
 import ../rules/example { example_pool }
+import ../rules/pool { Pool }
+import ../rules/rating { Weight }
 
 with test_tabs
 
@@ -70,4 +72,46 @@ test "a weighting gets the weights that this tab shows, and another tab's slider
   expect tab.value("Weight of Gulf diesel") == "90"
   tab.click("Mine")
   expect tab.value("Weight of Gulf diesel") == if is_heard { "90" } else { "15" }
+}
+
+type Place = Int where 0 <= it <= 5
+type Change = slide(Place, Weight) | use_weighting | remove_voyage(Place) | save_as_mine
+
+// Returns each slider's weight, by its voyage's name.
+fn sliders(tab: BrowserTab) -> Map<Text, Text> {
+  Map.of(tab.texts(css(".controls .name")), name => (name, tab.value("Weight of {name}")))
+}
+
+test "whatever another tab has done, saving adds just the weights that were shown, or says more" (
+  changes: [Change; 3],
+  is_heard: Bool,
+) {
+  set_time_limit(120s)
+  var theirs = example_pool()
+  for change in changes {
+    match change {
+      :slide(voyage, weight) => theirs.set_weight(voyage, weight)
+      :use_weighting => theirs.weights = theirs.weightings[2].weights
+      :remove_voyage(voyage) => theirs.remove_voyage(voyage)
+      :save_as_mine => theirs.save_weighting(9, "MINE")
+    }
+  }
+
+  tab = open_tab("/")
+  shown_at_first = sliders(tab)
+  tab.click("Save these weights")
+  tab.type("Name", "Mine")
+  tab.store(:local, "tanker-pool", json.encode(theirs), is_heard: is_heard)
+  shown = sliders(tab)
+  expect is_heard or shown == shown_at_first
+  was_warned = tab.has_text(css("body"), "“MINE”")
+  tab.press("enter")
+  expect (was_warned or tab.has_text(css("body"), "“MINE”")) == changes.has(:save_as_mine)
+
+  var saved = json.decode<Pool>(tab.stored(:local, "tanker-pool") else "")
+  mine = saved.weighting_named("Mine") else panic("it was saved")
+  for id, voyage in saved.voyages { expect "{mine.weights[id]}" == shown[voyage.name] }
+  saved.remove_weighting(mine.id)
+  theirs.remove_weighting(mine.id)
+  expect saved == theirs
 }
