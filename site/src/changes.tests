@@ -53,7 +53,7 @@ test "the weights, the fuel price and the benchmark each change alone" {
   tab.click("Save these weights")
   tab.type("Name", "Pool agreement")
   tab.click("Replace")
-  pool.save_weighting(1, "Pool agreement")
+  pool.save_weighting(1, "Pool agreement", pool.weights)
   expect_saved(tab, pool)
 
   tab.click("Long-haul boom")

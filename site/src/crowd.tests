@@ -40,7 +40,7 @@ pub fn crowded_pool() -> Pool {
 
   for id in 4..=10 {
     pool.set_weight(0, id * 5)
-    pool.save_weighting(id, "A proposal for the owners’ meeting, number {id}")
+    pool.save_weighting(id, "A proposal for the owners’ meeting, number {id}", pool.weights)
   }
 
   pool

@@ -31,7 +31,7 @@ fn pool_with(season: Season, saved: [Mix], in_use: Mix) -> Pool {
   var pool = small_pool()
   for id, mix in saved {
     weigh(edit pool, mix)
-    pool.save_weighting(id, "Plan {id}")
+    pool.save_weighting(id, "Plan {id}", pool.weights)
   }
 
   weigh(edit pool, in_use)

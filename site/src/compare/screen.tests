@@ -209,7 +209,7 @@ test "whatever the weights, a row agrees with the two ships' ratings at every pr
   set_time_limit(120s)
   var pool = example_pool()
   for voyage, weight in weights { pool.set_weight(voyage, weight) }
-  pool.save_weighting(1, "Pool agreement")
+  pool.save_weighting(1, "Pool agreement", pool.weights)
   tab = open_tab("/compare")
   tab.store(:local, "tanker-pool", json.encode(pool))
   for (a, b) in [(thrifty, thirsty), (thirsty, thrifty), (6, 0), (0, 6)] {

@@ -38,7 +38,7 @@ test "after a close, a notice stands in for the gains until earnings are entered
 test "gains, and the warning about them, are shown just when there's a cent to share" {
   var pool = example_pool()
   pool.weights = Map()
-  pool.save_weighting(1, "Pool agreement")
+  pool.save_weighting(1, "Pool agreement", pool.weights)
   tab = open_tab(each("/", "/compare"))
   for cents in [-1, 0, 1] {
     pool.earnings = Usd.units(cents)

@@ -1,6 +1,7 @@
 // The saved weightings, as buttons that put one in use, and the dialog that saves another.
 import icons { Icon }
 import widgets/dialog
+import widgets/toasts
 import ../desk
 import ../parts/forms { Field }
 import ../rules/units { Name }
@@ -30,8 +31,16 @@ view SaveDialog(on.close) {
   live replaced = desk.pool.weighting_named(@typed.trim())
 
   fn save(name: Name) {
-    id = desk.new_id()
-    desk.change(pool => pool.save_weighting(id, name))
+    // The change is made to the newest saved pool, whose weights this tab may not have shown.
+    (id, shown, warned_of) = (desk.new_id(), copy desk.pool.weights, copy @replaced)
+    desk.change(pool => pool.save_weighting(id, name, shown))
+    if warned_of is none and desk.pool.weighting_named(name) is some(saved) and saved.id != id {
+      toasts.show(
+        "That replaced another tab’s weighting of the same name. You can undo it.",
+        kind: :warning,
+      )
+    }
+
     on.close()
   }
 

@@ -93,7 +93,7 @@ test "whatever another tab has done, saving adds just the weights that were show
       :slide(voyage, weight) => theirs.set_weight(voyage, weight)
       :use_weighting => theirs.weights = theirs.weightings[2].weights
       :remove_voyage(voyage) => theirs.remove_voyage(voyage)
-      :save_as_mine => theirs.save_weighting(9, "MINE")
+      :save_as_mine => theirs.save_weighting(9, "MINE", theirs.weights)
     }
   }
 
@@ -104,9 +104,9 @@ test "whatever another tab has done, saving adds just the weights that were show
   tab.store(:local, "tanker-pool", json.encode(theirs), is_heard: is_heard)
   shown = sliders(tab)
   expect is_heard or shown == shown_at_first
-  was_warned = tab.has_text(css("body"), "“MINE”")
+  was_warned = tab.has_text(css("body"), "This replaces “MINE”.")
   tab.press("enter")
-  expect (was_warned or tab.has_text(css("body"), "“MINE”")) == changes.has(:save_as_mine)
+  expect (was_warned or tab.has_text(css("body"), "That replaced")) == changes.has(:save_as_mine)
 
   var saved = json.decode<Pool>(tab.stored(:local, "tanker-pool") else "")
   mine = saved.weighting_named("Mine") else panic("it was saved")

@@ -8,7 +8,7 @@ import ./ships { Ship }
 test "a close fixes the statement, and opens the next period with all else as it was" {
   var pool = small_pool()
   pool.put_spell(Spell { ..spell("2027-01-01", "2027-01-11"), ship: 3 })
-  pool.save_weighting(1, "Even")
+  pool.save_weighting(1, "Even", pool.weights)
   before = copy pool
   close(edit pool)
 
@@ -38,7 +38,7 @@ test "a close is refused if anything on the statement has changed since it was s
     0 => pool.earnings += 0.01
     1 => pool.fuel_price = 501
     2 => for voyage in 1..=2 { pool.set_weight(voyage, 25) }
-    3 => pool.save_weighting(1, "Even")
+    3 => pool.save_weighting(1, "Even", pool.weights)
     4 => pool.put_ship(Ship { id: 1, name: "Auk", owner: "Cy", particulars: handy })
     5 => pool.put_spell(spell("2027-01-31", "2027-02-01"))
     6 => pool.set_period(Period { first: day("2027-03-01"), last: day("2027-03-31") })

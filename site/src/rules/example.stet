@@ -67,7 +67,7 @@ pub fn example_pool() -> Pool {
 // The weights are in the order of the trades. They're also left in use.
 fn save(edit pool: Pool, id: Id, name: Name, weights: [Weight]) {
   for trade in Trade.all { pool.set_weight(Int(trade), weights[Int(trade)]) }
-  pool.save_weighting(id, name)
+  pool.save_weighting(id, name, pool.weights)
 }
 
 fn december(day: Int) -> Date { Date.of(2026, 12, day) else panic("December has that day") }

@@ -454,19 +454,15 @@ pub fn Pool.set_weight(edit self, voyage: Id, weight: Weight) {
   @weights[voyage] = weight
 }
 
-// Saves the weights in use, in place of any weighting of that name.
-pub fn Pool.save_weighting(edit self, new_id: Id, name: Name) {
+// Saves the weights in place of any weighting of that name.
+pub fn Pool.save_weighting(edit self, new_id: Id, name: Name, weights: Weights) {
   spec saved_id = (old self).weighting_named(name)?.id else new_id
-  claim is_put(old @weightings, @weightings, saved_id, Weighting {
-    id: saved_id,
-    name,
-    weights: @weights,
-  })
+  claim is_put(old @weightings, @weightings, saved_id, Weighting { id: saved_id, name, weights })
 
   claim identical(self, Pool { ..old self, weightings: @weightings })
 
   id = @weighting_named(name)?.id else new_id
-  @weightings[id] = Weighting { id, name, weights: @weights }
+  @weightings[id] = Weighting { id, name, weights }
 }
 
 pub fn Pool.remove_weighting(edit self, id: Id) {

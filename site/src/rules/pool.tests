@@ -65,7 +65,7 @@ test "names that are drawn alike are one name, and others aren't" (one: Typing, 
   pool.put_ship(Ship { id: 8, name, owner: name, particulars: handy })
   pool.put_port(Port { ..deep_port, id: 8, name })
   pool.put_voyage(Voyage { ..crossing, id: 8, name })
-  pool.save_weighting(8, name)
+  pool.save_weighting(8, name, pool.weights)
 
   twin = Ship { id: 9, name: alike, owner: alike, particulars: handy }
   expect pool.put_ship(twin) fails Refusal.name_taken
@@ -124,7 +124,7 @@ test "when a spell is removed, the ship keeps her other spells" {
 
 test "a new voyage has a little weight now, and none in what was saved before it" {
   var pool = small_pool()
-  pool.save_weighting(1, "Even")
+  pool.save_weighting(1, "Even", pool.weights)
   pool.put_voyage(Voyage { ..crossing, id: 3, name: "Third" })
   pool.put_voyage(Voyage { ..crossing, distance: 99 })
   even = pool.benchmark() else panic("one was saved")
@@ -137,17 +137,17 @@ test "a new voyage has a little weight now, and none in what was saved before it
 
 test "saving under a name that's in use replaces that weighting" {
   var pool = small_pool()
-  pool.save_weighting(1, "Even")
+  pool.save_weighting(1, "Even", pool.weights)
   pool.set_weight(1, 0)
-  pool.save_weighting(2, "even")
+  pool.save_weighting(2, "even", pool.weights)
   expect pool.weightings.values() == [Weighting { id: 1, name: "even", weights: pool.weights }]
 }
 
 test "the benchmark falls back to the first weighting" {
   var pool = small_pool()
   expect pool.benchmark() is none
-  pool.save_weighting(1, "First")
-  pool.save_weighting(2, "Second")
+  pool.save_weighting(1, "First", pool.weights)
+  pool.save_weighting(2, "Second", pool.weights)
   pool.benchmark_id = 2
   expect pool.benchmark()?.id == 2
   pool.remove_weighting(2)
