@@ -6,6 +6,7 @@ finds an amount in the middle of a sentence, or one that's added later.
 """
 import http.server, json, os, pathlib, shutil, subprocess, sys, tempfile, threading, time
 
+POOL_KEY = "tanker-pool"
 WIDTHS = [360, 375, 390, 412, 480, 570, 641, 769, 830, 920, 1024, 1280]
 SCREENS = ["/", "/compare", "/payouts", "/history", "/history/2026-12-01"]
 MEASURE = pathlib.Path(__file__).with_name("amounts.js").read_text()
@@ -75,8 +76,8 @@ class Tab:
 
     def edit_pool(self, statements):
         self.run(f"""{{
-            const pool = JSON.parse(localStorage["tanker-pool"]); {statements}
-            localStorage["tanker-pool"] = JSON.stringify(pool)
+            const pool = JSON.parse(localStorage["{POOL_KEY}"]); {statements}
+            localStorage["{POOL_KEY}"] = JSON.stringify(pool)
         }}""")
 
     def check(self, address, button=None):

@@ -1,6 +1,6 @@
-import json
 import test_tabs { css, open_tab, wait }
 import ./crowd { crowded_pool, with_history }
+import ./driving { store_pool }
 import ./rules/example { example_pool }
 import ./rules/units { Usd }
 
@@ -21,7 +21,7 @@ const screens_with_history: List<Text> = ["/payouts", "/history", "/history/2027
 test "every screen of a crowded pool fits the window" {
   set_time_limit(120s)
   tab = open_tab("/")
-  tab.store(:local, "tanker-pool", json.encode(crowded_pool()))
+  store_pool(tab, crowded_pool())
   tab.resize(each(360, 800, 1280), 800)
   for screen in screens {
     tab.visit(screen)
@@ -32,7 +32,7 @@ test "every screen of a crowded pool fits the window" {
 test "a crowded pool's history fits the window, and so do the links to every screen" {
   set_time_limit(120s)
   tab = open_tab("/")
-  tab.store(:local, "tanker-pool", json.encode(with_history(crowded_pool(), 2)))
+  store_pool(tab, with_history(crowded_pool(), 2))
   width = each(360, 800, 1280)
   tab.resize(width, 800)
   for screen in screens_with_history {
@@ -48,7 +48,7 @@ test "a crowded pool's history fits the window, and so do the links to every scr
 test "no screen panics with a history, whatever is clicked or typed" {
   set_time_limit(120s)
   tab = open_tab("/")
-  tab.store(:local, "tanker-pool", json.encode(with_history(example_pool(), 2)))
+  store_pool(tab, with_history(example_pool(), 2))
   tab.visit(screens_with_history[each(0..screens_with_history.size)])
   tab.run_random_steps(25)
 }
@@ -61,7 +61,7 @@ test "no screen panics, whatever is clicked or typed" {
 
 test "a crowded pool's payouts still add up as the fuel price slides" {
   tab = open_tab("/")
-  tab.store(:local, "tanker-pool", json.encode(crowded_pool()))
+  store_pool(tab, crowded_pool())
   for price in 700..705 { tab.type("Slide the fuel price", "{price}") }
   paid = tab.texts(css(".paid"))
     .map(text => Usd.read(text.replace("$", "").replace(",", "")) else panic("that's a sum"))

@@ -1,8 +1,7 @@
 // The pool's methods are proved to leave the rest of it alone. These check that each control makes
 // the change that it should, and no other, by comparing all that the browser has saved.
-import json
 import test_tabs { BrowserTab, open_tab, role }
-import ./driving { fill_in, set_fuel_price }
+import ./driving { expect_stored, fill_in, set_fuel_price, store_pool }
 import ./rules/example { example_pool }
 import ./rules/pool { Pool }
 import ./rules/samples { day }
@@ -27,12 +26,8 @@ fn used_pool() -> Pool {
 
 fn open_used(address: Str) -> BrowserTab {
   tab = open_tab(address)
-  tab.store(:local, "tanker-pool", json.encode(used_pool()))
+  store_pool(tab, used_pool())
   tab
-}
-
-fn expect_saved(tab: BrowserTab, pool: Pool) {
-  expect tab.stored(:local, "tanker-pool") == json.encode(pool)
 }
 
 test "the weights, the fuel price and the benchmark each change alone" {
@@ -40,34 +35,34 @@ test "the weights, the fuel price and the benchmark each change alone" {
   tab = open_used("/")
   tab.type("Weight of Baltic winter", "3")
   pool.set_weight(4, 3)
-  expect_saved(tab, pool)
+  expect_stored(tab, pool)
 
   set_fuel_price(tab, "900")
   pool.fuel_price = 900
-  expect_saved(tab, pool)
+  expect_stored(tab, pool)
 
   tab.type("Slide the fuel price", "901")
   pool.fuel_price = 901
-  expect_saved(tab, pool)
+  expect_stored(tab, pool)
 
   tab.click("Save these weights")
   tab.type("Name", "Pool agreement")
   tab.click("Replace")
   pool.save_weighting(1, "Pool agreement", pool.weights)
-  expect_saved(tab, pool)
+  expect_stored(tab, pool)
 
   tab.click("Long-haul boom")
   pool.weights = pool.weightings[2].weights
-  expect_saved(tab, pool)
+  expect_stored(tab, pool)
 
   tab.type("Compared with", "Long-haul boom")
   pool.benchmark_id = 2
-  expect_saved(tab, pool)
+  expect_stored(tab, pool)
 
   tab.click("Compare")
   tab.click("Remove Hard winter")
   pool.remove_weighting(3)
-  expect_saved(tab, pool)
+  expect_stored(tab, pool)
 }
 
 test "the earnings and each spell change alone" {
@@ -78,18 +73,18 @@ test "the earnings and each spell change alone" {
   tab.click("Save")
   pool.earnings = 99.01
   pool.set_period(Period { ..pool.period, last: day("2026-12-31") })
-  expect_saved(tab, pool)
+  expect_stored(tab, pool)
 
   tab.click("Edit Engine repairs of Sooty Tern")
   tab.type("Which ship", "Niger Star")
   tab.click("Save")
   pool.put_spell(Spell { ..pool.spells[2], ship: 6 })
-  expect_saved(tab, pool)
+  expect_stored(tab, pool)
 
   tab.click("Edit Survey of Aegean Titan")
   tab.click("Remove")
   pool.remove_spell(4)
-  expect_saved(tab, pool)
+  expect_stored(tab, pool)
 }
 
 test "a ship changes alone, and keeps her old ban when she gets another" {
@@ -105,12 +100,12 @@ test "a ship changes alone, and keeps her old ban when she gets another" {
     particulars: Particulars { ..coral.particulars, banned_from: [3, 5] },
   })
 
-  expect_saved(tab, pool)
+  expect_stored(tab, pool)
 
   tab.click("Edit Sooty Tern")
   tab.click("Remove")
   pool.remove_ship(3)
-  expect_saved(tab, pool)
+  expect_stored(tab, pool)
 }
 
 test "a port changes alone" {
@@ -120,12 +115,12 @@ test "a port changes alone" {
   tab.type("Greatest length", "199")
   tab.click("Save")
   pool.put_port(Port { ..pool.ports[4], max_length: 199 })
-  expect_saved(tab, pool)
+  expect_stored(tab, pool)
 
   tab.click("Edit Oulu")
   tab.click("Remove")
   pool.remove_port(8)
-  expect_saved(tab, pool)
+  expect_stored(tab, pool)
 }
 
 test "a voyage changes alone, and keeps its weight" {
@@ -135,10 +130,10 @@ test "a voyage changes alone, and keeps its weight" {
   tab.type("Discharge at", "Oulu")
   tab.click("Save")
   pool.put_voyage(Voyage { ..pool.voyages[0], discharge_port: 8 })
-  expect_saved(tab, pool)
+  expect_stored(tab, pool)
 
   tab.click("Edit this voyage")
   tab.click("Remove")
   pool.remove_voyage(0)
-  expect_saved(tab, pool)
+  expect_stored(tab, pool)
 }

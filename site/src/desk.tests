@@ -1,6 +1,6 @@
 import json
 import test_tabs { open_tab }
-import ./driving { set_fuel_price }
+import ./driving { set_fuel_price, store_text, stored_text }
 
 with test_tabs
 
@@ -65,9 +65,9 @@ test "Undo doesn't erase another tab's change that this one hasn't heard of" {
   tab = open_tab("/")
   set_fuel_price(tab, "700")
   theirs = json.encode(example_pool()).replace("Little Egret", "Great Egret")
-  tab.store(:local, "tanker-pool", theirs, is_heard: false)
+  store_text(tab, theirs, is_heard: false)
   tab.click("Undo")
-  expect tab.stored(:local, "tanker-pool") == theirs
+  expect stored_text(tab) == theirs
   expect tab.is_visible("Great Egret") and tab.is_disabled("Undo") and tab.is_disabled("Redo")
 }
 

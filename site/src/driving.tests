@@ -1,7 +1,27 @@
 // Steps and readings that the tests of several screens share.
+import json
 import test_tabs { BrowserTab, css, role }
+import ./rules/pool { Pool }
 
 with test_tabs
+
+// It's spelled out apart from the page's own, so that a change there can't strand saved pools.
+pub const stored_key = "tanker-pool"
+
+// Returns what the browser has saved as the pool.
+pub fn stored_text(tab: BrowserTab) -> Text? { tab.stored(:local, stored_key) }
+
+// The page takes this for another tab's save. Unless it `is_heard`, the page finds out only when it
+// next saves.
+pub fn store_text(tab: BrowserTab, text: Str?, is_heard: Bool = true) {
+  tab.store(:local, stored_key, text, is_heard: is_heard)
+}
+
+pub fn store_pool(tab: BrowserTab, pool: Pool, is_heard: Bool = true) {
+  store_text(tab, json.encode(pool), is_heard: is_heard)
+}
+
+pub fn expect_stored(tab: BrowserTab, pool: Pool) { expect stored_text(tab) == json.encode(pool) }
 
 // Returns the points on the first screen, in the fleet's order.
 pub fn points_shown(tab: BrowserTab) -> Text { tab.texts(css(".score strong")).join(" ") }

@@ -1,7 +1,7 @@
 // Two tabs each change some of a form's fields. Each field must end as the later tab to change it
 // left it, and the rest of the pool as it was.
 import test_tabs { BrowserTab, css, open_tab }
-import ./driving { add_ban, lift_ban }
+import ./driving { add_ban, lift_ban, store_text, stored_text }
 
 with test_tabs
 
@@ -73,7 +73,7 @@ fn change(tab: BrowserTab, field: Field, is_later: Bool) {
 fn save(tab: BrowserTab) -> Text? {
   tab.click("Save")
   expect tab.count(css("dialog")) == 0
-  tab.stored(:local, "tanker-pool")
+  stored_text(tab)
 }
 
 test "two tabs' saves come to the same as one tab that makes both changes" {
@@ -91,6 +91,6 @@ test "two tabs' saves come to the same as one tab that makes both changes" {
     if changed_by is not :neither { change(alone, field, changed_by is not :earlier) }
   }
 
-  later.store(:local, "tanker-pool", save(earlier), is_heard: is_heard)
+  store_text(later, save(earlier), is_heard: is_heard)
   expect save(later) == save(alone)
 }

@@ -1,7 +1,7 @@
 // Checks Undo and Redo against a plain list of all that the browser has saved.
 import json
 import test_tabs { BrowserTab, css, open_tab }
-import ./driving { set_fuel_price }
+import ./driving { set_fuel_price, store_text, stored_text }
 import ./rules/example { example_pool }
 
 with test_tabs
@@ -18,9 +18,7 @@ type Doing =
 // The same pool with two weights in each other's places, which `==` can't tell from it.
 fn reordered(pool: Str) -> Text { pool.replace("[0,45],[1,30]", "[1,30],[0,45]") }
 
-fn saved(tab: BrowserTab) -> Text {
-  tab.stored(:local, "tanker-pool") else json.encode(example_pool())
-}
+fn saved(tab: BrowserTab) -> Text { stored_text(tab) else json.encode(example_pool()) }
 
 // `count` varies what's entered.
 fn carry_out(tab: BrowserTab, doing: Doing, count: Int) {
@@ -111,12 +109,7 @@ test "another tab's change is kept, whether or not this tab has heard of it" (
   set_time_limit(120s)
   tab = open_tab("/")
   make(tab, before)
-  tab.store(
-    :local,
-    "tanker-pool",
-    saved(tab).replace("Little Egret", "Great Egret"),
-    is_heard: is_heard,
-  )
+  store_text(tab, saved(tab).replace("Little Egret", "Great Egret"), is_heard: is_heard)
   make(tab, after)
   expect saved(tab).contains("Great Egret")
 }

@@ -2,7 +2,7 @@ import test_tabs { BrowserTab, css, open_tab, role }
 import ./crowd { with_history }
 import ./driving {
   adjustments_due, close_period, drop_file, fill_in, go_to, payout_of, points_shown, remove_ship,
-  rename_owner, rows_in,
+  rename_owner, rows_in, store_text, stored_text,
 }
 
 with test_tabs
@@ -61,7 +61,7 @@ test "a file with a misspelled field changes nothing, and the page names the fie
   expect tab.is_visible(
     "That file has a field that this page doesn’t know, “{to}”, so nothing has changed."
   )
-  expect not tab.is_visible(role(:button, "Replace")) and tab.stored(:local, "tanker-pool") is none
+  expect not tab.is_visible(role(:button, "Replace")) and stored_text(tab) is none
 }
 
 test "a file whose periods overlap or whose statements don't add up changes nothing" {
@@ -112,9 +112,9 @@ test "days that are kept for a ship in the fleet, or renames that join owners, a
   edited = saved.replace("\"{field}\":[]", "\"{field}\":{value}")
   drop_file(tab, edited)
   expect tab.is_visible("That file {fault}, so nothing has changed.")
-  expect tab.stored(:local, "tanker-pool") == saved
+  expect stored_text(tab) == saved
 
-  tab.store(:local, "tanker-pool", edited)
+  store_text(tab, edited)
   tab.reload()
   expect tab.has_text(css(".unread"), "can’t be read, so this is the example")
   tab.click("Download the text")
@@ -169,7 +169,7 @@ test "a file may leave out a ship's bans" {
 
 test "a pool in the browser still opens if it has an unknown field" {
   tab = open_tab("/")
-  tab.store(:local, "tanker-pool", json.encode(example_pool()).replace("banned_from", "baned_from"))
+  store_text(tab, json.encode(example_pool()).replace("banned_from", "baned_from"))
   tab.reload()
   expect tab.count(css(".alert")) == 0 and payout_of(tab, "Coral Orchid") == "$467,328.78"
 }
@@ -186,7 +186,7 @@ test "a file that an earlier version saved with names that look alike is mended,
 test "a pool with clashing names that the browser already has is mended, and not lost" {
   tab = open_tab("/")
   text = json.encode(example_pool()).replace("Little Egret", "Niger Star")
-  tab.store(:local, "tanker-pool", text.replace("Lim Brothers", "KALLIS MARITIME"))
+  store_text(tab, text.replace("Lim Brothers", "KALLIS MARITIME"))
   tab.reload()
   expect tab.count(css(".alert")) == 0
   expect tab.texts(css(".who strong"))[6..] == ["Niger Star", "Niger Star (2)"]
@@ -258,7 +258,7 @@ test "a pool is built from nothing" {
 test "the page says so if the saved pool can't be read" {
   tab = open_tab("/")
   expect tab.count(css(".alert")) == 0
-  tab.store(:local, "tanker-pool", "damaged")
+  store_text(tab, "damaged")
   tab.reload()
   expect tab.has_text(css(".alert"), "can’t be read, so this is the example")
 }

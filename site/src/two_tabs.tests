@@ -1,7 +1,9 @@
 // A form saves just what was changed in it, whatever another tab has saved meanwhile.
-import json
 import test_tabs { BrowserTab, css, open_tab }
-import ./driving { add_ban, fill_in, go_to, lift_ban, payout_of, rows_in }
+import ./driving {
+  add_ban, expect_stored, fill_in, go_to, lift_ban, payout_of, rows_in, store_pool, store_text,
+  stored_text,
+}
 import ./rules/example { example_pool }
 import ./rules/pool { Pool }
 import ./rules/samples { day }
@@ -9,10 +11,6 @@ import ./rules/service { Period, Spell }
 import ./rules/ships { Particulars, Ship }
 
 with test_tabs
-
-fn save_unheard(tab: BrowserTab, pool: Pool) {
-  tab.store(:local, "tanker-pool", json.encode(pool), is_heard: false)
-}
 
 fn expect_niger_star(tab: BrowserTab, remarks: Str, points: Str, payout: Str) {
   expect tab.texts(css(".ship small"))[6] == remarks
@@ -56,7 +54,7 @@ test "a new speed doesn't wipe out a ban that this tab hasn't heard of" {
     particulars: Particulars { ..niger.particulars, banned_from: [6] },
   })
 
-  save_unheard(tab, pool)
+  store_pool(tab, pool, is_heard: false)
   tab.type("Speed", "14.0")
   tab.click("Save")
   expect rows_in(tab, ".ships")[6].contains("| 52,000 | 14.0 |")
@@ -81,17 +79,15 @@ test "dates that only clash together are refused, and can then be corrected" {
   var pool = example_pool()
   pool.put_spell(Spell { ..pool.spells[1], first: day("2026-12-15") })
   pool.set_period(Period { ..pool.period, first: day("2026-12-15") })
-  tab.store(:local, "tanker-pool", json.encode(pool), is_heard: is_heard)
+  store_pool(tab, pool, is_heard: is_heard)
   tab.click("Save")
-  expect tab.stored(:local, "tanker-pool") == json.encode(pool)
+  expect_stored(tab, pool)
   expect tab.has_text(css("dialog .field-error"), message)
   expect tab.value(first) == "2026-12-15" and tab.value(last) == "2026-12-10"
 
   tab.type(last, "2026-12-16")
   tab.click("Save")
-  expect (tab.stored(:local, "tanker-pool") else "").contains(
-    `"first":"2026-12-15","last":"2026-12-16"`
-  )
+  expect (stored_text(tab) else "").contains(`"first":"2026-12-15","last":"2026-12-16"`)
 }
 
 test "a form doesn't bring back a record whose removal this tab hasn't heard of" {
@@ -110,12 +106,12 @@ test "a form doesn't bring back a record whose removal this tab hasn't heard of"
   pool.remove_voyage(5)
   pool.remove_port(7)
   pool.remove_spell(1)
-  save_unheard(tab, pool)
+  store_pool(tab, pool, is_heard: false)
   tab.click("Save")
-  expect tab.stored(:local, "tanker-pool") == json.encode(pool)
+  expect_stored(tab, pool)
   expect tab.has_text(css("dialog"), "This has been removed in another tab")
   tab.click("Save")
-  expect tab.stored(:local, "tanker-pool") == json.encode(pool)
+  expect_stored(tab, pool)
 }
 
 test "a field that's changed and put back counts as left alone" {
@@ -130,10 +126,10 @@ test "a field that's changed and put back counts as left alone" {
   fill_in(tab, [("Speed", "14.5"), ("Cargo capacity", "52,000")])
   lift_ban(tab, "Lagos")
   other.click("Save")
-  theirs = other.stored(:local, "tanker-pool")
-  tab.store(:local, "tanker-pool", theirs, is_heard: is_heard)
+  theirs = stored_text(other)
+  store_text(tab, theirs, is_heard: is_heard)
   tab.click("Save")
-  expect tab.count(css("dialog")) == 0 and tab.stored(:local, "tanker-pool") == theirs
+  expect tab.count(css("dialog")) == 0 and stored_text(tab) == theirs
 }
 
 test "a ban is kept if its port was away while another was picked" {
@@ -141,10 +137,10 @@ test "a ban is kept if its port was away while another was picked" {
   var pool = example_pool()
   pool.remove_voyage(2)
   pool.remove_port(5)
-  tab.store(:local, "tanker-pool", json.encode(pool))
+  store_pool(tab, pool)
   tab.click("Edit Coral Orchid")
   add_ban(tab, "Lagos")
-  save_unheard(tab, example_pool())
+  store_pool(tab, example_pool(), is_heard: false)
   tab.click("Save")
   expect tab.texts(css(".ship small"))[5] == "Refused by New York, Refused by Lagos"
 }
@@ -170,8 +166,8 @@ test "a name, a port or a ship that another tab has just taken away is refused" 
   pool.remove_ship(4)
   pool.remove_voyage(5)
   pool.remove_port(7)
-  save_unheard(tab, pool)
+  store_pool(tab, pool, is_heard: false)
   tab.click("Save")
   expect tab.has_text(css("dialog"), message)
-  expect tab.stored(:local, "tanker-pool") == json.encode(pool)
+  expect_stored(tab, pool)
 }

@@ -2,7 +2,8 @@
 import json
 import test_tabs { BrowserTab, css, open_tab }
 import ./driving {
-  close_period, drop_file, enter_earnings, go_to, open_period, rows_in, set_fuel_price,
+  close_period, drop_file, enter_earnings, go_to, open_period, rows_in, set_fuel_price, store_text,
+  stored_text,
 }
 import ./rules/example { example_pool }
 import ./rules/pool { Pool }
@@ -50,7 +51,7 @@ type Event = enter(Price) | enter_elsewhere(Price) | fill | make_room | undo | r
 
 // Returns the fuel price that a reload would give.
 fn price_kept(tab: BrowserTab) -> Int {
-  text = tab.stored(:local, "tanker-pool") else return example_pool().fuel_price
+  text = stored_text(tab) else return example_pool().fuel_price
   json.decode<Pool>(text).fuel_price
 }
 
@@ -105,7 +106,7 @@ test "the warning stays in sight, below the bar, far down a screen" {
 
 test "discarding an unreadable text to make room loses no change" {
   tab = open_tab("/")
-  tab.store(:local, "tanker-pool", "damaged")
+  store_text(tab, "damaged")
   tab.set_storage_full(true)
   set_fuel_price(tab, "700")
   tab.click("Discard the text")

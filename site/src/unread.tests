@@ -1,10 +1,12 @@
 // Text in the browser that can't be read as a pool can be downloaded, until it's discarded.
 import json
 import test_tabs { BrowserTab, css, open_blank_tab, open_tab, wait }
+import ./driving { stored_key, store_text, stored_text }
 import ./rules/example { example_pool }
 
 with test_tabs
 
+const set_aside_key = "{stored_key}.unread"
 const gulf = "Weight of Gulf diesel"
 
 fn open_with(stored: [(Str, Str)]) -> BrowserTab {
@@ -36,7 +38,7 @@ fn discard(tab: BrowserTab, offer: Int) {
 test "an unreadable pool is on offer through changes and reloads, until it's discarded" {
   whole = json.encode(example_pool())
   shortened = whole.first_bytes(whole.size - 20)
-  tab = open_with([("tanker-pool", shortened)])
+  tab = open_with([(stored_key, shortened)])
   expect tab.has_text(css(".alert"), "can’t be read, so this is the example")
   expect tab.value(gulf) == "15" and offered(tab) == [shortened]
   tab.type(gulf, "60")
@@ -51,15 +53,15 @@ test "an unreadable pool is on offer through changes and reloads, until it's dis
   expect tab.count(css(".alert")) == 0
   tab.reload()
   expect tab.count(css(".alert")) == 0 and tab.value(gulf) == "60"
-  expect tab.stored_keys(:local) == ["tanker-pool"]
+  expect tab.stored_keys(:local) == [stored_key]
 }
 
 test "text that an earlier version set aside is offered exactly as it was" {
   text = each("\u{feff} Ægir 🚢\r\n\t\u{0}\"\n", "", json.encode(example_pool()))
-  tab = open_with([("tanker-pool", json.encode(example_pool())), ("tanker-pool.unread", text)])
+  tab = open_with([(stored_key, json.encode(example_pool())), (set_aside_key, text)])
   expect offered(tab) == [text]
   discard(tab, 0)
-  expect offered(tab).is_empty() and tab.stored_keys(:local) == ["tanker-pool"]
+  expect offered(tab).is_empty() and tab.stored_keys(:local) == [stored_key]
 }
 
 type Event = damage | damage_unheard | slide | slide_elsewhere | undo | reload | discard(offer: u8)
@@ -70,14 +72,14 @@ test "whatever happens, just the texts that haven't been discarded are on offer"
 ) {
   set_time_limit(120s)
   var kept: List<Text> = if has_old_text { ["old"] } else { [] }
-  tab = open_with(if has_old_text { [("tanker-pool.unread", "old")] } else { [] })
+  tab = open_with(if has_old_text { [(set_aside_key, "old")] } else { [] })
   other = open_tab("/")
   for count, event in events {
     match event {
       :damage | :damage_unheard => {
         // The test itself mustn't write over a text.
-        if kept.any(text => tab.stored(:local, "tanker-pool") == text) { continue }
-        tab.store(:local, "tanker-pool", "damaged {count}", is_heard: event is :damage)
+        if kept.any(text => stored_text(tab) == text) { continue }
+        store_text(tab, "damaged {count}", is_heard: event is :damage)
         kept.push("damaged {count}")
         if event is :damage_unheard { tab.type(gulf, "{count}") }
       }
@@ -98,7 +100,7 @@ test "whatever happens, just the texts that haven't been discarded are on offer"
 }
 
 test "no text is lost when the browser is full" {
-  tab = open_with([("tanker-pool", "new"), ("tanker-pool.unread", "old")])
+  tab = open_with([(stored_key, "new"), (set_aside_key, "old")])
   tab.set_storage_full(true)
   tab.type(gulf, "60")
   expect tab.has_text(css("body"), "Nothing has changed, since this browser has no room")

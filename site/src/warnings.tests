@@ -1,7 +1,6 @@
 // Wherever the page shows money that was shared by days alone, it says so, and nowhere else.
-import json
 import test_tabs { css, open_tab }
-import ./driving { go_to }
+import ./driving { go_to, store_pool }
 import ./rules/pool { Pool }
 import ./rules/samples { small_pool, spell }
 import ./rules/service { Spell }
@@ -55,7 +54,7 @@ test "each screen warns of just the weights behind its figures that pay by days 
   var pool = pool_with(season, saved, in_use)
   pool.benchmark_id = 1
   tab = open_tab("/")
-  tab.store(:local, "tanker-pool", json.encode(pool))
+  store_pool(tab, pool)
   warnings = tab.texts(css(".alert")).join(" ")
   expect warnings.contains("so the earnings are shared by days") == is_by_days_alone(in_use, season)
   for id, mix in saved {
@@ -85,7 +84,7 @@ test "just when the pool has lost, each screen says that days decide, and none b
   tab = open_tab("/")
   for cents in [-1, 0, 1] {
     pool.earnings = Usd.units(cents)
-    tab.store(:local, "tanker-pool", json.encode(pool))
+    store_pool(tab, pool)
     for screen in ["Points", "Compare", "Payouts"] {
       go_to(tab, screen)
       expect tab.has_text(css("main"), "A loss is shared by days") == (cents < 0)

@@ -1,10 +1,10 @@
 // The ticket's cases 2, 3, 5 and 7.
 import csv
-import json
 import test_tabs { BrowserTab, css, open_tab }
 import ../driving {
   adjustments_due, close_period, closed_periods, correct, drop_file, enter_dates, enter_earnings,
-  fill_in, go_to, open_period, open_statement, owners_due, remove_ship, rows_in,
+  expect_stored, fill_in, go_to, open_period, open_statement, owners_due, remove_ship, rows_in,
+  store_pool, store_text, stored_text,
 }
 import ../rules/example { example_pool }
 import ../rules/units { Usd }
@@ -133,7 +133,7 @@ test "a correction that would leave money with no ship in service is refused, wi
   for id in [0, 2, 3, 4, 5, 6, 7] { pool.remove_ship(id) }
   pool.earnings = 0
   tab = open_tab("/payouts")
-  tab.store(:local, "tanker-pool", json.encode(pool))
+  store_pool(tab, pool)
   enter_dates(tab, "2026-12-07", "2026-12-18")
   close_period(tab)
 
@@ -162,14 +162,14 @@ test "an untouched form keeps another tab's correction, and a changed one needs 
   open_statement(tab, december)
   tab.click("Correct earnings")
   correct(other, december, "100")
-  tab.store(:local, "tanker-pool", other.stored(:local, "tanker-pool"), is_heard: is_heard)
+  store_text(tab, stored_text(other), is_heard: is_heard)
   tab.click("Save")
   expect tab.is_visible("The earnings have since been corrected to $100.00.")
 
   tab.click("Correct earnings")
   tab.type("The pool’s net earnings", "200")
-  tab.store(:local, "tanker-pool", json.encode(example_pool()), is_heard: is_heard)
+  store_pool(tab, example_pool(), is_heard: is_heard)
   tab.click("Save")
   expect tab.texts(css(".form-error")) == ["This period is no longer closed, so nothing was saved."]
-  expect tab.stored(:local, "tanker-pool") == json.encode(example_pool())
+  expect_stored(tab, example_pool())
 }

@@ -1,7 +1,7 @@
 // The expected figures were worked out apart from this program, in exact fractions.
 import json
 import test_tabs { BrowserTab, css, open_tab }
-import ../driving { rows_in, set_fuel_price }
+import ../driving { rows_in, set_fuel_price, store_pool, store_text }
 import ../rules/example { example_pool }
 import ../rules/pool { Pool }
 import ../rules/rating { Weight, rating }
@@ -99,7 +99,7 @@ test "each gain stays under its own owner, however the owners are ordered or nam
   }
 
   text = json.encode(pool).replace("Lim Brothers", "actions").replace("Okafor Lines", "A.P. “O”, 1")
-  tab.store(:local, "tanker-pool", text)
+  store_text(tab, text)
   expect tab.texts(css(".weightings th"))[1..5]
     == ["Halvorsen Tank", "actions", "A.P. “O”, 1", "Kallis Maritime"]
   expect rows_in(tab, ".weightings")[1]
@@ -129,7 +129,7 @@ test "the screen moves on when another tab removes a ship that it's comparing" {
 
 test "a lead that changes hands three times is told in order" {
   tab = open_tab("/compare")
-  tab.store(:local, "tanker-pool", json.encode(seesaw_pool()))
+  store_pool(tab, seesaw_pool())
   tab.reload()
   expect verdict(tab) == [
     "Auk overtakes Brute when fuel reaches $376 a tonne",
@@ -146,7 +146,7 @@ test "a weighting whose voyages have all been removed is said to pay by days alo
   tab = open_tab("/compare")
   var pool = example_pool()
   for voyage in 0..4 { pool.remove_voyage(voyage) }
-  tab.store(:local, "tanker-pool", json.encode(pool))
+  store_pool(tab, pool)
 
   // Kallis's ships can make neither voyage that's left, and have 50 of the fleet's 229 days.
   expect rows_in(tab, ".weightings")[1].starts_with("Long-haul boom | +$1,061,641.37 |")
@@ -211,7 +211,7 @@ test "whatever the weights, a row agrees with the two ships' ratings at every pr
   for voyage, weight in weights { pool.set_weight(voyage, weight) }
   pool.save_weighting(1, "Pool agreement", pool.weights)
   tab = open_tab("/compare")
-  tab.store(:local, "tanker-pool", json.encode(pool))
+  store_pool(tab, pool)
   for (a, b) in [(thrifty, thirsty), (thirsty, thrifty), (6, 0), (0, 6)] {
     if a == b { continue }
     tab.type("Thrifty ship", pool.ships[a].name)

@@ -3,7 +3,7 @@ import csv
 import test_tabs { BrowserTab, css, open_tab }
 import ../driving {
   adjustments_due, close_period, correct, drop_file, give_ship, go_to, open_statement, remove_ship,
-  rename_owner, rows_in, ships_owners, totals_due,
+  rename_owner, rows_in, ships_owners, stored_text, totals_due,
 }
 
 with test_tabs
@@ -86,7 +86,7 @@ test "another owner's name, a blank one or a long one keeps the form open, and c
   tab = open_tab("/fleet")
   rename_owner(tab, "Okafor Lines", name)
   expect tab.texts(css("dialog .field-error")) == [reason]
-  expect tab.stored(:local, "tanker-pool") is none
+  expect stored_text(tab) is none
 }
 
 test "saving the name as it is leaves nothing to undo" {

@@ -1,7 +1,6 @@
 // The renaming ticket's cases 6 and 7, and what else another tab can do while a form is open.
-import json
 import test_tabs { BrowserTab, css, open_tab, role }
-import ../driving { rows_in, ships_owners, totals_due }
+import ../driving { expect_stored, rows_in, ships_owners, store_pool, totals_due }
 import ../rules/example { example_pool }
 import ../rules/pool { Pool }
 import ../rules/ships { Ship }
@@ -18,11 +17,6 @@ fn give(edit pool: Pool, ship: Id, owner: Name) {
   pool.put_ship(Ship { ..pool.ships[ship], owner })
 }
 
-// Each test runs both with this tab hearing of the save, and without.
-fn save_in_another_tab(tab: BrowserTab, pool: Pool) {
-  tab.store(:local, "tanker-pool", json.encode(pool), is_heard: each(false, true))
-}
-
 fn open_form(tab: BrowserTab) {
   tab.click("Rename Okafor Lines")
   tab.type("Name", "Okafor Tankers")
@@ -30,11 +24,11 @@ fn open_form(tab: BrowserTab) {
 
 // Saving again is refused too, though by then the tab has heard.
 fn expect_refusal(tab: BrowserTab, theirs: Pool, reason: Str) {
-  save_in_another_tab(tab, theirs)
+  store_pool(tab, theirs, is_heard: each(false, true))
   for _ in 0..2 {
     tab.click("Save")
     expect tab.has_text(css("dialog"), reason)
-    expect tab.stored(:local, "tanker-pool") == json.encode(theirs)
+    expect_stored(tab, theirs)
   }
 }
 
@@ -44,7 +38,7 @@ test "a rename covers a ship that another tab has just given the owner" {
   var pool = example_pool()
   give(edit pool, jade_orchid, "Okafor Lines")
   rename(edit pool, "Lim Brothers", "Lim Sisters")
-  save_in_another_tab(tab, pool)
+  store_pool(tab, pool, is_heard: each(false, true))
   tab.click("Save")
   expect ships_owners(tab)[4..]
     == ["Okafor Tankers", "Lim Sisters", "Okafor Tankers", "Okafor Tankers"]
@@ -57,7 +51,7 @@ test "it goes ahead if another tab has exchanged all of the owner's ships" {
   var pool = example_pool()
   give(edit pool, jade_orchid, "Okafor Lines")
   for ship in okafor_ships { give(edit pool, ship, "Lim Brothers") }
-  save_in_another_tab(tab, pool)
+  store_pool(tab, pool, is_heard: each(false, true))
   tab.click("Save")
   expect ships_owners(tab)[4..]
     == ["Okafor Tankers", "Lim Brothers", "Lim Brothers", "Lim Brothers"]
@@ -93,7 +87,7 @@ test "it's refused if another tab has undone the owner's rename, and given the n
   tab = open_tab("/fleet")
   var before = example_pool(), after = example_pool()
   rename(edit before, "Okafor Lines", "Harmattan")
-  tab.store(:local, "tanker-pool", json.encode(before))
+  store_pool(tab, before)
   tab.click("Rename Harmattan")
   tab.type("Name", "Sirocco")
   rename(edit after, "Lim Brothers", "Harmattan")
@@ -131,7 +125,7 @@ test "a ship whose form was open during the rename stays with her owner" {
   tab.click("Edit Niger Star")
   var pool = example_pool()
   rename(edit pool, "Okafor Lines", "Okafor Tankers")
-  save_in_another_tab(tab, pool)
+  store_pool(tab, pool, is_heard: each(false, true))
   tab.type("Speed", "14.0")
   tab.click("Save")
   expect rows_in(tab, ".ships")[6].contains("| Okafor Tankers | 52,000 | 14.0 |")
@@ -145,7 +139,7 @@ test "a new sister follows the rename, unless another owner was typed for her" {
   if typed != "" { tab.type("Owner", typed) }
   var pool = example_pool()
   rename(edit pool, "Okafor Lines", "Okafor Tankers")
-  save_in_another_tab(tab, pool)
+  store_pool(tab, pool, is_heard: each(false, true))
   tab.click("Save")
   expect ships_owners(tab)[8] == expected and totals_due(tab).size == 4
 }
@@ -154,10 +148,10 @@ test "a new sister doesn't follow a sale, even of a ship whose owner was once re
   tab = open_tab("/fleet")
   var pool = example_pool()
   rename(edit pool, "Okafor Lines", "Okafor Tankers")
-  tab.store(:local, "tanker-pool", json.encode(pool))
+  store_pool(tab, pool)
   tab.click("Add a sister to Niger Star")
   give(edit pool, 6, "Lim Brothers")
-  save_in_another_tab(tab, pool)
+  store_pool(tab, pool, is_heard: each(false, true))
   tab.click("Save")
   expect ships_owners(tab)[6..] == ["Lim Brothers", "Okafor Tankers", "Okafor Tankers"]
 }
@@ -174,7 +168,7 @@ test "a new sister follows her owner's rename, and not the first ship's sale" {
   var pool = example_pool()
   rename(edit pool, "Okafor Lines", name)
   give(edit pool, 6, "Lim Brothers")
-  save_in_another_tab(tab, pool)
+  store_pool(tab, pool, is_heard: each(false, true))
   tab.click("Save")
   expect ships_owners(tab)[8] == name
   expect totals_due(tab)[2..] == ["Lim Brothers $1,597,253.44", "{name} $1,149,527.86"]
@@ -186,7 +180,7 @@ test "she follows it even if the first ship has been removed" {
   var pool = example_pool()
   rename(edit pool, "Okafor Lines", "Okafor Tankers")
   pool.remove_ship(6)
-  save_in_another_tab(tab, pool)
+  store_pool(tab, pool, is_heard: each(false, true))
   tab.click("Save")
   expect totals_due(tab)[3..] == ["Okafor Tankers $1,380,419.02"]
 }
@@ -211,10 +205,10 @@ test "she follows an Undo of the rename, but is refused if the pool has been rep
   tab = open_tab("/fleet")
   var pool = example_pool()
   rename(edit pool, "Okafor Lines", "Okafor Tankers")
-  tab.store(:local, "tanker-pool", json.encode(pool))
+  store_pool(tab, pool)
   open_sisters_form(tab)
   expect_refusal(tab, Pool(pool.period), "the page can’t tell who this owner now is")
-  save_in_another_tab(tab, example_pool())
+  store_pool(tab, example_pool(), is_heard: each(false, true))
   tab.click("Save")
   expect ships_owners(tab)[6..] == ["Okafor Lines", "Okafor Lines", "Okafor Lines"]
 }
@@ -224,7 +218,7 @@ test "a close is refused if another tab has renamed an owner on the statement th
   tab.click("Close period")
   var pool = example_pool()
   rename(edit pool, "Okafor Lines", "Okafor Tankers")
-  save_in_another_tab(tab, pool)
+  store_pool(tab, pool, is_heard: each(false, true))
   tab.click("Close the period")
   expect tab.has_text(css("dialog"), "The statement has changed")
 }

@@ -1,7 +1,7 @@
 // What becomes of text that's left among the ports that refuse a ship.
 import json
 import test_tabs { BrowserTab, css, open_tab }
-import ../driving { add_ban, go_to, lift_ban, payout_of, totals_due }
+import ../driving { add_ban, go_to, lift_ban, payout_of, store_text, stored_text, totals_due }
 import ../rules/example { example_pool }
 
 with test_tabs
@@ -32,7 +32,7 @@ test "any other text refuses the save, until it's corrected" {
   tab = open_with_text("Niger Star", each("Lagoss", "Lag"))
   tab.click("Save")
   expect tab.has_text(css("dialog .bans"), "No port has that name.")
-  expect tab.stored(:local, "tanker-pool") is none
+  expect stored_text(tab) is none
   tab.type(bans, "Lagos")
   tab.click("Save")
   expect payout_of(tab, "Niger Star") == "$897,491.33"
@@ -68,7 +68,7 @@ test "the text is read against what another tab has saved, whether or not this o
   theirs = json.encode(example_pool())
     .replace(`"Lagos"`, `"Apapa"`)
     .replace(`"banned_from":[5]`, `"banned_from":[3]`)
-  tab.store(:local, "tanker-pool", theirs, is_heard: each(false, true))
+  store_text(tab, theirs, is_heard: each(false, true))
   tab.click("Save")
   expect tab.has_text(css("dialog .bans"), "No port has that name.")
   tab.type(bans, "New York")

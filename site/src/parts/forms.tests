@@ -1,7 +1,7 @@
 // In every form, a message goes just under its own field, which is marked as invalid.
 import json
 import test_tabs { BrowserTab, css, open_tab, wait }
-import ../driving { close_period }
+import ../driving { close_period, store_text, stored_text }
 import ../rules/example { example_pool }
 
 with test_tabs
@@ -76,7 +76,7 @@ test "so has a choice that another tab has taken away" {
   pool.remove_voyage(5)
   pool.remove_port(7)
   theirs = json.encode(pool).replace("Little Egret", "Great Egret")
-  tab.store(:local, "tanker-pool", theirs, is_heard: each(false, true))
+  store_text(tab, theirs, is_heard: each(false, true))
   expect_messages(tab, 1)
   expect tab.attribute(field, "aria-invalid") == "true"
 }
@@ -132,7 +132,7 @@ test "whatever is typed in any field is saved, or else is refused under that fie
 
   tab = open_tab("/payouts")
   close_period(tab)
-  before = tab.stored(:local, "tanker-pool")
+  before = stored_text(tab)
   tab.visit(address)
   tab.click(button)
   for field in text_fields(tab) {
@@ -140,7 +140,7 @@ test "whatever is typed in any field is saved, or else is refused under that fie
       tab.type(field, text)
       tab.click("Save")
       is_refused = tab.count(css("dialog")) == 1
-      expect (tab.stored(:local, "tanker-pool") == before) == is_refused
+      expect (stored_text(tab) == before) == is_refused
       if is_refused { expect tab.attribute(field, "aria-invalid") == "true" }
       tab.click(if is_refused { "Cancel" } else { "Undo" })
       tab.click(button)

@@ -1,6 +1,5 @@
-import json
 import test_tabs { css, open_tab }
-import ../driving { close_period, go_to, rows_in }
+import ../driving { close_period, go_to, rows_in, store_pool }
 import ../rules/example { example_pool }
 import ../rules/units { Usd }
 
@@ -42,7 +41,7 @@ test "gains, and the warning about them, are shown just when there's a cent to s
   tab = open_tab(each("/", "/compare"))
   for cents in [-1, 0, 1] {
     pool.earnings = Usd.units(cents)
-    tab.store(:local, "tanker-pool", json.encode(pool))
+    store_pool(tab, pool)
     expect tab.has_text(css("main"), notice) == (cents == 0)
     expect (tab.count(css(".gain")) == 0) == (cents == 0)
     expect tab.has_text(css("main"), "Gains that involve it") == (cents > 0)

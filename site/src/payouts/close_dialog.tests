@@ -3,7 +3,7 @@ import json
 import test_tabs { BrowserTab, css, open_tab }
 import ../driving {
   adjustments_due, close_period, closed_periods, enter_dates, enter_earnings, fill_in, open_period,
-  set_fuel_price,
+  set_fuel_price, store_pool, store_text, stored_text,
 }
 import ../rules/example { example_pool }
 
@@ -11,8 +11,6 @@ with test_tabs
 
 const december = "$4,862,317.45 for Dec 1, 2026 to Dec 31, 2026"
 const january = "$0.00 for Jan 1, 2027 to Jan 31, 2027"
-
-fn saved(tab: BrowserTab) -> Text? { tab.stored(:local, "tanker-pool") }
 
 test "a period is closed only once its terms have been confirmed" {
   tab = open_tab("/payouts")
@@ -25,7 +23,7 @@ test "a period is closed only once its terms have been confirmed" {
   ]
 
   tab.click("Cancel")
-  expect open_period(tab) == december and saved(tab) is none
+  expect open_period(tab) == december and stored_text(tab) is none
   close_period(tab)
   tab.reload()
   expect open_period(tab) == january
@@ -41,7 +39,7 @@ test "the next period stays after the closed one and is as long, and Undo takes 
   expect tab.attribute("First day", "aria-invalid") == "true"
   tab.click("Cancel")
   tab.click("Undo")
-  expect open_period(tab) == december and saved(tab) == json.encode(example_pool())
+  expect open_period(tab) == december and stored_text(tab) == json.encode(example_pool())
   expect closed_periods(tab) == [] and tab.is_visible("No period has been closed yet.")
 
   enter_dates(tab, "2026-10-01", "2026-12-31")
@@ -57,7 +55,7 @@ test "a close that would leave money with no ship in service is refused, with th
   var pool = example_pool()
   for id in [0, 2, 3, 4, 5, 6, 7] { pool.remove_ship(id) }
   tab = open_tab("/payouts")
-  tab.store(:local, "tanker-pool", json.encode(pool))
+  store_pool(tab, pool)
   enter_dates(tab, "2026-12-07", "2026-12-18")
   close_period(tab)
   expect tab.texts(css(".form-error")) == [
@@ -76,11 +74,11 @@ test "a close is refused once another tab has closed the period or changed its s
   tab.click("Close period")
   shown = tab.texts(css("dialog dd"))
   if is_closed { close_period(other) } else { set_fuel_price(other, "738") }
-  tab.store(:local, "tanker-pool", saved(other), is_heard: is_heard)
+  store_text(tab, stored_text(other), is_heard: is_heard)
   for _ in 0..2 {
     tab.click("Close the period")
     expect tab.has_text(css("dialog"), "The statement has changed since it was shown here")
-    expect saved(tab) == saved(other) and tab.texts(css("dialog dd")) == shown
+    expect stored_text(tab) == stored_text(other) and tab.texts(css("dialog dd")) == shown
   }
 
   tab.click("Cancel")
@@ -99,12 +97,12 @@ test "earnings are refused from a form whose period another tab has closed, or h
   tab.click("Enter earnings")
   first_day = tab.value("First day")
   if is_undone { other.click("Undo") } else { close_period(other) }
-  tab.store(:local, "tanker-pool", saved(other), is_heard: is_heard)
+  store_text(tab, stored_text(other), is_heard: is_heard)
   fill_in(tab, [("The pool’s net earnings", "5,000,000")])
   for _ in 0..2 {
     tab.click("Save")
     expect tab.has_text(css("dialog"), "This form’s period is no longer open")
-    expect saved(tab) == saved(other) and tab.value("First day") == first_day
+    expect stored_text(tab) == stored_text(other) and tab.value("First day") == first_day
   }
 
   tab.click("Cancel")

@@ -1,5 +1,6 @@
 import json
 import test_tabs { BrowserTab, css, open_tab }
+import ../driving { store_pool, stored_text }
 import ../rules/example { example_pool }
 import ../rules/pool { Pool }
 import ../rules/rating { Weight }
@@ -67,7 +68,7 @@ test "a weighting gets the weights that this tab shows, and another tab's slider
   tab.type("Name", "Mine")
   var theirs = example_pool()
   theirs.set_weight(0, 90)
-  tab.store(:local, "tanker-pool", json.encode(theirs), is_heard: is_heard)
+  store_pool(tab, theirs, is_heard: is_heard)
   tab.click("Save")
   expect tab.value("Weight of Gulf diesel") == "90"
   tab.click("Mine")
@@ -101,14 +102,14 @@ test "whatever another tab has done, saving adds just the weights that were show
   shown_at_first = sliders(tab)
   tab.click("Save these weights")
   tab.type("Name", "Mine")
-  tab.store(:local, "tanker-pool", json.encode(theirs), is_heard: is_heard)
+  store_pool(tab, theirs, is_heard: is_heard)
   shown = sliders(tab)
   expect is_heard or shown == shown_at_first
   was_warned = tab.has_text(css("body"), "This replaces “MINE”.")
   tab.press("enter")
   expect (was_warned or tab.has_text(css("body"), "That replaced")) == changes.has(:save_as_mine)
 
-  var saved = json.decode<Pool>(tab.stored(:local, "tanker-pool") else "")
+  var saved = json.decode<Pool>(stored_text(tab) else "")
   mine = saved.weighting_named("Mine") else panic("it was saved")
   for id, voyage in saved.voyages { expect "{mine.weights[id]}" == shown[voyage.name] }
   saved.remove_weighting(mine.id)

@@ -1,6 +1,6 @@
 // Checks a worksheet as an owner would, from nothing but the figures that it shows.
-import json
 import test_tabs { css, open_tab }
+import ../driving { store_pool }
 import ../rules/samples { crossing, handy, small_pool }
 import ../rules/ships { Particulars }
 import ../rules/units { FuelPrice, Knots, Miles, PortDays, TonnesADay }
@@ -28,7 +28,7 @@ test "each sum on a worksheet follows from the figures beside it" (
   pool.put_voyage(Voyage { ..crossing, distance, port_days })
   pool.fuel_price = price
   tab = open_tab("/voyages?voyage=1")
-  tab.store(:local, "tanker-pool", json.encode(pool))
+  store_pool(tab, pool)
 
   cells = tab.texts(css(".worksheet tbody tr:not([aria-hidden]) > :is(td, th)"))
   [cargo, days, fuel, freight, bill, dues, profit] =
