@@ -44,11 +44,16 @@ pub fn rows_in(tab: BrowserTab, element: Str) -> List<Text> {
 
 pub fn go_to(tab: BrowserTab, screen: Str) { tab.click(css("nav a", text: screen)) }
 
-// Leaves the tab on the payouts' screen.
-pub fn payout_of(tab: BrowserTab, ship: Str) -> Text {
+// Returns her days, points, point-days and payout, and leaves the tab on Payouts.
+pub fn figures_of(tab: BrowserTab, ship: Str) -> Text {
   go_to(tab, "Payouts")
   cells = tab.texts(css(".ledger :is(td, th)"))
-  cells[(cells.find_where(cell => cell == ship) else panic("the ship has a row")) + 4]
+  at = cells.find_where(cell => cell == ship) else panic("the ship has a row")
+  cells[at + 1..at + 5].join(" | ")
+}
+
+pub fn payout_of(tab: BrowserTab, ship: Str) -> Text {
+  figures_of(tab, ship).split_text(" | ").list()[3]
 }
 
 pub fn enter_earnings(tab: BrowserTab, dollars: Str) {
@@ -84,10 +89,13 @@ pub fn adjustments_due(tab: BrowserTab) -> List<Text> {
 
 pub type Figure = share | adjustments | total
 
-// Returns one figure for each owner, in the order of their names.
-pub fn owners_due(tab: BrowserTab, figure: Figure) -> Text {
+// Returns each owner's name with one of their figures, in the order of their names.
+pub fn owners_due(tab: BrowserTab, figure: Figure = :total) -> List<Text> {
   go_to(tab, "Payouts")
-  rows_in(tab, ".dues").map(row => "{row.split_text(" | ").list()[1 + Int(figure)]}").join(" ")
+  rows_in(tab, ".dues").map(row => {
+    cells = row.split_text(" | ").list()
+    "{cells[0]} {cells[1 + Int(figure)]}"
+  })
 }
 
 pub fn closed_periods(tab: BrowserTab) -> List<Text> {
@@ -127,17 +135,19 @@ pub fn ships_owners(tab: BrowserTab) -> List<Text> {
   tab.texts(css(".ships tbody tr > :nth-child(2)"))
 }
 
-// Returns each owner's name and total due, in the order of their names.
-pub fn totals_due(tab: BrowserTab) -> List<Text> {
-  go_to(tab, "Payouts")
-  rows_in(tab, ".dues").map(row => "{row.cut('|').0}{row.cut_last(' ').1 else ""}")
-}
-
 pub fn correct(tab: BrowserTab, period: Str, dollars: Str) {
   open_statement(tab, period)
   tab.click("Correct earnings")
   tab.type("The pool’s net earnings", dollars)
   tab.click("Save")
+}
+
+// Returns the file's text.
+pub fn save_to_file(tab: BrowserTab) -> Text {
+  tab.click("Your pool")
+  tab.click("Save to a file")
+  tab.click("Close")
+  tab.downloads().last()?.text() else panic("there's a download")
 }
 
 pub fn drop_file(tab: BrowserTab, text: Str) {
@@ -146,7 +156,25 @@ pub fn drop_file(tab: BrowserTab, text: Str) {
   tab.drop_files(css(".drop-zone"), ["pool.json"])
 }
 
-// These two need a ship's form to be open.
+// These need a ship's form to be open.
+pub fn fill_in_ship(
+  tab: BrowserTab,
+  name: Str,
+  owner: Str,
+  capacity: Str = "40,000",
+  speed: Str = "13.5",
+  at_sea: Str = "19",
+  in_port: Str = "4.5",
+  draught: Str = "11",
+  length: Str = "182",
+) {
+  fill_in(tab, [
+    ("Name", name), ("Owner", owner), ("Cargo capacity", capacity), ("Speed", speed),
+    ("Fuel at sea", at_sea), ("Fuel in port", in_port), ("Laden draught", draught),
+    ("Length", length),
+  ])
+}
+
 pub fn add_ban(tab: BrowserTab, port: Str) {
   tab.type("Ports that refuse her, whatever her size", port)
   tab.click(role(:option, port))

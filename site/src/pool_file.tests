@@ -1,8 +1,8 @@
 import test_tabs { BrowserTab, css, open_tab, role }
 import ./crowd { with_history }
 import ./driving {
-  adjustments_due, close_period, drop_file, fill_in, go_to, payout_of, points_shown, remove_ship,
-  rename_owner, rows_in, store_text, stored_text,
+  adjustments_due, close_period, drop_file, fill_in, fill_in_ship, go_to, payout_of, points_shown,
+  remove_ship, rename_owner, rows_in, save_to_file, store_text, stored_text,
 }
 
 with test_tabs
@@ -84,13 +84,6 @@ test "a file whose periods overlap or whose statements don't add up changes noth
   expect tab.is_disabled("Undo")
 }
 
-fn save_to_file(tab: BrowserTab) -> Text {
-  tab.click("Your pool")
-  tab.click("Save to a file")
-  tab.click("Close")
-  tab.downloads()[0].text()
-}
-
 test "days that are kept for a ship in the fleet, or renames that join owners, are refused" {
   (field, value, fault) = each(
     ("kept_days", "[[1,31]]", "keeps days for “Aegean Titan”, who is still in the fleet"),
@@ -150,11 +143,17 @@ test "a file opens if a ship was entered again, in a form that was open when she
   tab.click("Edit Aegean Titan")
   close_period(other)
   remove_ship(other, "Aegean Titan")
-  fill_in(tab, [
-    ("Name", "Aegean Titan"), ("Owner", "Kallis Maritime"), ("Cargo capacity", "68,000"),
-    ("Speed", "14.5"), ("Fuel at sea", "47"), ("Fuel in port", "7"), ("Laden draught", "12.9"),
-    ("Length", "228"),
-  ])
+  fill_in_ship(
+    tab,
+    "Aegean Titan",
+    "Kallis Maritime",
+    capacity: "68,000",
+    speed: "14.5",
+    at_sea: "47",
+    in_port: "7",
+    draught: "12.9",
+    length: "228",
+  )
   tab.click("Save")
   reopen_from_file(tab)
   expect rows_in(tab, ".ships").size == 8 and adjustments_due(tab).is_empty()
@@ -227,10 +226,17 @@ test "a pool is built from nothing" {
   start_empty(tab)
   tab.click("Enter the ships")
   tab.click("Add a ship")
-  fill_in(tab, [
-    ("Name", "Auk"), ("Owner", "Ann"), ("Cargo capacity", "30000"), ("Speed", "12.5"),
-    ("Fuel at sea", "20"), ("Fuel in port", "5"), ("Laden draught", "10"), ("Length", "180"),
-  ])
+  fill_in_ship(
+    tab,
+    "Auk",
+    "Ann",
+    capacity: "30000",
+    speed: "12.5",
+    at_sea: "20",
+    in_port: "5",
+    draught: "10",
+    length: "180",
+  )
   tab.click("Save")
   tab.click("Ports")
   tab.click("Add a port")

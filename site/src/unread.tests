@@ -1,7 +1,7 @@
 // Text in the browser that can't be read as a pool can be downloaded, until it's discarded.
 import json
 import test_tabs { BrowserTab, css, open_blank_tab, open_tab, wait }
-import ./driving { stored_key, store_text, stored_text }
+import ./driving { store_text, stored_key, stored_text }
 import ./rules/example { example_pool }
 
 with test_tabs

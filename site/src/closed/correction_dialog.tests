@@ -13,7 +13,13 @@ with test_tabs
 
 const december = "Dec 1, 2026 to Dec 31, 2026"
 const january = "Jan 1, 2027 to Jan 31, 2027"
-const first_adjustments = "$42,465.49 $20,231.79 $23,234.55 $34,068.17"
+
+const first_adjustments: List<Text> = [
+  "Halvorsen Tank $42,465.49",
+  "Kallis Maritime $20,231.79",
+  "Lim Brothers $23,234.55",
+  "Okafor Lines $34,068.17",
+]
 
 fn corrected_december() -> BrowserTab {
   tab = open_tab("/payouts")
@@ -31,14 +37,24 @@ test "corrected earnings give adjustments that are due beside the open period's 
     == "Niger Star | Okafor Lines | 31 of 31 | 149.53 | $976,691.85"
   go_to(tab, "History")
   expect rows_in(tab, ".periods")[0].ends_with("$4,862,317.45 | $4,982,317.45")
-  expect owners_due(tab, :adjustments) == first_adjustments
+  expect owners_due(tab, figure: :adjustments) == first_adjustments
   expect adjustments_due(tab)[6]
     == "Niger Star | Okafor Lines | {december} | 149.53 | 31 of 31 | $24,104.35"
 
   enter_earnings(tab, "5,000,000")
-  shares = "$1,760,022.00 $988,574.86 $930,511.63 $1,320,891.51"
-  expect owners_due(tab, :share) == shares
-  expect owners_due(tab, :total) == "$1,802,487.49 $1,008,806.65 $953,746.18 $1,354,959.68"
+  shares: List<Text> = [
+    "Halvorsen Tank $1,760,022.00",
+    "Kallis Maritime $988,574.86",
+    "Lim Brothers $930,511.63",
+    "Okafor Lines $1,320,891.51",
+  ]
+  expect owners_due(tab, figure: :share) == shares
+  expect owners_due(tab) == [
+    "Halvorsen Tank $1,802,487.49",
+    "Kallis Maritime $1,008,806.65",
+    "Lim Brothers $953,746.18",
+    "Okafor Lines $1,354,959.68",
+  ]
   tab.click("Download CSV")
   rows = csv.rows(tab.downloads()[0].text(), ',')[1..]
   expect rows.map(row => "{row[0]} {row[1]} {row[7]}")
@@ -48,7 +64,7 @@ test "corrected earnings give adjustments that are due beside the open period's 
 
   go_to(tab, "Points")
   expect tab.texts(css(".paid")).sorted()
-    == shares.split(' ').list().map(share => "{share}").sorted()
+    == shares.map(share => "{share.cut_last(' ').1 else ""}").sorted()
 }
 
 // Returns all that's closed: each year's totals, and each statement's tables.
@@ -87,8 +103,13 @@ test "adjustments close with the open period, and a second correction counts the
   ]
 
   correct(tab, december, "4,900,000")
-  second_adjustments = "-$29,130.42 -$13,878.58 -$15,938.41 -$23,370.04"
-  expect owners_due(tab, :adjustments) == second_adjustments and books(tab) == before
+  second_adjustments: List<Text> = [
+    "Halvorsen Tank -$29,130.42",
+    "Kallis Maritime -$13,878.58",
+    "Lim Brothers -$15,938.41",
+    "Okafor Lines -$23,370.04",
+  ]
+  expect owners_due(tab, figure: :adjustments) == second_adjustments and books(tab) == before
 
   tab.click("Your pool")
   tab.click("Save to a file")
@@ -97,7 +118,7 @@ test "adjustments close with the open period, and a second correction counts the
   expect closed_periods(tab) == []
   drop_file(tab, tab.downloads()[0].text())
   tab.click("Replace")
-  expect owners_due(tab, :adjustments) == second_adjustments and books(tab) == before
+  expect owners_due(tab, figure: :adjustments) == second_adjustments and books(tab) == before
   correct(tab, december, "4,982,317.45")
   expect adjustments_due(tab) == []
 }
@@ -116,15 +137,19 @@ test "an adjustment goes to the owner who had the ship then, by the points that 
   expect adjustments_due(tab) == []
 
   correct(tab, december, "4,982,317.45")
-  expect owners_due(tab, :adjustments) == first_adjustments
+  expect owners_due(tab, figure: :adjustments) == first_adjustments
   expect rows_in(tab, ".dues")[1] == "Kallis Maritime | $0.00 | $20,231.79 | $20,231.79"
   expect adjustments_due(tab)[6]
     == "Niger Star | Okafor Lines | {december} | 149.53 | 31 of 31 | $24,104.35"
 
   correct(tab, december, "-1,000,000")
   expect adjustments_due(tab)[6].ends_with("| -$1,112,063.03")
-  expect owners_due(tab, :adjustments)
-    == "-$1,973,947.47 -$1,038,118.87 -$1,199,089.73 -$1,651,161.38"
+  expect owners_due(tab, figure: :adjustments) == [
+    "Halvorsen Tank -$1,973,947.47",
+    "Kallis Maritime -$1,038,118.87",
+    "Lim Brothers -$1,199,089.73",
+    "Okafor Lines -$1,651,161.38",
+  ]
 }
 
 test "a correction that would leave money with no ship in service is refused, with the reason" {
@@ -146,7 +171,7 @@ test "a correction that would leave money with no ship in service is refused, wi
   tab.click("Edit Dry dock of Aegean Titan")
   tab.click("Remove")
   correct(tab, docked, "100")
-  expect owners_due(tab, :total) == "$100.00"
+  expect owners_due(tab) == ["Kallis Maritime $100.00"]
 
   tab.click("Take Aegean Titan out of service")
   fill_in(tab, [("First day out", "2026-12-07"), ("Last day out", "2026-12-18")])

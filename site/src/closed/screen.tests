@@ -2,8 +2,8 @@
 import csv
 import test_tabs { BrowserTab, css, open_blank_tab, open_tab, role }
 import ../driving {
-  adjustments_due, close_period, closed_periods, enter_earnings, fill_in, go_to, lift_ban,
-  open_statement, remove_ship, rows_in, set_fuel_price,
+  adjustments_due, close_period, closed_periods, enter_earnings, fill_in, fill_in_ship, go_to,
+  lift_ban, open_statement, remove_ship, rows_in, set_fuel_price,
 }
 
 with test_tabs
@@ -64,11 +64,7 @@ test "no later change to the pool reaches a closed statement" {
   tab.click("Save")
   remove_ship(tab, "Aegean Titan")
   tab.click("Add a ship")
-  fill_in(tab, [
-    ("Name", "Kittiwake"), ("Owner", "Lim Brothers"), ("Cargo capacity", "40,000"),
-    ("Speed", "13.5"), ("Fuel at sea", "19"), ("Fuel in port", "4.5"), ("Laden draught", "11"),
-    ("Length", "182"),
-  ])
+  fill_in_ship(tab, "Kittiwake", "Lim Brothers")
   tab.click("Save")
   go_to(tab, "Payouts")
   tab.click("Take Kittiwake out of service")

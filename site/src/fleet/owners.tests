@@ -2,8 +2,8 @@
 import csv
 import test_tabs { BrowserTab, css, open_tab }
 import ../driving {
-  adjustments_due, close_period, correct, drop_file, give_ship, go_to, open_statement, remove_ship,
-  rename_owner, rows_in, ships_owners, stored_text, totals_due,
+  adjustments_due, close_period, correct, drop_file, give_ship, go_to, open_statement, owners_due,
+  remove_ship, rename_owner, rows_in, ships_owners, stored_text,
 }
 
 with test_tabs
@@ -73,7 +73,7 @@ test "a change of case is allowed, and a ship that joins is spelled the new way"
   expect ships_owners(tab)[6..] == ["OKAFOR Lines", "OKAFOR Lines"]
   give_ship(tab, "Jade Orchid", "okafor lines")
   expect ships_owners(tab)[4] == "OKAFOR Lines"
-  expect totals_due(tab)[3..] == ["OKAFOR Lines $2,032,548.45"]
+  expect owners_due(tab)[3..] == ["OKAFOR Lines $2,032,548.45"]
 }
 
 test "another owner's name, a blank one or a long one keeps the form open, and changes nothing" {
@@ -107,7 +107,7 @@ test "a ship that's given the old name belongs to a different owner" {
   tab = open_tab("/fleet")
   rename_owner(tab, "Okafor Lines", "Abuja Tankers")
   give_ship(tab, "Jade Orchid", "Okafor Lines")
-  expect totals_due(tab) == [
+  expect owners_due(tab) == [
     "Abuja Tankers $1,380,419.02", "Halvorsen Tank $1,720,672.36", "Kallis Maritime $819,778.26",
     "Lim Brothers $289,318.38", "Okafor Lines $652,129.43",
   ]
@@ -124,7 +124,7 @@ test "History and adjustments use the new name, whether the rename or the close 
   expect rows_in(tab, ".year")[3..] == ["Okafor Tankers | $1,380,419.02 | $0.00 | $1,380,419.02"]
 
   correct(tab, december, "4,982,317.45")
-  expect totals_due(tab)[3..] == ["Okafor Tankers $34,068.17"]
+  expect owners_due(tab)[3..] == ["Okafor Tankers $34,068.17"]
   expect adjustments_due(tab)[6].starts_with("Niger Star | Okafor Tankers |")
   expect paid_in_csv(tab, "Okafor Tankers") == ["0.00", "0.00", "24104.35", "9963.82"]
 

@@ -1,21 +1,15 @@
 // The renaming ticket's cases 6 and 7, and what else another tab can do while a form is open.
 import test_tabs { BrowserTab, css, open_tab, role }
-import ../driving { expect_stored, rows_in, ships_owners, store_pool, totals_due }
+import ../driving { expect_stored, owners_due, rows_in, ships_owners, store_pool }
 import ../rules/example { example_pool }
 import ../rules/pool { Pool }
-import ../rules/ships { Ship }
+import ../rules/samples { give, rename }
 import ../rules/units { Id }
 
 with test_tabs
 
 const jade_orchid = 4
 const okafor_ships: List<Id> = [6, 7]
-
-fn rename(edit pool: Pool, from: Name, to: Name) { pool.rename_owner(Rename { from, to }) }
-
-fn give(edit pool: Pool, ship: Id, owner: Name) {
-  pool.put_ship(Ship { ..pool.ships[ship], owner })
-}
 
 fn open_form(tab: BrowserTab) {
   tab.click("Rename Okafor Lines")
@@ -42,7 +36,7 @@ test "a rename covers a ship that another tab has just given the owner" {
   tab.click("Save")
   expect ships_owners(tab)[4..]
     == ["Okafor Tankers", "Lim Sisters", "Okafor Tankers", "Okafor Tankers"]
-  expect totals_due(tab)[3..] == ["Okafor Tankers $2,032,548.45"]
+  expect owners_due(tab)[3..] == ["Okafor Tankers $2,032,548.45"]
 }
 
 test "it goes ahead if another tab has exchanged all of the owner's ships" {
@@ -129,7 +123,7 @@ test "a ship whose form was open during the rename stays with her owner" {
   tab.type("Speed", "14.0")
   tab.click("Save")
   expect rows_in(tab, ".ships")[6].contains("| Okafor Tankers | 52,000 | 14.0 |")
-  expect totals_due(tab).size == 4
+  expect owners_due(tab).size == 4
 }
 
 test "a new sister follows the rename, unless another owner was typed for her" {
@@ -141,7 +135,7 @@ test "a new sister follows the rename, unless another owner was typed for her" {
   rename(edit pool, "Okafor Lines", "Okafor Tankers")
   store_pool(tab, pool, is_heard: each(false, true))
   tab.click("Save")
-  expect ships_owners(tab)[8] == expected and totals_due(tab).size == 4
+  expect ships_owners(tab)[8] == expected and owners_due(tab).size == 4
 }
 
 test "a new sister doesn't follow a sale, even of a ship whose owner was once renamed" {
@@ -171,7 +165,7 @@ test "a new sister follows her owner's rename, and not the first ship's sale" {
   store_pool(tab, pool, is_heard: each(false, true))
   tab.click("Save")
   expect ships_owners(tab)[8] == name
-  expect totals_due(tab)[2..] == ["Lim Brothers $1,597,253.44", "{name} $1,149,527.86"]
+  expect owners_due(tab)[2..] == ["Lim Brothers $1,597,253.44", "{name} $1,149,527.86"]
 }
 
 test "she follows it even if the first ship has been removed" {
@@ -182,7 +176,7 @@ test "she follows it even if the first ship has been removed" {
   pool.remove_ship(6)
   store_pool(tab, pool, is_heard: each(false, true))
   tab.click("Save")
-  expect totals_due(tab)[3..] == ["Okafor Tankers $1,380,419.02"]
+  expect owners_due(tab)[3..] == ["Okafor Tankers $1,380,419.02"]
 }
 
 test "she's refused if her owner has left, and another has taken their name" {

@@ -1,15 +1,11 @@
 import test_tabs { BrowserTab, css, open_tab, role }
-import ../driving { fill_in, points_shown, rows_in }
+import ../driving { fill_in, fill_in_ship, points_shown, rows_in }
 
 with test_tabs
 
 fn enter_new_ship(tab: BrowserTab) {
   tab.click("Add a ship")
-  fill_in(tab, [
-    ("Name", " Storm Petrel "), ("Owner", "lim brothers"), ("Cargo capacity", "40,000"),
-    ("Speed", "13.5"), ("Fuel at sea", "19"), ("Fuel in port", "4.5"), ("Laden draught", "11"),
-    ("Length", "182"),
-  ])
+  fill_in_ship(tab, " Storm Petrel ", "lim brothers")
 }
 
 test "each ship is listed with her particulars, and how many voyages she can make" {

@@ -1,7 +1,7 @@
 // What becomes of text that's left among the ports that refuse a ship.
 import json
 import test_tabs { BrowserTab, css, open_tab }
-import ../driving { add_ban, go_to, lift_ban, payout_of, store_text, stored_text, totals_due }
+import ../driving { add_ban, go_to, lift_ban, owners_due, payout_of, store_text, stored_text }
 import ../rules/example { example_pool }
 
 with test_tabs
@@ -23,7 +23,7 @@ test "a port that's typed in full becomes a ban, which one Undo takes back" {
   go_to(tab, "Points")
   expect tab.texts(css(".score strong"))[6] == "137.21"
   expect payout_of(tab, "Niger Star") == "$897,491.33"
-  expect totals_due(tab)[3] == "Okafor Lines $1,309,443.84"
+  expect owners_due(tab)[3] == "Okafor Lines $1,309,443.84"
   tab.click("Undo")
   expect payout_of(tab, "Niger Star") == "$976,691.85" and tab.is_disabled("Undo")
 }

@@ -29,11 +29,16 @@ test "a spell in a closed period moves money between its ships, and outlasts its
   expect due.size == 8
     and due[6]
       == "Niger Star | Okafor Lines | Dec 1, 2026 to Dec 31, 2026 | 149.53 | 28 of 31 | -$77,030.05"
-  owners = "$34,111.24 $16,251.58 $18,663.60 -$69,026.42"
-  expect owners_due(tab, :adjustments) == owners and owners_due(tab, :total) == owners
+  owners: List<Text> = [
+    "Halvorsen Tank $34,111.24",
+    "Kallis Maritime $16,251.58",
+    "Lim Brothers $18,663.60",
+    "Okafor Lines -$69,026.42",
+  ]
+  expect owners_due(tab, figure: :adjustments) == owners and owners_due(tab) == owners
 
   remove_ship(tab, "Niger Star")
-  expect adjustments_due(tab) == due and owners_due(tab, :adjustments) == owners
+  expect adjustments_due(tab) == due and owners_due(tab, figure: :adjustments) == owners
   tab.click("Undo")
   tab.click("Edit Repairs of Niger Star")
   tab.click("Remove")

@@ -1,16 +1,9 @@
 // The expected figures were worked out apart from this program, in exact fractions.
 import test_tabs { BrowserTab, css, open_tab }
-import ../driving { fill_in, rows_in }
+import ../driving { figures_of, fill_in, rows_in }
 import ../rules/example { example_pool }
 
 with test_tabs
-
-// Returns the four figures in a ship's row.
-fn figures_of(tab: BrowserTab, ship: Str) -> Text {
-  cells = tab.texts(css(".ledger :is(td, th)"))
-  at = cells.find_where(cell => cell == ship) else panic("the ship has a row")
-  cells[at + 1..at + 5].join(" | ")
-}
 
 fn totals(tab: BrowserTab) -> List<Text> { tab.texts(css(".stats dd")) }
 

@@ -3,10 +3,8 @@ import ./closing { closing_statement }
 import ./dues { Due, adjustments_in, dues_in, dues_in_year }
 import ./pool { Pool }
 import ./reading { read_file, read_mended }
-import ./samples { close, handy, january, small_pool }
+import ./samples { close, handy, january, rename, small_pool }
 import ./ships { Ship }
-
-fn rename(edit pool: Pool, from: Name, to: Name) { pool.rename_owner(Rename { from, to }) }
 
 fn totals(dues: Map<Text, Due>) -> List<Text> {
   dues.values().map(due => "{due.owner} {due.total()}")

@@ -2,8 +2,10 @@
 import time { Date }
 import ./closing { closing_statement }
 import ./pool { Pool }
+import ./renaming { Rename }
 import ./service { Period, Spell }
 import ./ships { Particulars, Port, Ship }
+import ./units { Id, Name }
 import ./voyages { Route, Voyage }
 
 // At 12.5 knots she sails 300 miles a day.
@@ -77,6 +79,12 @@ pub fn small_pool() -> Pool {
 }
 
 pub fn close(edit pool: Pool) { pool.close(closing_statement(pool)) }
+
+pub fn rename(edit pool: Pool, from: Name, to: Name) { pool.rename_owner(Rename { from, to }) }
+
+pub fn give(edit pool: Pool, ship: Id, owner: Name) {
+  pool.put_ship(Ship { ..pool.ships[ship], owner })
+}
 
 // Auk passes Brute at $376 a tonne, falls behind at $706 and passes her again at $1,501.
 pub fn seesaw_pool() -> Pool {
