@@ -156,6 +156,17 @@ pub fn drop_file(tab: BrowserTab, text: Str) {
   tab.drop_files(css(".drop-zone"), ["pool.json"])
 }
 
+// Saves the open form after another tab has saved `theirs`, both with this tab hearing of that and
+// without. Saving again is refused too, though by then it has heard.
+pub fn expect_refusal(tab: BrowserTab, theirs: Pool, reason: Str) {
+  store_pool(tab, theirs, is_heard: each(false, true))
+  for _ in 0..2 {
+    tab.click("Save")
+    expect tab.has_text(css("dialog"), reason)
+    expect_stored(tab, theirs)
+  }
+}
+
 // These need a ship's form to be open.
 pub fn fill_in_ship(
   tab: BrowserTab,

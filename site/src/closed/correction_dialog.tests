@@ -1,4 +1,4 @@
-// The ticket's cases 2, 3, 5 and 7.
+// Correcting a closed period's earnings, and the adjustments that follow.
 import csv
 import test_tabs { BrowserTab, css, open_tab }
 import ../driving {

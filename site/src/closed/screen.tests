@@ -1,4 +1,4 @@
-// The ticket's case 1.
+// What History shows of a closed period, and that no later change reaches it.
 import csv
 import test_tabs { BrowserTab, css, open_blank_tab, open_tab, role }
 import ../driving {

@@ -1,4 +1,4 @@
-// The renaming ticket's cases 1 to 5, and a rename that follows a close.
+// Renaming an owner in one tab, and where the new name then shows.
 import csv
 import test_tabs { BrowserTab, css, open_tab }
 import ../driving {

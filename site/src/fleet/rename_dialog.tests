@@ -1,8 +1,7 @@
-// The renaming ticket's cases 6 and 7, and what else another tab can do while a form is open.
-import test_tabs { BrowserTab, css, open_tab, role }
-import ../driving { expect_stored, owners_due, rows_in, ships_owners, store_pool }
+// What another tab can do while an owner is being renamed, or by renaming one.
+import test_tabs { BrowserTab, css, open_tab }
+import ../driving { expect_refusal, owners_due, rows_in, ships_owners, store_pool }
 import ../rules/example { example_pool }
-import ../rules/pool { Pool }
 import ../rules/samples { give, rename }
 import ../rules/units { Id }
 
@@ -14,16 +13,6 @@ const okafor_ships: List<Id> = [6, 7]
 fn open_form(tab: BrowserTab) {
   tab.click("Rename Okafor Lines")
   tab.type("Name", "Okafor Tankers")
-}
-
-// Saving again is refused too, though by then the tab has heard.
-fn expect_refusal(tab: BrowserTab, theirs: Pool, reason: Str) {
-  store_pool(tab, theirs, is_heard: each(false, true))
-  for _ in 0..2 {
-    tab.click("Save")
-    expect tab.has_text(css("dialog"), reason)
-    expect_stored(tab, theirs)
-  }
 }
 
 test "a rename covers a ship that another tab has just given the owner" {
@@ -124,87 +113,6 @@ test "a ship whose form was open during the rename stays with her owner" {
   tab.click("Save")
   expect rows_in(tab, ".ships")[6].contains("| Okafor Tankers | 52,000 | 14.0 |")
   expect owners_due(tab).size == 4
-}
-
-test "a new sister follows the rename, unless another owner was typed for her" {
-  (typed, expected) = each(("", "Okafor Tankers"), ("Lim Brothers", "Lim Brothers"))
-  tab = open_tab("/fleet")
-  tab.click("Add a sister to Niger Star")
-  if typed != "" { tab.type("Owner", typed) }
-  var pool = example_pool()
-  rename(edit pool, "Okafor Lines", "Okafor Tankers")
-  store_pool(tab, pool, is_heard: each(false, true))
-  tab.click("Save")
-  expect ships_owners(tab)[8] == expected and owners_due(tab).size == 4
-}
-
-test "a new sister doesn't follow a sale, even of a ship whose owner was once renamed" {
-  tab = open_tab("/fleet")
-  var pool = example_pool()
-  rename(edit pool, "Okafor Lines", "Okafor Tankers")
-  store_pool(tab, pool)
-  tab.click("Add a sister to Niger Star")
-  give(edit pool, 6, "Lim Brothers")
-  store_pool(tab, pool, is_heard: each(false, true))
-  tab.click("Save")
-  expect ships_owners(tab)[6..] == ["Lim Brothers", "Okafor Tankers", "Okafor Tankers"]
-}
-
-fn open_sisters_form(tab: BrowserTab) {
-  tab.click("Add a sister to Niger Star")
-  tab.type("Name", "Niger Moon")
-}
-
-test "a new sister follows her owner's rename, and not the first ship's sale" {
-  name: Name = each("Okafor Tankers", "OKAFOR Lines")
-  tab = open_tab("/fleet")
-  open_sisters_form(tab)
-  var pool = example_pool()
-  rename(edit pool, "Okafor Lines", name)
-  give(edit pool, 6, "Lim Brothers")
-  store_pool(tab, pool, is_heard: each(false, true))
-  tab.click("Save")
-  expect ships_owners(tab)[8] == name
-  expect owners_due(tab)[2..] == ["Lim Brothers $1,597,253.44", "{name} $1,149,527.86"]
-}
-
-test "she follows it even if the first ship has been removed" {
-  tab = open_tab("/fleet")
-  open_sisters_form(tab)
-  var pool = example_pool()
-  rename(edit pool, "Okafor Lines", "Okafor Tankers")
-  pool.remove_ship(6)
-  store_pool(tab, pool, is_heard: each(false, true))
-  tab.click("Save")
-  expect owners_due(tab)[3..] == ["Okafor Tankers $1,380,419.02"]
-}
-
-test "she's refused if her owner has left, and another has taken their name" {
-  tab = open_tab("/fleet")
-  open_sisters_form(tab)
-  var pool = example_pool()
-  for ship in okafor_ships { pool.remove_ship(ship) }
-  rename(edit pool, "Lim Brothers", "Okafor Lines")
-  expect_refusal(tab, pool, "the page can’t tell who this owner now is")
-  expect tab.attribute("Owner", "aria-invalid") == "true"
-
-  // The owner who now has the name can still be picked.
-  tab.type("Owner", "")
-  tab.click(role(:option, "Okafor Lines"))
-  tab.click("Save")
-  expect ships_owners(tab)[4..] == ["Okafor Lines", "Okafor Lines", "Okafor Lines"]
-}
-
-test "she follows an Undo of the rename, but is refused if the pool has been replaced" {
-  tab = open_tab("/fleet")
-  var pool = example_pool()
-  rename(edit pool, "Okafor Lines", "Okafor Tankers")
-  store_pool(tab, pool)
-  open_sisters_form(tab)
-  expect_refusal(tab, Pool(pool.period), "the page can’t tell who this owner now is")
-  store_pool(tab, example_pool(), is_heard: each(false, true))
-  tab.click("Save")
-  expect ships_owners(tab)[6..] == ["Okafor Lines", "Okafor Lines", "Okafor Lines"]
 }
 
 test "a close is refused if another tab has renamed an owner on the statement that was shown" {

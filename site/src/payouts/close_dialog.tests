@@ -1,4 +1,4 @@
-// The ticket's cases 6 and 8, and the close in case 7.
+// Closing a period: what is confirmed, which period opens next, and when a close is refused.
 import json
 import test_tabs { BrowserTab, css, open_tab }
 import ../driving {

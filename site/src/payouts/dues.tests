@@ -1,4 +1,4 @@
-// The ticket's case 4. The cases that correct earnings are in ../closed.
+// What's due to each owner, and how a spell in a closed period changes that.
 import test_tabs { BrowserTab, css, open_tab }
 import ../driving { adjustments_due, close_period, fill_in, owners_due, remove_ship, rows_in }
 

@@ -1,5 +1,5 @@
 // Runs any series of closes, corrections, renames and other changes beside a slow, plain model,
-// which was written from the tickets' words and shares no arithmetic with the program.
+// which was written from the rules' words and shares no arithmetic with the program.
 import json
 import ./books { ClosingStatement }
 import ./closing { closing_statement }
