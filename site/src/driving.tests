@@ -70,6 +70,13 @@ pub fn enter_dates(tab: BrowserTab, first: Str, last: Str) {
   tab.click("Save")
 }
 
+// The tab has to be on Payouts.
+pub fn take_out(tab: BrowserTab, ship: Str, first: Str, last: Str) {
+  tab.click("Take {ship} out of service")
+  fill_in(tab, [("First day out", first), ("Last day out", last)])
+  tab.click("Save")
+}
+
 pub fn close_period(tab: BrowserTab) {
   go_to(tab, "Payouts")
   tab.click("Close period")

@@ -1,8 +1,9 @@
 import test_tabs { BrowserTab, css, open_tab, role }
 import ./crowd { with_history }
 import ./driving {
-  adjustments_due, close_period, drop_file, fill_in, fill_in_ship, go_to, payout_of, points_shown,
-  remove_ship, rename_owner, rows_in, save_to_file, store_text, stored_text,
+  adjustments_due, close_period, correct, drop_file, enter_earnings, figures_of, fill_in,
+  fill_in_ship, go_to, payout_of, points_shown, remove_ship, rename_owner, rows_in, save_to_file,
+  store_text, stored_text,
 }
 
 with test_tabs
@@ -114,6 +115,84 @@ test "days that are kept for a ship in the fleet, or renames that join owners, a
   expect tab.downloads()[1].text() == edited
 }
 
+// Each has the text to replace, what to put there, and what the page says of that.
+const faults_in_order: List<(Text, Text, Text)> = [
+  (`"has_ice":true`, `"has_ise":true`, "has a field that this page doesn’t know, “has_ise”"),
+  (`"Dublin"`, `"LAGOS"`, "has two ports named “LAGOS”"),
+  (
+    "2027-01-01",
+    "2026-12-31",
+    "has periods that overlap or are out of order, Dec 1, 2026 to Dec 31, 2026 and Dec 31, 2026 to Jan 31, 2027",
+  ),
+  (
+    `"renamed":[]`,
+    `"renamed":[{"from":"Okafor Lines","to":"Lim Brothers"}]`,
+    "has renames that make “Lim Brothers” and “Okafor Lines” into one owner",
+  ),
+  (
+    `"kept_days":[]`,
+    `"kept_days":[[1,31]]`,
+    "keeps days for “Aegean Titan”, who is still in the fleet",
+  ),
+  (
+    "976691.85",
+    "976691.86",
+    "has a statement that doesn’t add up, for Dec 1, 2026 to Dec 31, 2026",
+  ),
+]
+
+test "a file with several faults is refused for each in turn, and opens once it has none" {
+  set_time_limit(120s)
+  tab = open_tab("/")
+  close_period(tab)
+  saved = save_to_file(tab)
+  other = open_tab("/", browser: "other")
+  for first, (_, _, fault) in faults_in_order {
+    var text = copy saved
+    for (from, to, _) in faults_in_order[first..] { text = text.replace(from, to) }
+    drop_file(other, text)
+    expect other.is_visible("That file {fault}, so nothing has changed.")
+    other.reload()
+  }
+
+  drop_file(other, saved)
+  other.click("Replace")
+  expect stored_text(other) == stored_text(tab)
+}
+
+test "a repeated key refuses a file, though any other fault is named first" {
+  (payout, fault) = each(
+    ("976691.85", "isn’t a pool that this page saved"),
+    ("976691.86", "has a statement that doesn’t add up, for Dec 1, 2026 to Dec 31, 2026"),
+  )
+
+  tab = open_tab("/")
+  text = json.encode(with_history(example_pool(), 1)).replace("976691.85", payout)
+  drop_file(tab, text.replace(`"renames"`, `"x":1,"x":1,"renames"`))
+  expect tab.is_visible("That file {fault}, so nothing has changed.")
+}
+
+test "an earlier version's pool in the browser is mended, unless its ship can't have returned" {
+  set_time_limit(120s)
+  tab = open_tab("/")
+  close_period(tab)
+  text = (stored_text(tab) else "")
+    .replace(`,"returned":[]`, "")
+    .replace(`"Dublin"`, `"LAGOS"`)
+    .replace(`"has_ice":true`, `"has_ice":true,"note":1`)
+  store_text(tab, text.replace(`"kept_days":[]`, `"kept_days":[[7,31]]`))
+  tab.reload()
+  expect tab.count(css(".alert")) == 0 and adjustments_due(tab).is_empty()
+  go_to(tab, "Ports")
+  expect tab.is_visible("Edit LAGOS (2)") and not tab.is_visible("Edit Dublin")
+  go_to(tab, "History")
+  expect rows_in(tab, ".year")[3] == "Okafor Lines | $1,380,419.02 | $0.00 | $1,380,419.02"
+
+  store_text(tab, text.replace(`"kept_days":[]`, `"kept_days":[[1,19]]`))
+  tab.reload()
+  expect tab.has_text(css(".unread"), "can’t be read, so this is the example")
+}
+
 fn reopen_from_file(tab: BrowserTab) {
   saved = save_to_file(tab)
   start_empty(tab)
@@ -139,6 +218,7 @@ test "a file opens if a ship has left, and two owners have swapped names" {
 }
 
 test "a file opens if a ship was entered again, in a form that was open when she was removed" {
+  set_time_limit(120s)
   (tab, other) = (open_tab("/fleet"), open_tab("/"))
   tab.click("Edit Aegean Titan")
   close_period(other)
@@ -157,6 +237,15 @@ test "a file opens if a ship was entered again, in a form that was open when she
   tab.click("Save")
   reopen_from_file(tab)
   expect rows_in(tab, ".ships").size == 8 and adjustments_due(tab).is_empty()
+
+  // Her dry dock went with her, but December keeps the days that she had.
+  correct(tab, "Dec 1, 2026 to Dec 31, 2026", "4,982,317.45")
+  enter_earnings(tab, "5,000,000")
+  tab.reload()
+  expect adjustments_due(tab)[1].ends_with("| 19 of 31 | $8,336.78")
+  expect not tab.has_text(css(".spells"), "Dry dock") and tab.has_text(css(".spells"), "cleaning")
+  expect figures_of(tab, "Aegean Titan").starts_with("31 of 31 |")
+  expect payout_of(tab, "Aegean Titan") == "$527,381.59"
 }
 
 test "a file may leave out a ship's bans" {

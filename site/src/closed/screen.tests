@@ -91,6 +91,52 @@ test "the newest period is first, and a loss says how it was shared" {
   expect closed_periods(tab) == [december]
 }
 
+test "a statement says that days alone decided only if they shared some money" {
+  set_time_limit(120s)
+  (has_weights, has_earnings) = each((false, true), (false, false), (true, false))
+  tab = open_tab("/")
+  if not has_weights {
+    for voyage in tab.texts(css(".controls .name")) { tab.type("Weight of {voyage}", "0") }
+  }
+
+  if not has_earnings { enter_earnings(tab, "0") }
+  close_period(tab)
+  go_to(tab, "History")
+  expect tab.has_text(css(".periods"), "Unsaved weights") == not has_weights
+
+  (_, file) = statement_and_file(tab)
+  expect csv.rows(file, ',')[1][6..] == [
+    if has_earnings { "658217.65" } else { "0.00" },
+    if has_weights { "Points and days" } else { "Days alone" },
+  ]
+
+  expect tab.is_visible("No ship in service had any points, so days in service alone decided.")
+    == has_earnings
+  if has_earnings {
+    expect rows_in(tab, ".dues")[1].starts_with("Kallis Maritime | $1,061,641.37")
+  }
+}
+
+test "of two equal weightings a statement names the first, and keeps that name once it's closed" {
+  set_time_limit(120s)
+  tab = open_tab("/")
+  tab.click("Save these weights")
+  tab.type("Name", "Agreed for 2027")
+  tab.click("Save")
+  tab.click("Agreed for 2027")
+  expect tab.texts(css(".chips [aria-pressed=true]")) == ["Hard winter", "Agreed for 2027"]
+  go_to(tab, "Payouts")
+  expect tab.is_visible("Hard winter, fuel at $620")
+
+  close_period(tab)
+  go_to(tab, "Compare")
+  tab.click("Remove Hard winter")
+  go_to(tab, "Payouts")
+  expect tab.is_visible("Agreed for 2027, fuel at $620")
+  go_to(tab, "History")
+  expect rows_in(tab, ".periods") == ["{december} | Hard winter | $620 | $4,862,317.45"]
+}
+
 test "on a phone, each owner's total is on one line" {
   tab = open_blank_tab()
   tab.set_language(each("en-US", "en-GB"))

@@ -172,3 +172,16 @@ test "a bad draught's message is under it, and the length stays beside it" {
   expect message.y >= draught.y + draught.height
   expect tab.attribute("Laden draught", "aria-invalid") == "true"
 }
+
+test "a name has room for 80 Latin letters or 40 Greek ones, and a sister's is cut to fit" {
+  (letter, most, offered) = each(("W", 80, 70), ("Α", 40, 35))
+  tab = open_tab("/fleet")
+  tab.click("Edit Niger Star")
+  tab.type("Name", letter.repeat(most + 1))
+  tab.click("Save")
+  expect tab.texts(css("dialog .field-error")) == ["Give a short name."]
+  tab.type("Name", letter.repeat(most))
+  tab.click("Save")
+  tab.click("Add a sister to {letter.repeat(most)}")
+  expect tab.value("Name") == "{letter.repeat(offered)} II"
+}

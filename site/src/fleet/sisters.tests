@@ -1,6 +1,8 @@
 // Who gets a new sister, when another tab changes the owners while her form is open.
-import test_tabs { BrowserTab, open_tab, role }
-import ../driving { expect_refusal, owners_due, ships_owners, store_pool }
+import test_tabs { BrowserTab, css, open_tab, role }
+import ../driving {
+  add_ban, expect_refusal, figures_of, lift_ban, owners_due, ships_owners, store_pool,
+}
 import ../rules/example { example_pool }
 import ../rules/merging { present_owner }
 import ../rules/pool { Pool }
@@ -89,6 +91,23 @@ test "she follows an Undo of the rename, but is refused if the pool has been rep
   store_pool(tab, example_pool(), is_heard: each(false, true))
   tab.click("Save")
   expect ships_owners(tab)[6..] == ["Okafor Lines", "Okafor Lines", "Okafor Lines"]
+}
+
+test "she follows a rename with the bans that were lifted, picked and typed" with test_tabs {
+  tab = open_tab("/fleet")
+  tab.click("Add a sister to Coral Orchid")
+  expect tab.value("Name") == "Coral Orchid II"
+  lift_ban(tab, "New York")
+  add_ban(tab, "Santos")
+  tab.type("Ports that refuse her, whatever her size", "lagos")
+  var pool = example_pool()
+  rename(edit pool, "Lim Brothers", "Lim Tankers")
+  store_pool(tab, pool, is_heard: each(false, true))
+  tab.click("Save")
+  expect tab.texts(css(".ship small"))[8] == "Refused by Santos, Refused by Lagos"
+  expect ships_owners(tab)[8] == "Lim Tankers"
+  expect figures_of(tab, "Coral Orchid II") == "31 of 31 | 47.67 | 1,477.77 | $275,671.96"
+  expect owners_due(tab)[2] == "Lim Tankers $1,163,718.19"
 }
 
 // The rest opens her form amid any series of another tab's changes, beside a model that knows each

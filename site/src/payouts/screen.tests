@@ -1,6 +1,6 @@
 // The expected figures were worked out apart from this program, in exact fractions.
 import test_tabs { BrowserTab, css, open_tab }
-import ../driving { figures_of, fill_in, rows_in }
+import ../driving { figures_of, fill_in, rows_in, take_out }
 import ../rules/example { example_pool }
 
 with test_tabs
@@ -70,12 +70,6 @@ test "the download has the same payouts" {
   file = tab.downloads()[0]
   expect file.name == "payouts-2026-12-01-to-2026-12-31.csv"
   expect file.text().contains("Kallis Maritime,Aegean Titan,84.38,19,337800.79")
-}
-
-fn take_out(tab: BrowserTab, ship: Str, first: Str, last: Str) {
-  tab.click("Take {ship} out of service")
-  fill_in(tab, [("First day out", first), ("Last day out", last)])
-  tab.click("Save")
 }
 
 test "a ship that's out for the whole period gets nothing, and the others get it all" {
