@@ -1,6 +1,6 @@
 // Checks a history that was read, and so may have been edited by hand.
 import ./books { ClosedPeriod, ClosingStatement, Entry, Settlement }
-import ./pool { is_same_name, name_key }
+import ./names { is_same_name, name_key }
 import ./service { Period }
 import ./units { Id, Name, Usd }
 

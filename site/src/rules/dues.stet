@@ -1,7 +1,7 @@
 // Totals what statements give each owner. A closed statement keeps the spelling of its time, so
 // names that count as the same are one owner here.
 import ./books { ClosedPeriod, ClosingStatement, Entry }
-import ./pool { name_key }
+import ./names { name_key }
 import ./service { Period }
 import ./units { Usd }
 

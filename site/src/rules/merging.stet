@@ -1,8 +1,11 @@
 // Saves just what was changed in a form, since another tab may have changed the rest. Throughout,
 // `was` is the value that the form was editing, `now` is what's in the form, and `saved` is what
 // the pool has. If `was` is none, the form is adding a record.
-import ./pool { Pool, Refusal, is_same_name, name_key }
-import ./renaming { Rename, can_rename, is_renamed }
+import ./names { is_same_name, name_key }
+import ./owners { can_rename }
+import ./pool { Pool, Refusal }
+import ./rename_promises { is_renamed }
+import ./renaming { Rename }
 import ./service { Period, Spell, max_period_days }
 import ./ships { Particulars, Port, Ship }
 import ./units { Earnings, Id, Name }
@@ -87,7 +90,8 @@ pub fn save_correction(edit pool: Pool, period: Period, was: Earnings, now: Earn
 // A name can pass to another owner, so the form knows its owner by the name's renames when it
 // opened, which are `seen`.
 pub fn save_rename(edit pool: Pool, seen: [Rename], rename: Rename) {
-  claim succeeds == ((old pool).renames_of(rename.from) == seen and can_rename(old pool, rename))
+  spec is_allowed = can_rename(old pool.ships, old pool.closed, rename)
+  claim succeeds == ((old pool).renames_of(rename.from) == seen and is_allowed)
   claim if fails { identical(pool, old pool) } else { is_renamed(old pool, pool, rename) }
 
   if pool.renames_of(rename.from) != seen { fail Refusal.owner_was_renamed }

@@ -1,10 +1,12 @@
 // All that the desk has entered about one pool, and the changes that can be made to it.
 import json { Json }
-import unicode
 import ./books { ClosedPeriod, ClosingStatement, days_worked, only_her_own_spells_cost_her_days }
 import ./closing { closing_statement }
+import ./names { is_same_name }
+import ./owners { can_rename, is_fleet_renamed, is_history_renamed }
 import ./rating { Weight, Weighted }
-import ./renaming { Rename, can_rename, is_renamed }
+import ./records { is_put, is_removed }
+import ./renaming { Rename }
 import ./service { Period, Spell, working_days }
 import ./ships { Port, Ship }
 import ./units { Earnings, FuelPrice, Id, Name }
@@ -151,27 +153,6 @@ pub fn Pool.new(period: Period) -> Pool {
   }
 }
 
-pub fn is_same_name(a: Str, b: Str) -> Bool { name_key(a) == name_key(b) }
-
-// Leaves out a name's case, and all that the page wouldn't show: which spaces are between its
-// words, and characters that aren't drawn.
-pub fn name_key(name: Str) -> Text {
-  drawn = unicode.split_where(name, unicode.is_default_ignorable).join("")
-  unicode.name_key(unicode.words(drawn).join(" "))
-}
-
-// The record is in its old place, or last if it's new, and the others are as they were.
-spec fn is_put<T>(before: Map<Id, T>, after: Map<Id, T>, id: Id, record: T) -> Bool {
-  identical(after.get(id), some(record))
-    and after.keys() == (if before.has(id) { before.keys() } else { before.keys() + [id] })
-    and every other, kept in before { other == id or identical(after.get(other), some(kept)) }
-}
-
-// The record has gone, and the others are as they were, in the same order.
-spec fn is_removed<T>(before: Map<Id, T>, after: Map<Id, T>, id: Id) -> Bool {
-  identical(after.entry_list(), before.entry_list().filter(entry => entry.key != id))
-}
-
 // Each `put` adds a record, or replaces the one that has its id.
 pub fn Pool.put_ship(edit self, ship: Ship) {
   claim fails
@@ -192,6 +173,9 @@ pub fn Pool.put_ship(edit self, ship: Ship) {
   others = @ships.values().filter(other => other.id != ship.id)
   if others.any(other => is_same_name(other.name, ship.name.trim())) { fail Refusal.name_taken }
 
+  // A closed period keeps a ship's days only once she's removed, so this one is coming back, by a
+  // form that was open meanwhile. Without a note of that, the pool couldn't be told from a file in
+  // which kept days were edited to override her spells, and would be refused when it's next read.
   if @closed.any(closed => closed.kept_days.has(ship.id)) and not @returned.has(ship.id) {
     @returned.push(ship.id)
   }
@@ -207,8 +191,14 @@ pub fn Pool.put_ship(edit self, ship: Ship) {
 
 // Their ships take the new name, and each closed period notes it beside its statement.
 pub fn Pool.rename_owner(edit self, rename: Rename) {
-  claim succeeds == can_rename(old self, rename)
-  claim if fails { identical(self, old self) } else { is_renamed(old self, self, rename) }
+  claim succeeds == can_rename(old @ships, old @closed, rename)
+  claim if fails {
+    identical(self, old self)
+  } else {
+    is_fleet_renamed(old @ships, @ships, rename)
+      and is_history_renamed(old @closed, @closed, rename)
+  }
+
   claim identical(self, Pool { ..old self, ships: @ships, closed: @closed, renames: @renames })
   claim if succeeds and rename.to != rename.from { @renames == old @renames + [rename] }
 

@@ -22,16 +22,6 @@ test "an owner typed in another case is the same owner" {
   expect pool.owners() == ["Ann", "Bo"]
 }
 
-// The claims about names take this function as it comes.
-test is_same_name {
-  "Niger Star", " NIGER STAR " => true
-  "Ægir", "æGIR"               => true
-  "Andr\u{e9}", "Andre\u{301}" => true
-  "Auk", "Auk\u{a0}"           => true
-  "André", "Andre"             => false
-  "Auk", "Auk II"              => false
-}
-
 // What can stand between two words, and is drawn as one space.
 table Gap  | text: Str {
   plain    | " "

@@ -6,7 +6,8 @@ import ./audit { could_have_returned, first_joined, first_that_does_not_add_up }
 import ./books { ClosedPeriod }
 import ./closing { closing_statement }
 import ./example { example_pool }
-import ./pool { Pool, name_key }
+import ./names { name_key }
+import ./pool { Pool }
 import ./renaming { Rename }
 import ./service { Period }
 import ./units { Id, Name }
