@@ -3,13 +3,23 @@
 // the pool has. If `was` is none, the form is adding a record.
 import ./names { is_same_name, name_key }
 import ./owners { can_rename }
-import ./pool { Pool, Refusal }
+import ./pool { Pool }
 import ./rename_promises { is_renamed }
 import ./renaming { Rename }
 import ./service { Period, Spell, max_period_days }
 import ./ships { Particulars, Port, Ship }
 import ./units { Earnings, Id, Name }
 import ./voyages { Voyage }
+
+// Why a form's save is refused before the pool is asked.
+pub type FormRefusal =
+  | removed
+  | no_port_to_ban
+  | spell_dates_clash
+  | period_dates_clash
+  | period_not_open
+  | owner_was_renamed
+  | owner_unknown
 
 pub data Takings { period: Period, earnings: Earnings }
 
@@ -25,7 +35,7 @@ pub fn save_ship(edit pool: Pool, was: Ship?, now: Ship, typed_ban: Str) {
   var ship = to_save(was, now, pool.ships.get(now.id), merge_ship)
   if name_key(typed_ban) != "" {
     port = pool.ports.values().first_where(port => is_same_name(port.name, typed_ban))
-      else fail Refusal.no_port_to_ban
+      else fail FormRefusal.no_port_to_ban
     bans = ship.particulars.banned_from
     if not bans.has(port.id) { ship.particulars.banned_from = (bans + [port.id]).sorted() }
   }
@@ -43,13 +53,13 @@ pub fn present_owner(pool: Pool, named: Name, seen: [Rename]) -> Name {
   var owner = named
   for rename in undone + pool.renames[shared..] {
     // The name has passed to someone else, and this owner has no other.
-    if rename.clashes_with(owner) { fail Refusal.owner_unknown }
+    if rename.clashes_with(owner) { fail FormRefusal.owner_unknown }
     owner = rename.applied_to(owner)
   }
 
   // Renames also go when the whole pool is replaced, and then they say nothing of its owners.
   has_ship = pool.ships.any((_, ship) => is_same_name(ship.owner, owner))
-  if not (undone.is_empty() or has_ship) { fail Refusal.owner_unknown }
+  if not (undone.is_empty() or has_ship) { fail FormRefusal.owner_unknown }
   owner
 }
 
@@ -76,7 +86,7 @@ pub fn save_takings(edit pool: Pool, follows: Period?, was: Takings, now: Taking
       and (fails or (pool.period == now.period and pool.earnings == now.earnings))
   }
 
-  if follows != pool.last_closed() { fail Refusal.period_not_open }
+  if follows != pool.last_closed() { fail FormRefusal.period_not_open }
   pool.set_period(merge_period(was.period, now.period, pool.period))
   pool.earnings = merge(was.earnings, now.earnings, pool.earnings)
 }
@@ -94,7 +104,7 @@ pub fn save_rename(edit pool: Pool, seen: [Rename], rename: Rename) {
   claim succeeds == ((old pool).renames_of(rename.from) == seen and is_allowed)
   claim if fails { identical(pool, old pool) } else { is_renamed(old pool, pool, rename) }
 
-  if pool.renames_of(rename.from) != seen { fail Refusal.owner_was_renamed }
+  if pool.renames_of(rename.from) != seen { fail FormRefusal.owner_was_renamed }
   pool.rename_owner(rename)
 }
 
@@ -102,10 +112,10 @@ fn to_save<T: Copy + Owned>(
   was: T?,
   now: T,
   saved: read T?,
-  merge_all: fn(T, T, T) -> T fails Refusal,
+  merge_all: fn(T, T, T) -> T fails FormRefusal,
 ) -> T {
   edited = was else return now
-  merge_all(edited, now, saved else fail Refusal.removed)
+  merge_all(edited, now, saved else fail FormRefusal.removed)
 }
 
 // If both tabs changed a field, this save is the later, and wins.
@@ -189,7 +199,7 @@ fn merge_spell(was: Spell, now: Spell, saved: Spell) -> Spell {
 
   first = merge(was.first, now.first, saved.first)
   last = merge(was.last, now.last, saved.last)
-  if last.day_number() < first.day_number() { fail Refusal.spell_dates_clash }
+  if last.day_number() < first.day_number() { fail FormRefusal.spell_dates_clash }
   Spell {
     id: merge(was.id, now.id, saved.id),
     ship: merge(was.ship, now.ship, saved.ship),
@@ -203,7 +213,7 @@ fn merge_period(was: Period, now: Period, saved: Period) -> Period {
   first = merge(was.first, now.first, saved.first)
   last = merge(was.last, now.last, saved.last)
   if not 0 <= last.day_number() - first.day_number() < max_period_days {
-    fail Refusal.period_dates_clash
+    fail FormRefusal.period_dates_clash
   }
 
   Period { first, last }

@@ -19,25 +19,19 @@ pub type Weights = Map<Id, Weight>
 
 pub data Weighting { key id: Id, name: Name, weights: Weights }
 
+// Why the pool refuses a change.
 pub type Refusal =
   | name_taken
   | no_load_port
   | no_discharge_port
-  | no_port_to_ban
   | no_such_ship
   | port_in_use(voyage: Text)
-  | removed
-  | spell_dates_clash
-  | period_dates_clash
   | not_after_closed(last_closed: Period)
-  | period_not_open
   | statement_changed
   | no_ship_in_service(Period)
   | no_next_period
   | not_closed
-  | owner_was_renamed
   | owner_has_no_ship
-  | owner_unknown
   | name_of_owner
   | name_of_past_owner
 
