@@ -4,10 +4,10 @@ import ../driving {
   add_ban, expect_refusal, figures_of, lift_ban, owners_due, ships_owners, store_pool,
 }
 import ../rules/example { example_pool }
-import ../rules/merging { present_owner }
 import ../rules/pool { Pool }
 import ../rules/samples { close, give, rename, small_pool }
 import ../rules/ships { Ship }
+import ../rules/sisters { NamedOwner }
 import ../rules/units { Name }
 
 test "a new sister follows the rename, unless another owner was typed for her" with test_tabs {
@@ -165,7 +165,11 @@ fn expect_named_owner(earlier: [Step], place: Place, meanwhile: [Step]) {
   for step in meanwhile { take_step(edit worlds, step) }
 
   now = worlds[worlds.size - 1]
-  found: Name? = present_owner(now.pool, first_ship.owner, then.pool.renames) catch _ { none }
+  found: Name? = NamedOwner(then.pool, first_ship.owner)
+      .owner_to_save(now.pool, first_ship.owner) catch _ {
+    none
+  }
+
   if found is some(owner) {
     expect now.identities[owner.lower_ascii()] == named
   } else {

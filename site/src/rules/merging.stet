@@ -1,14 +1,14 @@
 // Saves just what was changed in a form, since another tab may have changed the rest. Throughout,
 // `was` is the value that the form was editing, `now` is what's in the form, and `saved` is what
-// the pool has. If `was` is none, the form is adding a record.
-import ./names { is_same_name, name_key }
+// the pool has. If `was` is none, the form is adding a record. A ship's form holds more than its
+// fields, and is saved by ship_form.stet.
 import ./owners { can_rename }
 import ./pool { Pool }
 import ./rename_promises { is_renamed }
 import ./renaming { Rename }
 import ./service { Period, Spell, max_period_days }
 import ./ships { Particulars, Port, Ship }
-import ./units { Earnings, Id, Name }
+import ./units { Earnings, Id }
 import ./voyages { Voyage }
 
 // Why a form's save is refused before the pool is asked.
@@ -22,46 +22,6 @@ pub type FormRefusal =
   | owner_unknown
 
 pub data Takings { period: Period, earnings: Earnings }
-
-// `typed_ban` is the text that was left in the field for her bans.
-pub fn save_ship(edit pool: Pool, was: Ship?, now: Ship, typed_ban: Str) {
-  claim if fails { identical(pool, old pool) }
-  claim if succeeds and name_key(typed_ban) != "" {
-    pool.ships.get(now.id) is some(saved) and any id, port in pool.ports {
-      is_same_name(port.name, typed_ban) and saved.particulars.banned_from.has(id)
-    }
-  }
-
-  var ship = to_save(was, now, pool.ships.get(now.id), merge_ship)
-  if name_key(typed_ban) != "" {
-    port = pool.ports.values().first_where(port => is_same_name(port.name, typed_ban))
-      else fail FormRefusal.no_port_to_ban
-    bans = ship.particulars.banned_from
-    if not bans.has(port.id) { ship.particulars.banned_from = (bans + [port.id]).sorted() }
-  }
-
-  pool.put_ship(ship)
-}
-
-// Returns the present name of the owner that a form `named` when the pool's renames were `seen`.
-// Any of those that the pool no longer has were undone, and so are followed backward.
-pub fn present_owner(pool: Pool, named: Name, seen: [Rename]) -> Name {
-  var shared = 0
-  while shared < seen.size and pool.renames.get(shared) == seen[shared] { shared += 1 }
-  undone = seen[shared..].reversed().map(rename => Rename { from: rename.to, to: rename.from })
-
-  var owner = named
-  for rename in undone + pool.renames[shared..] {
-    // The name has passed to someone else, and this owner has no other.
-    if rename.clashes_with(owner) { fail FormRefusal.owner_unknown }
-    owner = rename.applied_to(owner)
-  }
-
-  // Renames also go when the whole pool is replaced, and then they say nothing of its owners.
-  has_ship = pool.ships.any((_, ship) => is_same_name(ship.owner, owner))
-  if not (undone.is_empty() or has_ship) { fail FormRefusal.owner_unknown }
-  owner
-}
 
 pub fn save_port(edit pool: Pool, was: Port?, now: Port) {
   pool.put_port(to_save(was, now, pool.ports.get(now.id), merge_port))
@@ -108,7 +68,8 @@ pub fn save_rename(edit pool: Pool, seen: [Rename], rename: Rename) {
   pool.rename_owner(rename)
 }
 
-fn to_save<T: Copy + Owned>(
+// Returns the record to put in the pool.
+pub fn to_save<T: Copy + Owned>(
   was: T?,
   now: T,
   saved: read T?,
@@ -136,7 +97,7 @@ pub fn merge_bans(was: [Id], now: [Id], saved: [Id]) -> List<Id> {
   (kept + added).sorted()
 }
 
-fn merge_ship(was: Ship, now: Ship, saved: Ship) -> Ship {
+pub fn merge_ship(was: Ship, now: Ship, saved: Ship) -> Ship {
   claim if now == was { result == saved }
   claim if saved == was and now.particulars.banned_from == was.particulars.banned_from {
     result == now
