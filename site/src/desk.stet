@@ -7,7 +7,7 @@ import widgets/toasts
 import ./rules/example { example_pool }
 import ./rules/pool { Pool, Weighting }
 import ./rules/reading { read_mended }
-import ./rules/statement { settle }
+import ./rules/reckoning { reckon }
 import ./rules/units { Id }
 import ./unread
 
@@ -37,9 +37,9 @@ pub live is_loss = @pool.earnings < 0
 pub live has_money_to_share = @pool.earnings != 0
 pub live owners = @pool.owners()
 pub live basket = @pool.basket(@pool.weights)
-pub live statement = settle(@pool, @pool.weights)
+pub live reckoning = reckon(@pool, @pool.weights)
 pub live benchmark = @pool.benchmark()
-pub live benchmark_statement = settle(@pool, @benchmark?.weights else @pool.weights)
+pub live benchmark_reckoning = reckon(@pool, @benchmark?.weights else @pool.weights)
 pub live can_undo = @history.can_undo()
 pub live can_redo = @history.can_redo()
 

@@ -8,8 +8,8 @@ import ./weightings { Weightings }
 
 view CompareScreen() at "/compare" in Frame {
   // The suggestion is made once, so that the pair doesn't change as the price slides.
-  var chosen = closest_chase(desk.statement.lines).map(((small, large)) => (small.id, large.id))
-  live pair = ships_for(@chosen) else closest_chase(desk.statement.lines)
+  var chosen = closest_chase(desk.reckoning.lines).map(((small, large)) => (small.id, large.id))
+  live pair = ships_for(@chosen) else closest_chase(desk.reckoning.lines)
 
   <title>"Compare · Tanker Pool Points"</title>
   <header>

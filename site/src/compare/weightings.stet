@@ -11,8 +11,8 @@ import ../parts/show
 import ../rules/duel { duel }
 import ../rules/pool { Weighting }
 import ../rules/rating { Weighted }
+import ../rules/reckoning { reckon }
 import ../rules/ships { Ship }
-import ../rules/statement { settle }
 import ../rules/units { Id, Usd }
 
 // An owner's column is known by the owner's name after this, so it can't be taken for another.
@@ -63,12 +63,12 @@ pub view Weightings(pair: (Ship, Ship)?) {
 }
 
 fn row_for(weighting: Weighting) -> WeightingRow {
-  statement = settle(desk.pool, weighting.weights)
+  reckoning = reckon(desk.pool, weighting.weights)
   WeightingRow {
     id: weighting.id,
     name: weighting.name,
-    is_by_days_alone: statement.basis is :days_alone,
-    gains: statement.gains_over(desk.benchmark_statement),
+    is_by_days_alone: reckoning.basis is :days_alone,
+    gains: reckoning.gains_over(desk.benchmark_reckoning),
   }
 }
 

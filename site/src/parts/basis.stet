@@ -3,7 +3,7 @@ import ./show
 
 // Says so when the money isn't shared by points in the usual way.
 pub view BasisNotice() {
-  match desk.statement.basis {
+  match desk.reckoning.basis {
     :points_and_days => {}
     :days_alone => <p class="alert warning" role="status">
       "No ship in service has any points, so the earnings are shared by days in service alone. Give some weight to a voyage that the ships can sail at a profit."

@@ -6,7 +6,7 @@ import extra/data_table { actions_column, column }
 import ../desk
 import ../parts/owner { OwnerTag }
 import ../parts/show
-import ../rules/statement { Line }
+import ../rules/reckoning { Line }
 import ../rules/units { Hundredths, Id }
 import ./timeline { Timeline }
 
@@ -25,9 +25,9 @@ const columns: List<data_table.Column> = [
 ]
 
 pub view Ledger(on.add_spell: Id, on.edit_spell: Id) {
-  live rows = desk.statement.lines.map(line => LedgerRow { line, point_days: line.point_days() })
+  live rows = desk.reckoning.lines.map(line => LedgerRow { line, point_days: line.point_days() })
   live table = data_table.table(@rows, row => "{row.line.ship.id}", columns, is_paged: false)
-  live totals = desk.statement.by_owner()
+  live totals = desk.reckoning.by_owner()
 
   <data_table.GroupedTable
     table={@table}

@@ -90,7 +90,7 @@ view PayoutsScreen() at "/payouts" in Frame {
 }
 
 view Totals() {
-  live lines = desk.statement.lines
+  live lines = desk.reckoning.lines
   live paid = @lines.sum(line => line.payout)
   live in_use = desk.pool.weightings.values().first_where(one => desk.pool.is_using(one))
 

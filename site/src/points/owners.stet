@@ -6,8 +6,8 @@ import ../parts/show
 
 // What each owner is paid with the weights in use.
 pub view Owners() {
-  live payouts = desk.statement.by_owner()
-  live gains = desk.statement.gains_over(desk.benchmark_statement)
+  live payouts = desk.reckoning.by_owner()
+  live gains = desk.reckoning.gains_over(desk.benchmark_reckoning)
   live longest = @payouts.values().map(paid => show.cents(paid).char_count()).max() else 0
 
   <header>
@@ -17,7 +17,7 @@ pub view Owners() {
   <BasisNotice/>
   if not desk.has_money_to_share {
     <NoEarningsNotice/>
-  } else if desk.benchmark is some(benchmark) and desk.benchmark_statement.basis is :days_alone {
+  } else if desk.benchmark is some(benchmark) and desk.benchmark_reckoning.basis is :days_alone {
     <DaysAloneNotice names={[benchmark.name]}/>
   }
   <dl style.--longest={@longest}>

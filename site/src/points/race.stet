@@ -4,7 +4,7 @@ import ../desk
 import ../parts/show
 import ../parts/tanker { Tanker }
 import ../rules/rating { prospects }
-import ../rules/statement { Line }
+import ../rules/reckoning { Line }
 import ../rules/units { Id }
 
 // The scale stays put until a ship passes this, so that the others don't seem to move.
@@ -12,7 +12,7 @@ const usual_top_points = 160.0
 
 // While a voyage is `picked_out`, the other voyages' parts of the wakes fade.
 pub view Race(picked_out: Id?) {
-  live lines = desk.statement.lines
+  live lines = desk.reckoning.lines
   live order = @lines.sorted_by(line => -line.points.units).map(line => line.ship.id)
   live top_points =
     max(usual_top_points, F64(@lines.map(line => line.points.units).max() else 0) / 100.0)

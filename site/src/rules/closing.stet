@@ -2,7 +2,7 @@
 import ./books { ClosingStatement, Entry, Settlement, VoyageWeight, days_worked }
 import ./corrections { corrections_due }
 import ./pool { Pool }
-import ./statement { Line, settle }
+import ./reckoning { Line, reckon }
 
 pub fn closing_statement(pool: Pool) -> ClosingStatement {
   claim result.shares.period == pool.period and every entry in result.shares.entries {
@@ -11,7 +11,7 @@ pub fn closing_statement(pool: Pool) -> ClosingStatement {
   }
 
   // It has just the figures that the open period's screens show, and the adjustments that are due.
-  spec lines = settle(pool, pool.weights).lines
+  spec lines = reckon(pool, pool.weights).lines
   claim result.shares.earnings == pool.earnings and result.fuel_price == pool.fuel_price
   claim result.shares.entries.size == lines.size and every i, entry in result.shares.entries {
     ship = lines[i].ship
@@ -33,7 +33,7 @@ pub fn closing_statement(pool: Pool) -> ClosingStatement {
     shares: Settlement {
       period: pool.period,
       earnings: pool.earnings,
-      entries: settle(pool, pool.weights).lines.map(entry_for),
+      entries: reckon(pool, pool.weights).lines.map(entry_for),
     },
     corrections: corrections_due(pool.closed, pool.spells.values()),
   }

@@ -1,8 +1,8 @@
 // How a small ship fares against a large one as fuel gets dearer.
 import ./overtaking { is_ahead, overtaking_prices }
 import ./rating { Points, Weighted, points, prospects, rating }
+import ./reckoning { Line }
 import ./ships { Particulars, Ship }
-import ./statement { Line }
 import ./units { FuelPrice, min_fuel_price }
 
 pub type Side = chaser | leader

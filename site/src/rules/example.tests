@@ -1,9 +1,9 @@
-import ./statement { settle }
+import ./reckoning { reckon }
 
 // The expected figures were worked out apart from this program, in exact fractions.
 test "the example's points and payouts" {
   pool = example_pool()
-  lines = settle(pool, pool.weights).lines
+  lines = reckon(pool, pool.weights).lines
   expect lines.map(line => line.points)
     == [73.79, 84.38, 140.80, 140.80, 99.84, 49.04, 149.53, 61.81]
   expect lines.map(line => line.payout) == [

@@ -6,11 +6,11 @@ import ./closing { closing_statement }
 import ./dues { dues_in_year, years_of }
 import ./pool { Pool }
 import ./reading { read_file }
+import ./reckoning { reckon }
 import ./renaming { Rename }
 import ./samples { close, handy, january, small_pool }
 import ./service { Period, Spell }
 import ./ships { Ship }
-import ./statement { settle }
 import ./units { Earnings, Id, Name }
 
 type Few = Int where 0 <= it <= 3
@@ -132,7 +132,7 @@ fn correct(edit pool: Pool, edit books: List<Account>, place: Int, earnings: Ear
 }
 
 fn close_both(edit pool: Pool, edit books: List<Account>, edit register: Register) {
-  members = settle(pool, pool.weights).lines.map(line => Member {
+  members = reckon(pool, pool.weights).lines.map(line => Member {
     ship: line.ship.id,
     name: line.ship.name,
     owner: register.number_of(line.ship.owner),

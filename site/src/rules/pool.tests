@@ -1,5 +1,5 @@
+import ./reckoning { reckon }
 import ./samples { crossing, deep_port, handy, small_pool, spell }
-import ./statement { settle }
 
 test "an edited ship keeps its place, and can't take another's name" {
   var pool = small_pool()
@@ -96,7 +96,7 @@ fn pool_with_spells() -> Pool {
 }
 
 fn days_by_ship(pool: Pool) -> List<Int> {
-  settle(pool, pool.weights).lines.map(line => Int(line.days))
+  reckon(pool, pool.weights).lines.map(line => Int(line.days))
 }
 
 test "when a ship leaves, the others keep their days out of service" {

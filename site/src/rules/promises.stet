@@ -1,57 +1,57 @@
-// The pool's rules, proved of the statement for every pool and every weighting.
+// The pool's rules, proved of the reckoning for every pool and every weighting.
 import json
 import ./cents { are_odd_cents_fair, split }
 import ./pool { Pool, Weighting, Weights }
 import ./profit { earns_as_well }
 import ./rating { a_better_ship_is_never_rated_lower, points, rating }
+import ./reckoning { reckon }
 import ./service { working_days }
 import ./ships { Particulars, may_enter }
-import ./statement { settle }
 
 pub proof fn every_ship_has_a_line(pool: Pool, weights: Weights) {
-  claim settle(pool, weights).lines.map(line => line.ship) == pool.ships.values()
+  claim reckon(pool, weights).lines.map(line => line.ship) == pool.ships.values()
 }
 
 // The one exception is a period in which no ship was in service, when the next rule forbids paying.
 pub proof fn payouts_equal_earnings(pool: Pool, weights: Weights) {
-  spec statement = settle(pool, weights)
-  spec paid = statement.lines.sum(line => line.payout.units)
-  claim (statement.basis is :unpaid) == statement.lines.all(line => line.days == 0)
-  claim statement.basis is :unpaid or paid == pool.earnings.units
+  spec reckoning = reckon(pool, weights)
+  spec paid = reckoning.lines.sum(line => line.payout.units)
+  claim (reckoning.basis is :unpaid) == reckoning.lines.all(line => line.days == 0)
+  claim reckoning.basis is :unpaid or paid == pool.earnings.units
 }
 
 pub proof fn days_out_of_service_earn_nothing(pool: Pool, weights: Weights) {
-  spec lines = settle(pool, weights).lines
+  spec lines = reckon(pool, weights).lines
   claim lines.all(line => line.days == working_days(pool.period, pool.spells_of(line.ship.id)))
   claim lines.all(line => line.days > 0 or line.payout == 0)
 }
 
 // Each payout is less than a cent from the ship's exact share by points times days in service.
 pub proof fn payouts_follow_points_and_days(pool: Pool, weights: Weights) {
-  spec statement = settle(pool, weights)
-  spec whole = statement.lines.sum(line => line.points.units * line.days)
-  claim (statement.basis is :points_and_days)
-    == (pool.earnings >= 0 and statement.lines.any(line => line.points > 0 and line.days > 0))
-  claim if statement.basis is :points_and_days {
-    every line in statement.lines {
+  spec reckoning = reckon(pool, weights)
+  spec whole = reckoning.lines.sum(line => line.points.units * line.days)
+  claim (reckoning.basis is :points_and_days)
+    == (pool.earnings >= 0 and reckoning.lines.any(line => line.points > 0 and line.days > 0))
+  claim if reckoning.basis is :points_and_days {
+    every line in reckoning.lines {
       exact = pool.earnings.units * line.points.units * line.days
       (line.payout.units * whole - exact).abs() < whole
     }
   }
 
-  prove whole == statement.lines.map(line => line.points.units * line.days).sum()
+  prove whole == reckoning.lines.map(line => line.points.units * line.days).sum()
 }
 
 // If no ship in service has points, each payout is less than a cent from her share by days alone.
 pub proof fn without_points_payouts_follow_days(pool: Pool, weights: Weights) {
-  spec statement = settle(pool, weights)
-  spec whole = statement.lines.sum(line => line.days)
-  claim (statement.basis is :days_alone)
+  spec reckoning = reckon(pool, weights)
+  spec whole = reckoning.lines.sum(line => line.days)
+  claim (reckoning.basis is :days_alone)
     == (pool.earnings >= 0
-      and statement.lines.any(line => line.days > 0)
-      and statement.lines.all(line => line.days == 0 or line.points == 0))
-  claim if statement.basis is :days_alone {
-    every line in statement.lines {
+      and reckoning.lines.any(line => line.days > 0)
+      and reckoning.lines.all(line => line.days == 0 or line.points == 0))
+  claim if reckoning.basis is :days_alone {
+    every line in reckoning.lines {
       (line.payout.units * whole - pool.earnings.units * line.days).abs() < whole
     }
   }
@@ -59,12 +59,12 @@ pub proof fn without_points_payouts_follow_days(pool: Pool, weights: Weights) {
 
 // Each bill is less than a cent from the ship's exact share of the loss by days in service.
 pub proof fn bills_follow_days(pool: Pool, weights: Weights) {
-  spec statement = settle(pool, weights)
-  spec whole = statement.lines.sum(line => line.days)
-  claim (statement.basis is :loss_by_days)
-    == (pool.earnings < 0 and statement.lines.any(line => line.days > 0))
-  claim if statement.basis is :loss_by_days {
-    every line in statement.lines {
+  spec reckoning = reckon(pool, weights)
+  spec whole = reckoning.lines.sum(line => line.days)
+  claim (reckoning.basis is :loss_by_days)
+    == (pool.earnings < 0 and reckoning.lines.any(line => line.days > 0))
+  claim if reckoning.basis is :loss_by_days {
+    every line in reckoning.lines {
       (line.payout.units * whole - pool.earnings.units * line.days).abs() < whole
     }
   }
@@ -82,8 +82,8 @@ pub proof fn only_days_change_a_bill(
   require other.ships.keys() == pool.ships.keys()
   require other.period == pool.period and identical(other.spells, pool.spells)
 
-  spec lines = settle(pool, weights).lines
-  spec other_lines = settle(other, other_weights).lines
+  spec lines = reckon(pool, weights).lines
+  spec other_lines = reckon(other, other_weights).lines
   claim other_lines.size == lines.size
   claim every i, line in lines { other_lines[i].payout == line.payout }
 
@@ -91,7 +91,7 @@ pub proof fn only_days_change_a_bill(
   prove other.ships.values().map(ship => ship.id) == pool.ships.values().map(ship => ship.id)
   a_loss_is_split_by_days(pool, weights)
   a_loss_is_split_by_days(other, other_weights)
-  if settle(pool, weights) returns _ and settle(other, other_weights) returns _ {
+  if reckon(pool, weights) returns _ and reckon(other, other_weights) returns _ {
     days = lines.map(line => Int(line.days))
     other_days = other_lines.map(line => Int(line.days))
     prove other_days == days
@@ -116,7 +116,7 @@ proof fn equal_weights_split_alike(total: Size, weights: [Int], others: [Int]) {
 proof fn a_loss_is_split_by_days(pool: Pool, weights: Weights) {
   require pool.earnings < 0
 
-  spec lines = settle(pool, weights).lines
+  spec lines = reckon(pool, weights).lines
   spec days = lines.map(line => Int(line.days))
   claim every i, line in lines {
     -line.payout.units == if days.sum() > 0 { split(-pool.earnings.units, days)[i] } else { 0 }
@@ -126,18 +126,18 @@ proof fn a_loss_is_split_by_days(pool: Pool, weights: Weights) {
 // An odd cent goes to the ship that rounding cost the most, or else to the one that was entered
 // first. So does an odd cent of a loss.
 pub proof fn odd_cents_go_where_rounding_cost_most(pool: Pool, weights: Weights) {
-  spec statement = settle(pool, weights)
-  spec paid = statement.lines.map(line => line.payout.units.abs())
-  spec stakes = statement.lines.map(line => {
-    if statement.basis is :points_and_days { line.points.units * line.days } else { line.days }
+  spec reckoning = reckon(pool, weights)
+  spec paid = reckoning.lines.map(line => line.payout.units.abs())
+  spec stakes = reckoning.lines.map(line => {
+    if reckoning.basis is :points_and_days { line.points.units * line.days } else { line.days }
   })
 
-  claim statement.basis is :unpaid or are_odd_cents_fair(paid, pool.earnings.units.abs(), stakes)
+  claim reckoning.basis is :unpaid or are_odd_cents_fair(paid, pool.earnings.units.abs(), stakes)
 }
 
 // No ship is billed when the pool has earned, or paid when it has lost.
 pub proof fn payouts_have_the_sign_of_the_earnings(pool: Pool, weights: Weights) {
-  claim every line in settle(pool, weights).lines {
+  claim every line in reckon(pool, weights).lines {
     (pool.earnings < 0 or line.payout >= 0) and (pool.earnings > 0 or line.payout <= 0)
   }
 }
@@ -145,7 +145,7 @@ pub proof fn payouts_have_the_sign_of_the_earnings(pool: Pool, weights: Weights)
 // The exception is an odd cent that goes to an earlier ship. So sisters with the same days are a
 // cent apart at most.
 pub proof fn more_points_and_days_never_get_a_smaller_share(pool: Pool, weights: Weights) {
-  spec lines = settle(pool, weights).lines
+  spec lines = reckon(pool, weights).lines
   claim every i, a in lines {
     every j, b in lines {
       if a.points >= b.points and a.days >= b.days {
@@ -157,14 +157,14 @@ pub proof fn more_points_and_days_never_get_a_smaller_share(pool: Pool, weights:
 
 // The claims of `rating` and `points` say what those are, and that a barred voyage counts as 0.
 pub proof fn points_come_from_the_basket(pool: Pool, weights: Weights) {
-  spec lines = settle(pool, weights).lines
+  spec lines = reckon(pool, weights).lines
   spec basket = pool.basket(weights)
   claim lines.all(line => line.rating == rating(line.ship.particulars, basket, pool.fuel_price))
   claim lines.map(line => line.points) == points(lines.map(line => line.rating))
 }
 
 pub proof fn a_ship_that_is_barred_everywhere_has_no_points(pool: Pool, weights: Weights) {
-  claim every line in settle(pool, weights).lines {
+  claim every line in reckon(pool, weights).lines {
     ship = line.ship.particulars
     can_trade = any item in pool.basket(weights) {
       may_enter(ship, item.route.from) and may_enter(ship, item.route.to)
@@ -182,7 +182,7 @@ spec fn look_the_same(a: Particulars, b: Particulars, pool: Pool) -> Bool {
 }
 
 pub proof fn identical_ships_get_identical_points(pool: Pool, weights: Weights) {
-  spec lines = settle(pool, weights).lines
+  spec lines = reckon(pool, weights).lines
   claim every a in lines {
     every b in lines {
       not look_the_same(a.ship.particulars, b.ship.particulars, pool) or a.points == b.points
@@ -200,7 +200,7 @@ spec fn is_as_good(ship: Particulars, other: Particulars, pool: Pool) -> Bool {
 }
 
 pub proof fn a_better_ship_never_gets_fewer_points(pool: Pool, weights: Weights) {
-  spec lines = settle(pool, weights).lines
+  spec lines = reckon(pool, weights).lines
   claim every a in lines {
     every b in lines {
       if is_as_good(a.ship.particulars, b.ship.particulars, pool) {
@@ -224,7 +224,7 @@ pub proof fn a_better_ship_never_gets_fewer_points(pool: Pool, weights: Weights)
 }
 
 pub proof fn a_higher_rating_never_gets_fewer_points(pool: Pool, weights: Weights) {
-  spec lines = settle(pool, weights).lines
+  spec lines = reckon(pool, weights).lines
   claim every a in lines {
     every b in lines { a.rating > b.rating or a.points <= b.points }
   }
@@ -232,7 +232,7 @@ pub proof fn a_higher_rating_never_gets_fewer_points(pool: Pool, weights: Weight
 
 // Between any two weightings, each owner has a gain or a loss, and those cancel out.
 pub proof fn one_owners_gain_is_the_others_loss(pool: Pool, weights: Weights, benchmark: Weights) {
-  spec gains = settle(pool, weights).gains_over(settle(pool, benchmark))
+  spec gains = reckon(pool, weights).gains_over(reckon(pool, benchmark))
   claim every _, ship in pool.ships { gains.has(ship.owner) }
   claim gains.values().sum(gain => gain.units) == 0
 
@@ -244,10 +244,10 @@ pub proof fn one_owners_gain_is_the_others_loss(pool: Pool, weights: Weights, be
   days_out_of_service_earn_nothing(pool, benchmark)
 }
 
-// The page names a saved weighting as the one in use only if it gives the same statement.
+// The page names a saved weighting as the one in use only if it gives the same reckoning.
 pub proof fn a_weighting_in_use_pays_the_same(pool: Pool, weighting: Weighting) {
   require pool.is_using(weighting)
-  claim settle(pool, weighting.weights) == settle(pool, pool.weights)
+  claim reckon(pool, weighting.weights) == reckon(pool, pool.weights)
 
   prove pool.basket(weighting.weights) == pool.basket(pool.weights)
 }

@@ -1,6 +1,6 @@
 import ./example { example_pool }
+import ./reckoning { reckon }
 import ./ships { Particulars, Ship }
-import ./statement { settle }
 
 // The example as a file, in which one name has been changed to another.
 fn edited(from: Str, to: Str) -> Text {
@@ -71,8 +71,8 @@ test "whatever its ships are called, a mended pool pays each the same" (names: L
   }
 
   (before, after) = (example_pool(), mended(json.encode(saved)))
-  expect settle(after, after.weights).lines.map(line => line.payout)
-    == settle(before, before.weights).lines.map(line => line.payout)
+  expect reckon(after, after.weights).lines.map(line => line.payout)
+    == reckon(before, before.weights).lines.map(line => line.payout)
 }
 
 type Stranger = made_up(Text) | misplaced

@@ -4,9 +4,9 @@ import ./names { is_same_name }
 import ./owners { can_rename, is_fleet_renamed, is_history_renamed, is_on_record }
 import ./pool { Pool, Weights }
 import ./promises { points_come_from_the_basket }
+import ./reckoning { Line, reckon }
 import ./renaming { Rename }
 import ./sharing { Stake, share_out }
-import ./statement { Line, settle }
 import ./units { Name }
 
 // Every owner on record is now called what the rename gives, and no figure has been touched.
@@ -32,8 +32,8 @@ pub proof fn a_rename_never_splits_or_joins_owners(pool: Pool, rename: Rename, a
 pub proof fn a_rename_moves_no_share(before: Pool, after: Pool, rename: Rename, weights: Weights) {
   require is_renamed(before, after, rename)
 
-  spec lines = settle(before, weights).lines
-  spec lines_after = settle(after, weights).lines
+  spec lines = reckon(before, weights).lines
+  spec lines_after = reckon(after, weights).lines
   claim lines_after.size == lines.size
   claim every i, line in lines { lines_after[i] == Line { ..line, ship: lines_after[i].ship } }
 
@@ -42,7 +42,7 @@ pub proof fn a_rename_moves_no_share(before: Pool, after: Pool, rename: Rename, 
   prove after.ships.values().map(ship => ship.id) == before.ships.values().map(ship => ship.id)
   prove after.ships.values().map(ship => ship.particulars)
     == before.ships.values().map(ship => ship.particulars)
-  if settle(before, weights) returns _ and settle(after, weights) returns _ {
+  if reckon(before, weights) returns _ and reckon(after, weights) returns _ {
     prove identical(lines_after.map(line => line.rating), lines.map(line => line.rating))
     points_come_from_the_basket(before, weights)
     points_come_from_the_basket(after, weights)
@@ -55,9 +55,9 @@ pub proof fn a_rename_moves_no_share(before: Pool, after: Pool, rename: Rename, 
 }
 
 proof fn payouts_come_from_the_stakes(pool: Pool, weights: Weights) {
-  spec lines = settle(pool, weights).lines
+  spec lines = reckon(pool, weights).lines
   spec stakes = lines.map(line => Stake { points: line.points, days: line.days })
-  claim if settle(pool, weights) returns _ { share_out(pool.earnings, stakes) returns _ }
+  claim if reckon(pool, weights) returns _ { share_out(pool.earnings, stakes) returns _ }
   claim every i, line in lines {
     line.payout.units
       == if share_out(pool.earnings, stakes) is some(shares) { shares[i].units } else { 0 }

@@ -1,7 +1,7 @@
 import ./closing { closing_statement }
+import ./reckoning { reckon }
 import ./samples { close, handy, small_pool, spell }
 import ./ships { Particulars, Ship }
-import ./statement { settle }
 import ./units { Earnings, Name, Usd }
 
 test "a loss stays a number, and a name can't run as a formula" {
@@ -24,10 +24,10 @@ test "the file has a row for each ship, and its payouts add up to the earnings" 
     pool.put_ship(Ship { id: 10 + i, name: "Ship {i}", owner, particulars })
   }
 
-  statement = settle(pool, pool.weights)
+  reckoning = reckon(pool, pool.weights)
   rows = csv.rows(write(closing_statement(pool)), ',')[1..]
   expect rows.map(row => row[3..7].join(" "))
-    == statement.lines.map(line => "{line.ship.name} {line.points} {line.days} {line.payout}")
+    == reckoning.lines.map(line => "{line.ship.name} {line.points} {line.days} {line.payout}")
   expect rows.sum(row => Usd.read(row[6]) else panic("that's a sum")) == earnings
 }
 

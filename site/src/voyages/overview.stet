@@ -12,7 +12,7 @@ data RatingRow { ship: Ship, rating: Daily }
 RatingRow is fields.Fields
 
 pub view Overview() {
-  live rows = desk.statement.lines.map(line => RatingRow { ship: line.ship, rating: line.rating })
+  live rows = desk.reckoning.lines.map(line => RatingRow { ship: line.ship, rating: line.rating })
   live table = data_table.table(@rows, row => "{row.ship.id}", columns())
   live best = desk.basket.flat_map(item => profits_on(item.route)).max() else 0
 

@@ -2,35 +2,35 @@ import ./samples { handy, small_pool, spell }
 import ./service { Spell }
 import ./ships { Particulars }
 
-fn current(pool: Pool) -> Statement { settle(pool, pool.weights) }
+fn current(pool: Pool) -> Reckoning { reckon(pool, pool.weights) }
 
-test "a statement worked out by hand" {
+test "a reckoning worked out by hand" {
   var pool = small_pool()
   pool.put_spell(Spell { ..spell("2027-01-01", "2027-01-11"), ship: 3 })
-  statement = current(pool)
-  expect statement.basis is :points_and_days
-  expect statement.lines.map(line => line.rating) == [27_500, 28_250, 27_500]
-  expect statement.lines.map(line => line.points) == [99.10, 101.80, 99.10]
-  expect statement.lines.map(line => Int(line.days)) == [31, 31, 20]
+  reckoning = current(pool)
+  expect reckoning.basis is :points_and_days
+  expect reckoning.lines.map(line => line.rating) == [27_500, 28_250, 27_500]
+  expect reckoning.lines.map(line => line.points) == [99.10, 101.80, 99.10]
+  expect reckoning.lines.map(line => Int(line.days)) == [31, 31, 20]
 
   // The point-days are 3,072.1, 3,155.8 and 1,982, which come to 8,209.9.
-  expect statement.lines.map(line => line.payout) == [374_194.57, 384_389.58, 241_415.85]
-  expect statement.by_owner().keys() == ["Ann", "Bo"]
-  expect statement.by_owner().values() == [615_610.42, 384_389.58]
+  expect reckoning.lines.map(line => line.payout) == [374_194.57, 384_389.58, 241_415.85]
+  expect reckoning.by_owner().keys() == ["Ann", "Bo"]
+  expect reckoning.by_owner().values() == [615_610.42, 384_389.58]
 }
 
 test "weight on a voyage moves money to the owners who can sail it" {
   pool = small_pool()
   var shallow_only = Weights()
   shallow_only[1] = 100
-  gains = settle(pool, shallow_only).gains_over(current(pool))
+  gains = reckon(pool, shallow_only).gains_over(current(pool))
   expect gains.values() == [339_333.33, -339_333.33]
 }
 
 test "with no weights, days alone decide" {
-  statement = settle(small_pool(), Map())
-  expect statement.basis is :days_alone
-  expect statement.lines.map(line => line.payout) == [333_333.34, 333_333.33, 333_333.33]
+  reckoning = reckon(small_pool(), Map())
+  expect reckoning.basis is :days_alone
+  expect reckoning.lines.map(line => line.payout) == [333_333.34, 333_333.33, 333_333.33]
 }
 
 test "with every ship laid up, nobody is paid" {

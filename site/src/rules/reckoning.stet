@@ -1,4 +1,5 @@
 // Works out a pool's points and payouts. Every figure of those that the page shows comes from here.
+// A reckoning follows the pool and any weights, and closing.stet draws up a statement from one.
 import ./pool { Pool, Weights }
 import ./rating { Points, points, rating }
 import ./sharing { Stake, do_points_count, share_out }
@@ -14,10 +15,10 @@ pub fn Line.point_days(self) -> Points { @points * @days }
 // which no ship was in service, so that nobody can be paid or billed.
 pub type Basis = points_and_days | days_alone | loss_by_days | unpaid
 
-pub data Statement { lines: List<Line>, basis: Basis }
+pub data Reckoning { lines: List<Line>, basis: Basis }
 
 // What's proved about the result is in promises.stet.
-pub fn settle(pool: Pool, weights: Weights) -> Statement {
+pub fn reckon(pool: Pool, weights: Weights) -> Reckoning {
   ships = pool.ships.values()
   basket = pool.basket(weights)
   ratings = ships.map(ship => rating(ship.particulars, basket, pool.fuel_price))
@@ -39,7 +40,7 @@ pub fn settle(pool: Pool, weights: Weights) -> Statement {
     }
   })
 
-  Statement { lines, basis }
+  Reckoning { lines, basis }
 }
 
 fn basis_for(earnings: Earnings, stakes: [Stake]) -> Basis {
@@ -52,7 +53,7 @@ pub spec fn cents_paid_to(owner: Str, lines: [Line]) -> Int {
 }
 
 // Returns what each owner is paid, in the order of their first ships.
-pub fn Statement.by_owner(self) -> Map<Text, Usd> {
+pub fn Reckoning.by_owner(self) -> Map<Text, Usd> {
   claim result.values().sum(paid => paid.units) == @lines.sum(line => line.payout.units)
   claim every owner: Text {
     result.has(owner) == @lines.any(line => line.ship.owner == owner)
@@ -78,8 +79,8 @@ pub fn Statement.by_owner(self) -> Map<Text, Usd> {
   totals
 }
 
-// Returns how much more each owner is paid here than in another statement for the same fleet.
-pub fn Statement.gains_over(self, other: Statement) -> Map<Text, Usd> {
+// Returns how much more each owner is paid here than in another reckoning for the same fleet.
+pub fn Reckoning.gains_over(self, other: Reckoning) -> Map<Text, Usd> {
   claim result.values().sum(gain => gain.units)
     == @lines.sum(line => line.payout.units) - other.lines.sum(line => line.payout.units)
   claim every owner: Text {
