@@ -13,7 +13,6 @@ import ../parts/terms { Terms }
 import ../parts/totals { Adjustments, OwnerTotals }
 import ../rules/books { ClosedPeriod, Entry, Settlement }
 import ../rules/dues { adjustments_in, dues_in }
-import ../rules/sharing { do_points_count }
 import ./correction_dialog { CorrectionDialog }
 
 view StatementScreen(first: Date) at "/history/{first}" in Frame {
@@ -87,14 +86,14 @@ view Shares(shares: Settlement) {
   live rows = shares.entries.map(entry => ShareRow { entry })
   live table = data_table.table(@rows, row => "{row.entry.ship}", columns)
 
-  if shares.earnings != 0 and not do_points_count(shares.earnings, shares.stakes()) {
-    <p class="muted">
-      if shares.earnings < 0 {
-        "This loss was billed by days in service alone."
-      } else {
+  if shares.earnings != 0 {
+    match shares.basis() {
+      :loss_by_days => <p class="muted">"This loss was billed by days in service alone."</p>
+      :days_alone => <p class="muted">
         "No ship in service had any points, so days in service alone decided."
-      }
-    </p>
+      </p>
+      :points_and_days | :unpaid => {}
+    }
   }
   <Listing rows={@table} label="Payouts" has_amounts={true} empty="The pool had no ships.">
     view cell(row, field) {

@@ -45,7 +45,7 @@ view PayoutsScreen() at "/payouts" in Frame {
     </div>
   </header>
   <section class="panel ledger">
-    <Totals/>
+    <Totals weighting={show.weighting(@statement)}/>
     <BasisNotice/>
     <Ledger on.add_spell={add_spell(value)} on.edit_spell={@open = :spell(value)}/>
   </section>
@@ -89,10 +89,9 @@ view PayoutsScreen() at "/payouts" in Frame {
   }
 }
 
-view Totals() {
+view Totals(weighting: Str) {
   live lines = desk.reckoning.lines
   live paid = @lines.sum(line => line.payout)
-  live in_use = desk.pool.weightings.values().first_where(one => desk.pool.is_using(one))
 
   <dl class="stats">
     <div>
@@ -117,9 +116,7 @@ view Totals() {
         <dt>"Point-days"</dt>
         <dd>{locale.number(@lines.sum(line => line.point_days()), decimals: 2)}</dd>
       }
-      <dd>
-        "{@in_use?.name else "Unsaved weights"}, fuel at {show.fuel_price(desk.pool.fuel_price)}"
-      </dd>
+      <dd>"{weighting}, fuel at {show.fuel_price(desk.pool.fuel_price)}"</dd>
     </div>
   </dl>
 }

@@ -3,7 +3,7 @@
 import ./rating { Points, Weight }
 import ./renaming { Rename }
 import ./service { Period, Spell }
-import ./sharing { Stake, share_out }
+import ./sharing { Basis, Stake, basis_for, share_out }
 import ./units { Amount, Earnings, FuelPrice, Id, Name, Usd }
 
 // One ship's part in a settlement. `amount` is her payout, or in a correction her adjustment.
@@ -17,9 +17,11 @@ pub data Settlement { period: Period, earnings: Earnings, entries: List<Entry> }
     entry => entry.days <= period.days() and entry.points.units <= 10_000 * entries.size
   )
 
-pub fn Settlement.stakes(self) -> List<Stake> {
+fn Settlement.stakes(self) -> List<Stake> {
   @entries.map(entry => Stake { points: entry.points, days: entry.days })
 }
+
+pub fn Settlement.basis(self) -> Basis { basis_for(@earnings, @stakes()) }
 
 // Returns each ship's whole share, which is nothing if no ship was in service.
 pub fn Settlement.shares(self) -> List<Usd> {

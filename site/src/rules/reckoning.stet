@@ -2,18 +2,14 @@
 // A reckoning follows the pool and any weights, and closing.stet draws up a statement from one.
 import ./pool { Pool, Weights }
 import ./rating { Points, points, rating }
-import ./sharing { Stake, do_points_count, share_out }
+import ./sharing { Basis, Stake, basis_for, share_out }
 import ./ships { Ship }
-import ./units { Earnings, Usd }
+import ./units { Usd }
 import ./voyages { Daily }
 
 pub data Line { ship: Ship, rating: Daily, points: Points, days: Size, payout: Usd }
 
 pub fn Line.point_days(self) -> Points { @points * @days }
-
-// `days_alone` is for earnings when no ship in service has points. `unpaid` is for a period in
-// which no ship was in service, so that nobody can be paid or billed.
-pub type Basis = points_and_days | days_alone | loss_by_days | unpaid
 
 pub data Reckoning { lines: List<Line>, basis: Basis }
 
@@ -27,9 +23,7 @@ pub fn reckon(pool: Pool, weights: Weights) -> Reckoning {
     Stake { points: ship_points[i], days: pool.period.days_in_service(pool.spells_of(ships[i].id)) }
   })
 
-  shares = share_out(pool.earnings, stakes)
-  basis = if shares is none { Basis.unpaid } else { basis_for(pool.earnings, stakes) }
-  payouts = shares else List<Usd>.filled(ships.size, 0)
+  payouts = share_out(pool.earnings, stakes) else List<Usd>.filled(ships.size, 0)
   lines = List.filled_by(ships.size, i => {
     Line {
       ship: ships[i],
@@ -40,12 +34,7 @@ pub fn reckon(pool: Pool, weights: Weights) -> Reckoning {
     }
   })
 
-  Reckoning { lines, basis }
-}
-
-fn basis_for(earnings: Earnings, stakes: [Stake]) -> Basis {
-  if do_points_count(earnings, stakes) { return :points_and_days }
-  if earnings < 0 { :loss_by_days } else { :days_alone }
+  Reckoning { lines, basis: basis_for(pool.earnings, stakes) }
 }
 
 pub spec fn cents_paid_to(owner: Str, lines: [Line]) -> Int {

@@ -6,9 +6,19 @@ import ./units { Earnings, Usd }
 // What one ship brings to the share-out.
 pub data Stake { points: Points, days: Size } where points >= 0
 
+// How the money is shared. `days_alone` is for earnings when no ship in service has points.
+// `unpaid` is for a period in which no ship was in service, so that nobody can be paid or billed.
+pub type Basis = points_and_days | days_alone | loss_by_days | unpaid
+
+pub fn basis_for(earnings: Earnings, stakes: [Stake]) -> Basis {
+  if stakes.all(stake => stake.days == 0) { return :unpaid }
+  if do_points_count(earnings, stakes) { return :points_and_days }
+  if earnings < 0 { :loss_by_days } else { :days_alone }
+}
+
 // Points have no say in a loss, or a ship would gain by being barred. Nor have they if no ship in
 // service has any, since the money still has to be paid.
-pub fn do_points_count(earnings: Earnings, stakes: [Stake]) -> Bool {
+fn do_points_count(earnings: Earnings, stakes: [Stake]) -> Bool {
   earnings >= 0 and stakes.any(stake => stake.points > 0 and stake.days > 0)
 }
 

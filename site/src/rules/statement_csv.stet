@@ -3,7 +3,6 @@ import csv
 import ./books { ClosingStatement, Entry }
 import ./dues { adjustments_in }
 import ./service { Period }
-import ./sharing { do_points_count }
 
 // Without this, Excel misreads names that aren't ASCII.
 const byte_order_mark = "\u{feff}"
@@ -15,12 +14,8 @@ pub fn write(statement: ClosingStatement) -> Text {
   ])
 
   shares = statement.shares
-  by_points = do_points_count(shares.earnings, shares.stakes())
-  for entry in shares.entries {
-    sheet.write_row(
-      row(shares.period, entry, if by_points { "Points and days" } else { "Days alone" })
-    )
-  }
+  basis = if shares.basis() is :points_and_days { "Points and days" } else { "Days alone" }
+  for entry in shares.entries { sheet.write_row(row(shares.period, entry, basis)) }
 
   for adjustment in adjustments_in(statement) {
     sheet.write_row(row(adjustment.period, adjustment.entry, "Adjustment"))
