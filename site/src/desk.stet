@@ -6,7 +6,7 @@ import extra/undo
 import widgets/toasts
 import ./rules/example { example_pool }
 import ./rules/pool { Pool, Weighting }
-import ./rules/reading { read_mended }
+import ./rules/reading { read_stored }
 import ./rules/reckoning { reckon }
 import ./rules/units { Id }
 import ./unread
@@ -19,7 +19,7 @@ pub type Slider = weight(voyage: Id) | fuel_price
 live store = storage.slot(
   pool_key,
   example_pool(),
-  from_text: read_mended,
+  from_text: read_stored,
   shows_notice: false,
   on.outside_change: forget_history(),
 )
@@ -45,7 +45,7 @@ pub live can_redo = @history.can_redo()
 
 // After a save has failed, Undo or another tab can still bring the two back together.
 pub live is_kept = not @store.has_failed or is_same_pool(@pool, @pool_after_reload)
-live pool_after_reload = read_mended(unread.in_slot else "") else example_pool()
+live pool_after_reload = read_stored(unread.in_slot else "") else example_pool()
 
 // Ids are random, so that two tabs never choose the same one.
 pub fn new_id() -> Id { Random.below(1 << 50) }

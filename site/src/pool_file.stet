@@ -11,7 +11,7 @@ import ./desk
 import ./parts/show
 import ./rules/example { example_pool }
 import ./rules/pool { Pool }
-import ./rules/reading { first_clash, first_history_fault, first_unknown_field, read_file }
+import ./rules/reading { Fault, read_file }
 import ./rules/service { Period }
 
 var is_open = false
@@ -66,29 +66,25 @@ action read(file: File) {
   skip if running
 
   text = await Files.read_text(file) else ""
-  pool = read_file(text)
-    else return toasts.show("That file {fault_of(text)}, so nothing has changed.", kind: :error)
+  pool = read_file(text) catch fault {
+    return toasts.show("That file {describe(fault)}, so nothing has changed.", kind: :error)
+  }
 
   replace_with(pool, "the one in that file")
 }
 
-fn fault_of(text: Str) -> Text {
-  if (first_unknown_field(text) catch _ { none }) is some(name) {
-    return "has a field that this page doesn’t know, “{name}”"
-  }
-
-  match first_clash(text) {
-    some(:same_name(kind, name)) => "has two {kind} named “{name}”"
-    some(:two_spellings(first, second)) => "spells an owner both “{first}” and “{second}”"
-    none => match first_history_fault(text) {
-      some(:overlap(earlier, later)) => "has periods that overlap or are out of order, {show.period(earlier)} and {show.period(later)}"
-      some(:does_not_add_up(period)) =>
-        "has a statement that doesn’t add up, for {show.period(period)}"
-      some(:keeps_days_of(ship)) => "keeps days for “{ship}”, who is still in the fleet"
-      some(:joins_owners(first, second)) =>
-        "has renames that make “{first}” and “{second}” into one owner"
-      none => "isn’t a pool that this page saved"
-    }
+fn describe(fault: Fault) -> Text {
+  match fault {
+    :unknown_field(name) => "has a field that this page doesn’t know, “{name}”"
+    :clash(:same_name(kind, name)) => "has two {kind} named “{name}”"
+    :clash(:two_spellings(first, second)) => "spells an owner both “{first}” and “{second}”"
+    :history(:overlap(earlier, later)) => "has periods that overlap or are out of order, {show.period(earlier)} and {show.period(later)}"
+    :history(:joins_owners(first, second)) =>
+      "has renames that make “{first}” and “{second}” into one owner"
+    :history(:keeps_days_of(ship)) => "keeps days for “{ship}”, who is still in the fleet"
+    :history(:does_not_add_up(period)) =>
+      "has a statement that doesn’t add up, for {show.period(period)}"
+    :not_a_pool => "isn’t a pool that this page saved"
   }
 }
 

@@ -4,6 +4,36 @@ import ./names { is_same_name, name_key }
 import ./service { Period }
 import ./units { Id, Name, Usd }
 
+pub type HistoryFault =
+  | overlap(earlier: Period, later: Period)
+  | does_not_add_up(Period)
+  | keeps_days_of(ship: Text)
+  | joins_owners(first: Text, second: Text)
+
+// `fleet` has each ship's name, and `open` is the open period. Periods that are out of order count
+// as an overlap.
+pub fn first_history_fault(
+  fleet: Map<Id, Name>,
+  returned: [Id],
+  history: [ClosedPeriod],
+  open: Period,
+) -> HistoryFault? {
+  periods = history.map(closed => closed.period()) + [open]
+  for i in 1..periods.size {
+    if not periods[i - 1].is_before(periods[i]) { return :overlap(periods[i - 1], periods[i]) }
+  }
+
+  for closed in history {
+    if first_joined(closed) is some((first, second)) { return :joins_owners(first, second) }
+    if closed.kept_days.is_empty() { continue }
+    for id, name in fleet {
+      if closed.kept_days.has(id) and not returned.has(id) { return :keeps_days_of(name) }
+    }
+  }
+
+  :does_not_add_up(try first_that_does_not_add_up(history))
+}
+
 // Returns the first period whose statement doesn't add up. In one that does, each payout and each
 // adjustment is just what the statement's own earnings, points and days give.
 pub fn first_that_does_not_add_up(history: [ClosedPeriod]) -> Period? {
@@ -32,7 +62,7 @@ pub fn first_that_does_not_add_up(history: [ClosedPeriod]) -> Period? {
 }
 
 // Returns two different owners in a statement who now have the same name.
-pub fn first_joined(closed: ClosedPeriod) -> (Name, Name)? {
+fn first_joined(closed: ClosedPeriod) -> (Name, Name)? {
   claim if result is none {
     every a in closed.statement.owners() {
       every b in closed.statement.owners() {
@@ -55,22 +85,6 @@ pub fn first_joined(closed: ClosedPeriod) -> (Name, Name)? {
   }
 
   none
-}
-
-// Returns the ships whose days can have been kept because they left the fleet and came back. Such a
-// ship was entered after all those that closed with her and have never left.
-pub fn could_have_returned(fleet: [Id], history: [ClosedPeriod]) -> List<Id> {
-  var found = List<Id>()
-  for place, ship in fleet {
-    is_in_order = history.all(closed => {
-      not closed.kept_days.has(ship)
-        or fleet[place..].all(later => closed.kept_days.has(later) == closed.has_ship(later))
-    })
-
-    if is_in_order and history.any(closed => closed.kept_days.has(ship)) { found.push(ship) }
-  }
-
-  found
 }
 
 fn is_correction_of(correction: Settlement, before: Settlement) -> Bool {

@@ -1,9 +1,9 @@
 import json { Json }
 import ./dues { dues_in }
 import ./pool { Pool }
-import ./reading { HistoryFault, first_history_fault, read_file, read_mended }
+import ./reading { Fault, read_file, read_stored }
 import ./renaming { Rename }
-import ./samples { close, january, small_pool }
+import ./samples { close, fault_in, january, small_pool }
 import ./units { Name }
 
 // February and March each close with a correction of January, and March with one of February too.
@@ -57,8 +57,8 @@ test "a statement that's been tampered with is refused, in a file as in the brow
   }
 
   text = with_books(pool, history)
-  expect read_file(text) is none and read_mended(text) is none
-  expect first_history_fault(text) == HistoryFault.does_not_add_up(pool.closed[2].period())
+  expect read_stored(text) is none
+  expect fault_in(text) == Fault.history(:does_not_add_up(pool.closed[2].period()))
 }
 
 test "periods that share a day, or are out of order, are refused" {
@@ -71,8 +71,8 @@ test "periods that share a day, or are out of order, are refused" {
     with_books(pool, [second, first, third]),
   )
 
-  expect read_file(text) is none and read_mended(text) is none
-  expect first_history_fault(text) is some(:overlap(_, _))
+  expect read_stored(text) is none
+  expect fault_in(text) is some(:history(:overlap(_, _)))
 }
 
 test "a file is refused if a closed period's money or one of its ships' days are left nowhere" {
@@ -85,7 +85,7 @@ test "a file is refused if a closed period's money or one of its ships' days are
     else => Map()
   }
 
-  expect read_file(json.encode(pool)) == pool and read_file(with_books(pool, history)) is none
+  expect read_file(json.encode(pool)) == pool and fault_in(with_books(pool, history)) is not none
 }
 
 type Few = Int where 0 <= it <= 3
@@ -111,12 +111,12 @@ test "however its kept days and renames are edited, a pool that opens pays the r
   }
 
   text = with_books(saved, history)
-  expect read_file(text) == read_mended(text)
-  pool = read_file(text) else {
-    expect first_history_fault(text) is not none
+  pool = read_file(text) catch fault {
+    expect fault is :history(_) and read_stored(text) is none
     return
   }
 
+  expect read_stored(text) == pool
   for closed in pool.closed {
     expect dues_in([closed.statement_now()]).size == dues_in([closed.statement]).size
     for ship in pool.ships.keys() {
@@ -132,12 +132,13 @@ test "in an earlier version's file, days can only be kept for a ship that may ha
   ship: Id = each(1, 2, 3)
   history[0].kept_days[ship] = 5
   text = with_books(pool, history)
-  expect read_file(text) is none
+  expect fault_in(text) is not none
 
   // Only the last ship can have been entered since the others.
   earlier = text.replace(`,"returned":[]`, "")
-  expect (read_file(earlier) is none) == (ship != 3)
-  if ship != 3 {
-    expect first_history_fault(earlier) == HistoryFault.keeps_days_of(pool.ships[ship].name)
+  if ship == 3 {
+    expect fault_in(earlier) is none
+  } else {
+    expect fault_in(earlier) == Fault.history(:keeps_days_of(pool.ships[ship].name))
   }
 }

@@ -291,7 +291,7 @@ test "what's due and what's refused match the model, and no closed statement cha
 
   // Earlier versions saved the same, but for the ships that have returned.
   earlier = json.encode(pool).replace(",\"returned\":{json.encode(pool.returned)}", "")
-  reopened = read_file(earlier) else panic("an earlier version's file opens")
+  reopened = read_file(earlier)
   expect not earlier.contains("returned") and closing_statement(reopened) == closing_statement(pool)
   expect reopened.closed == pool.closed and read_file(json.encode(reopened)) == reopened
 }

@@ -1,13 +1,16 @@
 import ./example { example_pool }
+import ./mending { Mendable }
 import ./reckoning { reckon }
+import ./samples { fault_in }
 import ./ships { Particulars, Ship }
+import ./unknown_fields { full_pool }
 
 // The example as a file, in which one name has been changed to another.
 fn edited(from: Str, to: Str) -> Text {
   json.encode(example_pool()).replace("\"{from}\"", "\"{to}\"")
 }
 
-fn mended(text: Str) -> Pool { read_mended(text) else panic("only its names are wrong") }
+fn mended(text: Str) -> Pool { read_stored(text) else panic("only its names are wrong") }
 
 test "a file in which two records share a name is refused, and the name is given" {
   (kind, from, to) = each(
@@ -18,15 +21,15 @@ test "a file in which two records share a name is refused, and the name is given
     ("weightings", "Hard winter", "Pool agreement"),
   )
 
-  expect json.try_decode<Pool>(edited(from, to)) is none and read_file(edited(from, to)) is none
-  expect first_clash(edited(from, to)) == Clash.same_name(kind, to)
+  expect json.try_decode<Pool>(edited(from, to)) is none
+  expect fault_in(edited(from, to)) == Fault.clash(:same_name(kind, to))
   expect json.encode(mended(edited(from, to))) == edited(from, "{to.trim()} (2)")
 }
 
 test "a file that spells an owner in two ways is refused" {
   text = edited("Lim Brothers", "KALLIS MARITIME")
   expect json.try_decode<Pool>(text) is none
-  expect first_clash(text) == Clash.two_spellings("Kallis Maritime", "KALLIS MARITIME")
+  expect fault_in(text) == Fault.clash(:two_spellings("Kallis Maritime", "KALLIS MARITIME"))
   expect json.encode(mended(text)) == edited("Lim Brothers", "Kallis Maritime")
 }
 
@@ -45,10 +48,10 @@ test "names that only look alike are mended, in a file as in the browser" {
 
 test "a sound pool is read as it is, and one with any other fault isn't read" {
   text = json.encode(example_pool())
-  expect first_clash(text) is none and read_mended(text) == example_pool()
+  expect read_file(text) == example_pool() and read_stored(text) == example_pool()
 
   lost_port = edited("Dublin", "Lagos").replace(`"discharge_port":7`, `"discharge_port":70`)
-  expect read_mended(lost_port) is none and read_mended("damaged") is none
+  expect read_stored(lost_port) is none and read_stored("damaged") is none
 }
 
 test "a number that's in use is skipped, and a long name still fits" {
@@ -64,7 +67,7 @@ test "a number that's in use is skipped, and a long name still fits" {
 }
 
 test "whatever its ships are called, a mended pool pays each the same" (names: List<Name>) {
-  var saved = json.decode<Names>(json.encode(example_pool()))
+  var saved = json.decode<Mendable>(json.encode(example_pool()))
   for id, edit ship in saved.ships {
     ship.name = names.get(id % 3) else ship.name
     ship.owner = names.get(id) else ship.owner
@@ -95,10 +98,10 @@ test "a file is refused for an unknown field in any of its objects, though the b
 
   object = "{json.quote(field)}:{value.tree().json()},{object}"
   text = pieces.join("\{")
-  expect read_file(text) is none and first_unknown_field(text) == field
+  expect fault_in(text) == Fault.unknown_field(field)
 
   // Mending reads any record's "owner" as a name, so it needn't pass over one that isn't.
-  if not (needs_mending and field == "owner") { expect read_mended(text) == mended(file) }
+  if not (needs_mending and field == "owner") { expect read_stored(text) == mended(file) }
 }
 
 test "every file that the page saves opens, whatever is in it" (
@@ -122,8 +125,8 @@ test "a field that has a default may be left out, or be null" {
 
 test "a misspelled field is named, even if it's needed or the file has other faults" {
   text = edited("capacity", "capcity").replace(`"id":0`, `"id":-1`)
-  expect read_file(text) is none and first_unknown_field(text) == "capcity"
+  expect fault_in(text) == Fault.unknown_field("capcity")
 
   deep = edited("fuel_price", "x\":{"[".repeat(5000)}{"]".repeat(5000)},\"fuel_price")
-  expect read_file(deep) is none and first_unknown_field(deep) == "x"
+  expect fault_in(deep) == Fault.unknown_field("x")
 }

@@ -2,8 +2,8 @@ import json
 import ./closing { closing_statement }
 import ./dues { Due, adjustments_in, dues_in, dues_in_year }
 import ./pool { Pool }
-import ./reading { read_file, read_mended }
-import ./samples { close, handy, january, rename, small_pool }
+import ./reading { read_file, read_stored }
+import ./samples { close, fault_in, handy, january, rename, small_pool }
 import ./ships { Ship }
 
 fn totals(dues: Map<Text, Due>) -> List<Text> {
@@ -85,7 +85,7 @@ test "a file that sends an adjustment to another owner by its renames is refused
   rename(edit pool, "Ann", "Anna")
   close(edit pool)
   text = json.encode(pool).replace(`"to":"Anna"`, `"to":"Bo"`)
-  expect read_file(text) is none and read_mended(text) is none
+  expect fault_in(text) is not none and read_stored(text) is none
 }
 
 test "a history that was saved before owners could be renamed still opens" {

@@ -2,6 +2,7 @@
 import time { Date }
 import ./closing { closing_statement }
 import ./pool { Pool }
+import ./reading { Fault, read_file }
 import ./renaming { Rename }
 import ./service { Period, Spell }
 import ./ships { Particulars, Port, Ship }
@@ -84,6 +85,12 @@ pub fn rename(edit pool: Pool, from: Name, to: Name) { pool.rename_owner(Rename 
 
 pub fn give(edit pool: Pool, ship: Id, owner: Name) {
   pool.put_ship(Ship { ..pool.ships[ship], owner })
+}
+
+// Returns why a file is refused, or none if it opens.
+pub fn fault_in(text: Str) -> Fault? {
+  _ = read_file(text) catch fault { return fault }
+  none
 }
 
 // Auk passes Brute at $376 a tonne, falls behind at $706 and passes her again at $1,501.
