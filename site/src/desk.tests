@@ -1,6 +1,7 @@
 import json
 import test_tabs { open_tab }
 import ./driving { set_fuel_price, store_text, stored_text }
+import ./rules/example { example_pool }
 
 with test_tabs
 

@@ -6,8 +6,8 @@ import widgets/shortcuts
 import widgets/toasts
 import widgets/tooltips
 import ./desk
-import ./pool_file { PoolFileDialog, UnkeptNotice }
-import ./unread { UnreadTexts }
+import ./pool_file { PoolFileDialog }
+import ./storage/notices { UnkeptNotice, UnreadTexts }
 
 type Shortcut = undo | redo
 

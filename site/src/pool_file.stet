@@ -47,18 +47,7 @@ pub view PoolFileDialog() {
   </dialog.Dialog>
 }
 
-pub view UnkeptNotice() {
-  if desk.is_kept { return }
-  <div class="alert danger unkept" role="alert">
-    <p>
-      <strong>"Your latest changes aren’t kept in this browser,"</strong>
-      " because it’s full or another tab has saved since. Reloading or closing the page will lose them."
-    </p>
-    <button on.click={download()}><Icon name={icons.download}/>"Save to a file"</button>
-  </div>
-}
-
-fn download() {
+pub fn download() {
   Files.download(File([json.encode(desk.pool)], "tanker-pool.json"))
 }
 

@@ -31,7 +31,7 @@ pub view ShipDialog(id: Id, sister_of: Ship?, on.close) {
 
   fn pick_owner(owner: Text) {
     editing.enter(edit @draft.owner, owner)
-    if edit @named_owner is some(named) { named.note_pick(desk.pool, owner) }
+    @named_owner = @named_owner.map(named => named.after_pick(desk.pool, owner))
   }
 
   fn remove() {

@@ -21,8 +21,8 @@ pub fn NamedOwner.new(pool: Pool, name: Name) -> NamedOwner {
 }
 
 // The form's list has the owners as they are now, so picking the name means whoever has it now.
-pub fn NamedOwner.note_pick(edit self, pool: Pool, picked: Str) {
-  if picked == @name { @renames_seen = pool.renames }
+pub fn NamedOwner.after_pick(self, pool: Pool, picked: Str) -> NamedOwner {
+  if picked == @name { NamedOwner(pool, @name) } else { self }
 }
 
 // Returns who gets her, given what's in the owner's field. Any other name is taken as it stands.

@@ -1,12 +1,12 @@
 // While the browser hasn't got the whole pool, every screen says so.
 import json
 import test_tabs { BrowserTab, css, open_tab }
-import ./driving {
+import ../driving {
   close_period, drop_file, enter_earnings, go_to, open_period, rows_in, set_fuel_price, store_text,
   stored_text,
 }
-import ./rules/example { example_pool }
-import ./rules/pool { Pool }
+import ../rules/example { example_pool }
+import ../rules/pool { Pool }
 
 with test_tabs
 

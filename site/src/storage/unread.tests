@@ -1,8 +1,8 @@
 // Text in the browser that can't be read as a pool can be downloaded, until it's discarded.
 import json
 import test_tabs { BrowserTab, css, open_blank_tab, open_tab, wait }
-import ./driving { store_text, stored_key, stored_text }
-import ./rules/example { example_pool }
+import ../driving { store_text, stored_key, stored_text }
+import ../rules/example { example_pool }
 
 with test_tabs
 
