@@ -8,14 +8,14 @@ import ./storage/store { is_same_pool, pool_store }
 
 pub type Slider = weight(voyage: Id) | fuel_price
 
-// An Undo would erase what another tab has saved, so that ends the history.
-live store = pool_store(on.outside_change: forget_history())
+// An Undo would erase what another tab has saved, so the steps are then forgotten.
+live store = pool_store(on.outside_change: forget_undo_steps())
 
 // No step is ever dropped, since an old one may be the only copy of a pool that was replaced. A
 // step takes about 5 KB for 64 ships, and shares the closed statements with the other steps.
-var history = undo.History<Pool>.new(max_steps: 1 << 50)
+var undo_steps = undo.History<Pool>.new(max_steps: 1 << 50)
 
-// The slider whose drag is the latest step in the history.
+// The slider whose drag is the latest Undo step.
 var dragged: Slider? = none
 
 pub live pool = @store.pool
@@ -26,8 +26,8 @@ pub live basket = @pool.basket(@pool.weights)
 pub live reckoning = reckon(@pool, @pool.weights)
 pub live benchmark = @pool.benchmark()
 pub live benchmark_reckoning = reckon(@pool, @benchmark?.weights else @pool.weights)
-pub live can_undo = @history.can_undo()
-pub live can_redo = @history.can_redo()
+pub live can_undo = @undo_steps.can_undo()
+pub live can_redo = @undo_steps.can_redo()
 
 // What storage/notices.stet tells the user of.
 pub live is_kept = @store.is_kept
@@ -39,10 +39,10 @@ pub fn discard_text(text: Text) { @store.discard(text) }
 // Ids are random, so that two tabs never choose the same one.
 pub fn new_id() -> Id { Random.below(1 << 50) }
 
-// Makes a change as one step of the history.
+// Makes a change as one Undo step.
 pub fn change<E>(make_change: pure fn(edit Pool) fails E) fails E {
   @dragged = none
-  if @store.change(make_change) is some(before) { @history.record(before) }
+  if @store.change(make_change) is some(before) { @undo_steps.record(before) }
 }
 
 pub fn use(weighting: Weighting) { change(pool => pool.weights = weighting.weights) }
@@ -50,7 +50,7 @@ pub fn use(weighting: Weighting) { change(pool => pool.weights = weighting.weigh
 // All the changes of one drag are a single step.
 pub fn drag(slider: Slider, make_change: pure fn(edit Pool)) {
   before = @store.change(make_change) else return
-  if @dragged != slider { @history.record(before) }
+  if @dragged != slider { @undo_steps.record(before) }
   @dragged = slider
 }
 
@@ -58,13 +58,13 @@ pub fn end_drag() { @dragged = none }
 
 pub fn undo_step() {
   var restored = copy @pool
-  if @history.undo(edit restored) { restore(restored) }
+  if @undo_steps.undo(edit restored) { restore(restored) }
   @dragged = none
 }
 
 pub fn redo_step() {
   var restored = copy @pool
-  if @history.redo(edit restored) { restore(restored) }
+  if @undo_steps.redo(edit restored) { restore(restored) }
   @dragged = none
 }
 
@@ -74,7 +74,7 @@ fn restore(restored: Pool) {
   _ = @store.change(saved => if is_same_pool(saved, shown) { saved = restored })
 }
 
-fn forget_history() {
-  @history.clear()
+fn forget_undo_steps() {
+  @undo_steps.clear()
   @dragged = none
 }

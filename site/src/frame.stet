@@ -30,7 +30,7 @@ pub view Frame(children: view()) {
       <a class="brand" href="/"><Icon name={icons.ship_wheel}/><span>"Tanker Pool Points"</span></a>
       <Sections/>
       <div class="row tools">
-        <HistoryButtons/>
+        <UndoButtons/>
         <button class="ghost" aria-label="Your pool" on.click={pool_file.open()}>
           <Icon name={icons.folder_open}/><span class="wide-only">"Your pool"</span>
         </button>
@@ -68,7 +68,7 @@ view Section(href: Href, children: view()) {
   </a>
 }
 
-view HistoryButtons() {
+view UndoButtons() {
   <button
     class="ghost icon"
     aria-label="Undo"
