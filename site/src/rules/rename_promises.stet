@@ -43,9 +43,11 @@ pub proof fn a_rename_moves_no_share(before: Pool, after: Pool, rename: Rename, 
   prove after.ships.values().map(ship => ship.particulars)
     == before.ships.values().map(ship => ship.particulars)
   if reckon(before, weights) returns _ and reckon(after, weights) returns _ {
-    prove identical(lines_after.map(line => line.rating), lines.map(line => line.rating))
     points_come_from_the_basket(before, weights)
     points_come_from_the_basket(after, weights)
+    prove every i, line in lines { lines_after[i].ship.particulars == line.ship.particulars }
+    prove every i, line in lines { lines_after[i].rating == line.rating }
+    prove identical(lines_after.map(line => line.rating), lines.map(line => line.rating))
     stakes = lines.map(line => Stake { points: line.points, days: line.days })
     stakes_after = lines_after.map(line => Stake { points: line.points, days: line.days })
     prove identical(stakes_after, stakes)
