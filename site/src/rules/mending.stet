@@ -20,10 +20,12 @@ pub data Mendable is Json {
 
 pub data Named is Json { name: Name, owner: Name? = none, rest: json.Unknown }
 
-// Returns the JSON with no names that clash, and with these ships noted as `returned`.
+// Returns the JSON with no names that clash, and with these ships noted as `returned`. It's none if
+// there's nothing to mend.
 pub fn mend(text: Str, returned: List<Id>) -> Text? {
   var parts = try json.try_decode<Mendable>(text)
-  _ = parts.mend_names(name_key)
+  clashes = parts.mend_names(name_key)
+  if clashes.is_empty() and (parts.returned else []) == returned { return none }
   parts.returned = returned
   json.encode(parts)
 }
