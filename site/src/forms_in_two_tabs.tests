@@ -5,7 +5,6 @@ import ./driving {
   stored_text,
 }
 import ./rules/example { example_pool }
-import ./rules/pool { Pool }
 import ./rules/samples { day }
 import ./rules/service { Period, Spell }
 import ./rules/ships { Particulars, Ship }

@@ -1,6 +1,6 @@
 // Closing a period: what is confirmed, which period opens next, and when a close is refused.
 import json
-import test_tabs { BrowserTab, css, open_tab }
+import test_tabs { css, open_tab }
 import ../driving {
   adjustments_due, close_period, closed_periods, enter_dates, enter_earnings, fill_in, open_period,
   set_fuel_price, store_pool, store_text, stored_text,

@@ -30,8 +30,7 @@ pub fn mend(text: Str, returned: List<Id>) -> Text? {
   json.encode(parts)
 }
 
-// Returns a clash that no version's forms have ever allowed, and so can only have come from an
-// edit.
+// Returns a clash that even earlier versions' forms refused, and that so comes from an edit.
 pub fn first_edited_clash(text: Str) -> Clash? {
   var parts = try json.try_decode<Mendable>(text)
   parts.mend_names(earlier_name_key).first()

@@ -2,13 +2,13 @@
 // earlier version. A file can be corrected and opened again, but refusing the browser's pool would
 // lose it, so that's let off more.
 //
-//     The text has                                  A file is    The browser's pool is
-//     a field that the page doesn't know            refused      read without it
-//     names that clash as no form ever allowed      refused      mended
-//     names that clash as earlier forms allowed     mended       mended
-//     no note of which ships have returned          mended       mended
-//     a fault in its history                        refused      refused
-//     anything else that a Pool can't have          refused      refused
+//     The text has                                            A file is   The browser's pool is
+//     a field that the page doesn't know                      refused     read without it
+//     names that clash only by inner spaces or unseen marks   mended      mended
+//     any other names that clash                              refused     mended
+//     no note of which ships have returned                    mended      mended
+//     a fault in its history                                  refused     refused
+//     anything else that a Pool can't have                    refused     refused
 import json { Json }
 import ./audit { HistoryFault, first_history_fault }
 import ./books { ClosedPeriod }

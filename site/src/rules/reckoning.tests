@@ -1,4 +1,4 @@
-import ./samples { handy, small_pool, spell }
+import ./samples { small_pool, spell }
 import ./service { Spell }
 import ./ships { Particulars }
 
